@@ -1,0 +1,8 @@
+// The sales and refunds that importers bring.
+import ./money { Amount }
+
+// Sales and refunds each have their own ids, so a refund may have the same id as a sale.
+pub data Sale { id: Text, rep: Text, amount: Amount }
+pub data Refund { id: Text, sale: Text, amount: Amount }
+
+pub type Entry = sale(Sale) | refund(Refund)

@@ -1,0 +1,58 @@
+const header = "kind,id,rep,amount,sale\n"
+
+fn read_all(input: [u8]) -> List<Entry> {
+  var feed = Feed.new(), found = List<Entry>()
+  for line in input.split('\n') {
+    if feed.add_line(line) is some(entry) { found.push(entry) }
+  }
+
+  feed.end()
+  found
+}
+
+test "reads sales and refunds" {
+  expect read_all("{header}sale,S1,Ann,100,\n\nrefund,R1,,2.5,S1\n") == [
+    :sale(Sale { id: "S1", rep: "Ann", amount: 100 }),
+    :refund(Refund { id: "R1", sale: "S1", amount: 2.5 }),
+  ]
+}
+
+test "columns are found by name, others are ignored, and cells are trimmed" {
+  expect read_all("Amount,note, Rep,ID,Kind\n 7 ,\"two\nlines\",\"Lee, Bo\",S1\u{a0},Sale\n")
+    == [:sale(Sale { id: "S1", rep: "Lee, Bo", amount: 7 })]
+}
+
+test "a header alone is an import of nothing" { expect read_all(header).is_empty() }
+
+test "a bad row is refused with its line" {
+  (row, reason) = each(
+    ("sale,S1,Ann,0,", "amount must be above zero and in whole cents, such as 1250.00"),
+    ("sale,S1,Ann,1.005,", "amount must be above zero and in whole cents, such as 1250.00"),
+    ("sale,S1,Ann,1,000,", "expected 5 cells, but found 6"),
+    ("sale,S1, ,1,", "rep is empty"),
+    ("sale,S\t1,Ann,1,", "id has a control character"),
+    ("refund,R1,Ann,1,", "sale is empty"),
+    ("return,R1,,1,S1", "kind must be sale or refund"),
+    ("sale,\"S1,Ann,1,", "a quote isn't closed"),
+  )
+
+  expect read_all("{header}{row}") fails InvalidFeed { reason: "line 2: {reason}" }
+}
+
+test "a bad header is refused" {
+  expect read_all("") fails InvalidFeed { reason: "the input is empty" }
+  expect read_all("id,rep,amount") fails InvalidFeed {
+    reason: "line 1: the column kind is missing",
+  }
+
+  expect read_all("kind,id,amount,Amount") fails InvalidFeed {
+    reason: "line 1: the column amount appears twice",
+  }
+}
+
+test "damaged input is read or refused, and never panics" (position: u8, byte: u8) {
+  var input = concat([header, "sale,S1,\"Ann\",100,\nrefund,R1,,2.5,S1\n"])
+  at = Int(position) % input.size
+  input[at] = byte
+  _ = read_all(input) catch InvalidFeed(_) { return }
+}
