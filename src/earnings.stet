@@ -1,0 +1,48 @@
+// What each of a month's sales earns.
+import time { YearMonth }
+import ./entries { Sale }
+import ./money { Money, Total }
+import ./plan as plans { Plan }
+
+// A sale that counts in `month`.
+pub type Credit {
+  pub readonly sale: Sale,
+  pub readonly month: YearMonth,
+  pub readonly earned: Money,
+}
+  claim 0 <= @earned <= @sale.amount
+
+// Each sale earns what it adds to its rep's commission, so no cent is lost to rounding.
+pub fn credit(plan: Plan, month: YearMonth, sales: [Sale]) -> List<Credit> {
+  claim result.size == sales.size
+  claim every i in 0..sales.size { result[i].sale == sales[i] and result[i].month == month }
+  claim every rep: Text { earned_by(result, rep) == plan.owed_on(sold_by(sales, rep)) }
+
+  var volumes = Map<Text, Total>(), credits = List<Credit>()
+  proof plans.selling_more(plan, 0, 0)
+  for at, sale in sales {
+    invariant credits.size == at
+    invariant every i in 0..at { credits[i].sale == sales[i] and credits[i].month == month }
+    invariant every rep: Text { (volumes.get(rep) else 0) == sold_by(sales[..at], rep) }
+    invariant every rep: Text {
+      earned_by(credits, rep) == plan.owed_on(volumes.get(rep) else 0)
+    }
+
+    before = volumes.get(sale.rep) else 0
+    after = before + sale.amount.units
+    proof plans.selling_more(plan, before, sale.amount.units)
+    earned = Money.units(Int(plan.commission(after) - plan.commission(before)))
+    credits.push(Credit { sale, month, earned })
+    volumes[sale.rep] = after
+  }
+
+  credits
+}
+
+pub spec fn sold_by(sales: [Sale], rep: Text) -> Int {
+  sales.sum(sale => if sale.rep == rep { sale.amount.units } else { 0 })
+}
+
+pub spec fn earned_by(credits: [Credit], rep: Text) -> Int {
+  credits.sum(each => if each.sale.rep == rep { each.earned.units } else { 0 })
+}
