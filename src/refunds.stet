@@ -1,0 +1,77 @@
+// What refunds take back from the commission that their sales earned.
+import ./earnings { Credit }
+import ./entries { Refund }
+import ./money { Money }
+
+// A sale, and what has been refunded of it in all months so far.
+pub type Account {
+  pub readonly credit: Credit,
+  pub readonly refunded: Money = 0,
+  pub readonly taken_back: Money = 0,
+}
+  claim 0 <= @refunded <= @credit.sale.amount
+
+  // The share is of the running total, so rounding doesn't add up over several refunds.
+  claim @taken_back.units == @credit.earned.units * @refunded.units / @credit.sale.amount.units
+  claim 0 <= @taken_back <= @credit.earned
+  claim if @refunded == @credit.sale.amount { @taken_back == @credit.earned }
+
+// `applied` is less than the refund's amount if less than that was left of the sale.
+pub data Adjustment { refund: Refund, credit: Credit, applied: Money, taken_back: Money }
+
+// A refund is held while its sale is unknown, since that sale's import may have to be run again.
+pub data Outcome { adjustments: List<Adjustment>, held: List<Refund> }
+
+pub fn Account.new(credit: Credit) -> Account { Account { credit } }
+
+pub fn Account.apply(edit self, refund: Refund) -> Adjustment {
+  claim @credit == old @credit and result.credit == @credit and result.refund == refund
+  claim result.applied == min(refund.amount, @credit.sale.amount - old @refunded)
+  claim @refunded == old @refunded + result.applied
+  claim @taken_back == old @taken_back + result.taken_back and result.taken_back >= 0
+
+  sold = @credit.sale.amount
+  applied = min(refund.amount, sold - @refunded)
+  refunded = @refunded + applied
+  share = Money.units(Int(i128(@credit.earned.units) * refunded.units / sold.units))
+  adjustment = Adjustment { refund, credit: @credit, applied, taken_back: share - @taken_back }
+  (@refunded, @taken_back) = (refunded, share)
+  adjustment
+}
+
+// `accounts` has the sales by id.
+pub fn apply_all(take accounts: Map<Text, Account>, refunds: [Refund]) -> Outcome {
+  claim result.held == refunds.filter(refund => not (old accounts).has(refund.sale))
+  claim result.adjustments.map(each => each.refund)
+    == refunds.filter(refund => (old accounts).has(refund.sale))
+  claim every each in result.adjustments { each.taken_back >= 0 }
+  claim every id, account in old accounts {
+    account.taken_back.units + taken_from(result.adjustments, id) <= account.credit.earned.units
+  }
+
+  spec before = accounts
+  var adjustments = List<Adjustment>(), held = List<Refund>()
+  for at, refund in refunds {
+    invariant every id: Text { accounts.has(id) == before.has(id) }
+    invariant held == refunds[..at].filter(each => not before.has(each.sale))
+    invariant adjustments.map(each => each.refund)
+      == refunds[..at].filter(each => before.has(each.sale))
+    invariant every each in adjustments { each.taken_back >= 0 }
+    invariant every id, was in before {
+      accounts[id].credit == was.credit
+        and accounts[id].taken_back.units == was.taken_back.units + taken_from(adjustments, id)
+    }
+
+    if edit accounts.get(refund.sale) is some(account) {
+      adjustments.push(account.apply(refund))
+    } else {
+      held.push(refund)
+    }
+  }
+
+  Outcome { adjustments, held }
+}
+
+pub spec fn taken_from(adjustments: [Adjustment], sale: Text) -> Int {
+  adjustments.sum(each => if each.refund.sale == sale { each.taken_back.units } else { 0 })
+}
