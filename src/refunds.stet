@@ -44,6 +44,12 @@ pub fn apply_all(take accounts: Map<Text, Account>, refunds: [Refund]) -> Outcom
   claim result.held == refunds.filter(refund => not (old accounts).has(refund.sale))
   claim result.adjustments.map(each => each.refund)
     == refunds.filter(refund => (old accounts).has(refund.sale))
+  claim every id: Text {
+    result.adjustments.count(each => each.refund.id == id)
+        + result.held.count(each => each.id == id)
+      == refunds.count(each => each.id == id)
+  }
+
   claim every each in result.adjustments { each.taken_back >= 0 }
   claim every id, account in old accounts {
     account.taken_back.units + taken_from(result.adjustments, id) <= account.credit.earned.units
@@ -56,6 +62,11 @@ pub fn apply_all(take accounts: Map<Text, Account>, refunds: [Refund]) -> Outcom
     invariant held == refunds[..at].filter(each => not before.has(each.sale))
     invariant adjustments.map(each => each.refund)
       == refunds[..at].filter(each => before.has(each.sale))
+    invariant every id: Text {
+      adjustments.count(each => each.refund.id == id) + held.count(each => each.id == id)
+        == refunds[..at].count(each => each.id == id)
+    }
+
     invariant every each in adjustments { each.taken_back >= 0 }
     invariant every id, was in before {
       accounts[id].credit == was.credit
