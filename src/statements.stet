@@ -1,0 +1,56 @@
+// Adds up a settled month for each rep.
+import ./earnings { Credit, earned_by }
+import ./money { Total }
+import ./refunds { Adjustment }
+
+pub data Statement {
+  sales: Int = 0,
+  sold: Total = 0,
+  commission: Total = 0,
+  refunded: Total = 0,
+  taken_back: Total = 0,
+}
+
+pub fn Statement.net(self) -> Total { @commission - @taken_back }
+
+// Returns a statement for each rep who has a sale or an adjustment.
+pub fn by_rep(credits: [Credit], adjustments: [Adjustment]) -> Map<Text, Statement> {
+  claim every rep: Text {
+    statement_of(result, rep).commission == earned_by(credits, rep)
+      and statement_of(result, rep).taken_back == taken_from_rep(adjustments, rep)
+  }
+
+  var statements = Map<Text, Statement>()
+  for at, credit in credits {
+    invariant every rep: Text {
+      statement_of(statements, rep).commission == earned_by(credits[..at], rep)
+        and statement_of(statements, rep).taken_back == 0
+    }
+
+    edit statement = statements.get_or_insert(credit.sale.rep, Statement {})
+    statement.sales += 1
+    statement.sold += credit.sale.amount.units
+    statement.commission += credit.earned.units
+  }
+
+  for at, adjustment in adjustments {
+    invariant every rep: Text {
+      statement_of(statements, rep).commission == earned_by(credits, rep)
+        and statement_of(statements, rep).taken_back == taken_from_rep(adjustments[..at], rep)
+    }
+
+    edit statement = statements.get_or_insert(adjustment.credit.sale.rep, Statement {})
+    statement.refunded += adjustment.applied.units
+    statement.taken_back += adjustment.taken_back.units
+  }
+
+  statements
+}
+
+spec fn statement_of(statements: Map<Text, Statement>, rep: Text) -> Statement {
+  statements.get(rep) else Statement {}
+}
+
+spec fn taken_from_rep(adjustments: [Adjustment], rep: Text) -> Int {
+  adjustments.sum(each => if each.credit.sale.rep == rep { each.taken_back.units } else { 0 })
+}
