@@ -1,0 +1,69 @@
+// The folder that holds every month:
+//
+//   book.json          names the first month
+//   2027-01-imports/   the batches that pinned January
+//   2027-01-closed/    January's reports, once it is closed
+//   2027-02-imports/   the latest of these is the open month
+import io
+import json { Json }
+import time { YearMonth }
+import ./failures { Refused, damaged }
+
+pub type Book { root: Path, pub readonly first: YearMonth }
+
+data Cover { first_month: YearMonth }
+Cover is Json { is_saved = true }
+
+// Running this again with the same month finishes a run that was interrupted, and changes nothing
+// otherwise.
+pub fn create(root: Path, first: YearMonth) {
+  io.make_folders(root)
+  io.save_new("{root}/book.json", json.encode(Cover {
+    first_month: first,
+  })) catch io.Error { reason: :exists, .. } {}
+
+  book = open(root)
+  if book.first != first {
+    fail Refused { reason: "{root.display()} is already a book, which began in {book.first}" }
+  }
+
+  if book.latest_month() is none { io.make_folders(book.imports_folder(first)) }
+  book.sync()
+}
+
+pub fn open(root: Path) -> Book {
+  path: Path = "{root}/book.json"
+  saved = io.read(path) catch io.Error { reason: :missing, .. } { fail not_a_book(root) }
+  cover = json.decode_saved<Cover>(saved) catch _ { fail damaged(path) }
+  Book { root, first: cover.first_month }
+}
+
+fn not_a_book(root: Path) -> Refused {
+  Refused { reason: "{root.display()} isn't a book yet: run init" }
+}
+
+pub fn Book.imports_folder(self, month: YearMonth) -> Path { "{@root}/{month}-imports" }
+
+pub fn Book.closed_folder(self, month: YearMonth) -> Path { "{@root}/{month}-closed" }
+
+pub fn Book.is_closed(self, month: YearMonth) -> Bool { io.exists(@closed_folder(month)) }
+
+// The month that a new import goes into.
+pub fn Book.open_month(self) -> YearMonth { @latest_month() else fail not_a_book(@root) }
+
+// Closed months are looked at too, so that one can't reopen if the folder after it is lost.
+fn Book.latest_month(self) -> YearMonth? {
+  io.list_names(@root)
+    .filter_map(name => {
+      if name.strip_suffix("-closed") is some(closed) {
+        return YearMonth.parse(closed)?.plus_months(1)
+      }
+
+      YearMonth.parse(try name.strip_suffix("-imports"))
+    })
+    .max()
+}
+
+// Whoever opened or closed a month may have been killed before that was safe from a power cut, so
+// call this before relying on it.
+pub fn Book.sync(self) { io.sync(@root) }

@@ -1,0 +1,8 @@
+// Why a command stops, other than a failed file operation.
+
+pub data Refused { reason: Text }
+
+// A file of the book's isn't as this program left it.
+pub data Damaged { path: Text }
+
+pub fn damaged(path: Path) -> Damaged { Damaged { path: path.display() } }
