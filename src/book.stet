@@ -7,7 +7,8 @@
 import io
 import json { Json }
 import time { YearMonth }
-import ./failures { Refused, damaged }
+import ./failures { Refused }
+import ./records
 
 pub type Book { root: Path, pub readonly first: YearMonth }
 
@@ -32,9 +33,10 @@ pub fn create(root: Path, first: YearMonth) {
 }
 
 pub fn open(root: Path) -> Book {
-  path: Path = "{root}/book.json"
-  saved = io.read(path) catch io.Error { reason: :missing, .. } { fail not_a_book(root) }
-  cover = json.decode_saved<Cover>(saved) catch _ { fail damaged(path) }
+  cover = records.read_one<Cover>("{root}/book.json") catch io.Error { reason: :missing, .. } {
+    fail not_a_book(root)
+  }
+
   Book { root, first: cover.first_month }
 }
 
