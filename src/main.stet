@@ -4,6 +4,7 @@ import system
 import time { YearMonth }
 import ./book
 import ./failures { Damaged, Refused }
+import ./importer
 import ./status
 
 // Closes a commission month while sales imports keep arriving.
@@ -14,9 +15,17 @@ data Options {
 
 type Command =
   | init(month: YearMonth)  // start a book, with this month open (as in 2027-01)
-  | status                  // show where each month stands
+  // add a CSV file, or - for standard input, to the open month
+  | import(file: cli.FileOrDash, Import)
+  | status  // show where each month stands
+
+data Import {
+  name: Text?,  // what reports call this import (by default, its file)
+  rows: Size?,  // exclude the import unless it has exactly this many rows
+}
 
 Options is cli.Cli { book as "BOOK", command as "COMMAND" }
+Import is cli.Cli { name as "--name NAME", rows as "--rows N" }
 
 // Returns what to print. By then every lock is released, so a slow reader holds nobody up.
 fn run(options: Options) -> Text {
@@ -25,6 +34,10 @@ fn run(options: Options) -> Text {
     :init(month) => {
       book.create(root, month)
       "{book.open(root).open_month()} is open\n"
+    }
+    :import(file, flags) => {
+      input = io.reader_or_stdin(file.path())
+      importer.run(book.open(root), flags.name else file.text(), input, flags.rows)
     }
     :status => status.report(book.open(root))
   }

@@ -5,6 +5,16 @@ import server/scenarios {
 
 fn with_machine(scene: fn()) { scenarios.run(main, autostart: false, scene) }
 
+const header = "kind,id,rep,amount,sale\n"
+
+// The scene begins with January open.
+fn with_book(scene: fn()) {
+  with_machine(() => {
+    _ = ok("init 2027-01")
+    scene()
+  })
+}
+
 // Runs a command that has to succeed on the book b, and returns what it printed.
 fn ok(arguments: Str, input: Str = "") -> Text {
   ran = run_command("b {arguments}", input)
@@ -36,4 +46,27 @@ test "of two inits at once, one wins" with scenarios {
 
 test "whatever fails, init can be run again" with scenarios {
   with_machine(() => check_all_or_nothing("b init 2027-01", reads: ["b status"]))
+}
+
+test "each import gets a batch of its own" with scenarios {
+  with_book(() => {
+    write_file("in.csv", "\u{feff}kind,id,rep,amount\r\nsale,S1,Ann,1\r\nsale,S2,Ann,2\r\n")
+    expect ok("import in.csv --rows 2") == "batch 1 of 2027-01 is complete, with 2 rows\n"
+    expect run_command("b import x.csv") == refusal("x.csv: no such file or folder")
+    expect ok("import -", "{header}refund,R1,,1,S1\n")
+      == "batch 2 of 2027-01 is complete, with 1 row\n"
+  })
+}
+
+test "an import that is wrong or cut short is excluded" with scenarios {
+  (flags, rows, reason) = each(
+    ("", "sale,S1,Ann,1,\nsale,S2,,1,\n", "line 3: rep is empty"),
+    ("", "sale,S1,Ann,1,", "the last line has no line ending, so it may be cut short"),
+    ("--rows 2", "sale,S1,Ann,1,\n", "--rows is 2, but the input has 1"),
+  )
+
+  with_book(() => {
+    expect run_command("b import - {flags}", header + rows)
+      == refusal("batch 1 of 2027-01 is excluded: {reason}")
+  })
 }

@@ -1,0 +1,90 @@
+// Each import writes a batch of its own, as two files in its month's folder:
+//
+//   000001.jsonl     who began it, and then its rows
+//   000001.receipt   how it ended. This is saved last, so an importer that died has none.
+import io
+import json { Json }
+import unix { Process }
+import ./cutoff { Pin }
+import ./entries { Entry }
+import ./records
+
+pub data Start { source: Text, at: Moment, pid: Int }
+
+type Line = start(Start) | entry(Entry)
+Line is Json { is_saved = true }
+
+pub type Receipt = completed(checksum: Text) | rejected(reason: Text)
+Receipt is Json { is_saved = true }
+
+pub data Batch { folder: Path, number: Int }
+
+fn Batch.rows_path(self) -> Path { "{@folder}/{@number.zero_pad(6)}.jsonl" }
+fn Batch.receipt_path(self) -> Path { "{@folder}/{@number.zero_pad(6)}.receipt" }
+
+// Returns a month's batches in the order that they began.
+pub fn list(folder: Path) -> List<Batch> {
+  var numbers = io.list_names(folder).filter_map(name => {
+    (name.strip_suffix(".jsonl") else name.strip_suffix(".receipt"))?.to_int()
+  })
+
+  numbers.sort()
+  numbers.dedup()
+  numbers.map(number => Batch { folder, number })
+}
+
+// It owns the pin, so nothing can be written to a month that isn't pinned.
+pub unique type Writer {
+  pin: Pin,
+  pub readonly batch: Batch,
+  pub readonly rows: Int = 0,
+  file: io.File,
+  encoder: records.Encoder,
+}
+
+pub fn begin(take pin: Pin, source: Str) -> Writer {
+  (batch, file) = create_next(pin.folder)
+  io.sync(pin.folder)  // Otherwise a power cut could keep the receipt and lose the rows.
+
+  var writer = Writer { pin, batch, file, encoder: records.Encoder.new() }
+  writer.encoder.add(Line.start(Start { source, at: Clock.now(), pid: Process.pid() }))
+  writer.flush()
+  writer
+}
+
+// Importers race for a number by creating its file, and the loser tries the next.
+fn create_next(folder: Path) -> (Batch, io.File) {
+  var number = list(folder).last()?.number else 0
+  loop {
+    number += 1
+    batch = Batch { folder, number }
+    file = io.create_new(
+      batch.rows_path(),
+      replacing: none,
+    ) catch io.Error { reason: :exists, .. } {
+      continue
+    }
+
+    return (batch, file)
+  }
+}
+
+pub fn Writer.add(edit self, entry: Entry) {
+  @encoder.add(Line.entry(entry))
+  @rows += 1
+}
+
+pub fn Writer.flush(edit self) { @file.add(@encoder.take_lines()) }
+
+pub fn Writer.complete(take self) {
+  claim before io.save(_, _, _) { io.File.sync returned _ }
+
+  @flush()
+  @file.sync()
+  io.save(@batch.receipt_path(), json.encode(Receipt.completed(@encoder.checksum())))
+}
+
+pub fn Writer.reject(take self, reason: Str) {
+  @flush()
+  io.save(@batch.receipt_path(), json.encode(Receipt.rejected(reason)))
+}

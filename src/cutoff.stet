@@ -1,0 +1,43 @@
+// How importers and the closer keep out of each other's way.
+//
+// An importer takes a shared flock on the open month's folder, and then checks that the month is
+// still open. The closer opens the next month, and then takes the same flock exclusively. Whichever
+// way they interleave, either the importer sees the cut and moves on, or the closer sees the lock
+// and waits. The kernel drops the lock of an importer that dies.
+import io
+import time { YearMonth }
+import ./book { Book }
+
+// While this is held, its month can't be calculated.
+pub unique type Pin { pub readonly month: YearMonth, pub readonly folder: Path, lock: io.Lock }
+
+pub fn pin_open_month(book: Book) -> Pin {
+  // It never waits for the lock, and never keeps another importer out.
+  claim before io.lock(_, wait, shared) { wait == 0s and shared }
+
+  loop {
+    if try_pin(book, book.open_month()) is some(pin) {
+      book.sync()
+      return pin
+    }
+  }
+}
+
+// Returns none if the month has been cut off.
+fn try_pin(book: Book, month: YearMonth) -> Pin? {
+  claim if succeeds and result is some(pin) {
+    pin.month == month and io.lock returned _ and after io.lock(_, _, _) returned _ {
+      any Book.open_month(_) returned open { open == month }
+    }
+  }
+
+  folder = book.imports_folder(month)
+  lock = io.lock("{folder}/", wait: 0s, shared: true) catch e {
+    // A closer locks a month only after the cut, so on an open month this is some other program.
+    if e.reason is :busy and book.open_month() != month { return none }
+    fail e
+  }
+
+  if book.open_month() != month { return none }
+  Pin { month, folder, lock }
+}

@@ -1,0 +1,54 @@
+// Copies a feed into a batch of the open month, all or nothing.
+import io
+import ./batches
+import ./book { Book }
+import ./cutoff
+import ./failures { Refused }
+import ./feed { Feed, InvalidFeed }
+
+// Returns what to tell the user.
+pub fn run(book: Book, source: Str, take input: io.Reader, expected_rows: Size?) -> Text {
+  pin = cutoff.pin_open_month(book)
+  month = pin.month
+  var writer = batches.begin(pin, source)
+  name = "batch {writer.batch.number} of {month}"
+  copy_rows(input, expected_rows, edit writer) catch e {
+    reason = match e {
+      InvalidFeed(invalid) => invalid.reason
+      io.Error(failure) => failure.unquoted()
+    }
+
+    // With no receipt the batch is excluded just the same, and only its reason is lost.
+    writer.reject(reason) catch unsaved { Log.line("commissions: {unsaved}") }
+    fail Refused { reason: "{name} is excluded: {reason}" }
+  }
+
+  rows = writer.rows
+  writer.complete() catch e {
+    fail Refused { reason: "{name} may not count, so import it again: {e.unquoted()}" }
+  }
+
+  "{name} is complete, with {rows.with_noun("row", "rows")}\n"
+}
+
+fn copy_rows(take input: io.Reader, expected_rows: Size?, edit writer: batches.Writer) {
+  var rows = Feed.new()
+  loop {
+    // What has arrived is written before waiting for more, so a stalled batch shows its progress.
+    if not input.buffered().has('\n') { writer.flush() }
+    line_start = input.position()
+    line = input.read_until('\n') else break
+
+    // An export that died looks like one that ended, and 1250.00 cut short is still an amount.
+    if input.position() - line_start == line.size {
+      fail InvalidFeed { reason: "the last line has no line ending, so it may be cut short" }
+    }
+
+    if rows.add_line(line + ['\n']) is some(entry) { writer.add(entry) }
+  }
+
+  rows.end()
+  if expected_rows is some(expected) and writer.rows != expected {
+    fail InvalidFeed { reason: "--rows is {expected}, but the input has {writer.rows}" }
+  }
+}
