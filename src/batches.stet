@@ -33,6 +33,33 @@ pub fn list(folder: Path) -> List<Batch> {
   numbers.map(number => Batch { folder, number })
 }
 
+pub fn Batch.receipt(self) -> Receipt? {
+  records.read_one<Receipt>(@receipt_path()) catch io.Error { reason: :missing, .. } { return none }
+}
+
+// What a batch holds so far. It has no start if its importer never got as far as writing that.
+pub data Progress { start: Start? = none, rows: Int = 0 }
+
+pub fn Batch.progress(self) -> Progress {
+  var progress = Progress {}
+  records.read_unfinished<Line>(@rows_path(), line => match line {
+    :start(start) => progress.start = start
+    :entry(_) => progress.rows += 1
+  })
+
+  progress
+}
+
+// An importer locks its file before it writes, and holds the lock until its receipt is saved. Call
+// this only on a batch that has a start, or the test could take the lock just before its importer.
+pub fn Batch.is_being_written(self) -> Bool {
+  io.open(@rows_path()).lock(wait: 0s, shared: true) catch io.Error { reason: :busy, .. } {
+    return true
+  }
+
+  false
+}
+
 // It owns the pin, so nothing can be written to a month that isn't pinned.
 pub unique type Writer {
   pin: Pin,
@@ -44,6 +71,7 @@ pub unique type Writer {
 
 pub fn begin(take pin: Pin, source: Str) -> Writer {
   (batch, file) = create_next(pin.folder)
+  file.lock(wait: 0s)
   io.sync(pin.folder)  // Otherwise a power cut could keep the receipt and lose the rows.
 
   var writer = Writer { pin, batch, file, encoder: records.Encoder.new() }

@@ -17,7 +17,7 @@ type Command =
   | init(month: YearMonth)  // start a book, with this month open (as in 2027-01)
   // add a CSV file, or - for standard input, to the open month
   | import(file: cli.FileOrDash, Import)
-  | status  // show where each month stands
+  | status  // show each month, and the imports that aren't complete
 
 data Import {
   name: Text?,  // what reports call this import (by default, its file)

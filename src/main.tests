@@ -1,6 +1,7 @@
 // These tests run the real main on a simulated machine.
 import server/scenarios {
-  CommandResult, check_all_or_nothing, check_concurrent, run_command, write_file,
+  CommandResult, HostProcess, start_command, wait, check_all_or_nothing, check_concurrent,
+  run_command, write_file,
 }
 
 fn with_machine(scene: fn()) { scenarios.run(main, autostart: false, scene) }
@@ -22,6 +23,14 @@ fn ok(arguments: Str, input: Str = "") -> Text {
   ran.stdout
 }
 
+// Starts an import that has sent these rows, and whose input stays open.
+fn start_import(name: Str, rows: Str) -> HostProcess {
+  process = start_command("b import - --name {name}")
+  process.type_text(header + rows)
+  wait(1s)
+  process
+}
+
 fn refusal(message: Str) -> CommandResult {
   CommandResult { exit_code: 1, stderr: "commissions: {message}\n" }
 }
@@ -33,7 +42,7 @@ test "init starts a book once" with scenarios {
     expect ok("init 2027-01") == "2027-01 is open\n"
     expect ok("init 2027-01") == "2027-01 is open\n"
     expect run_command("b init 2027-02") == refusal("b is already a book, which began in 2027-01")
-    expect ok("status") == "2027-01 open\n"
+    expect ok("status") == "2027-01 open, 0 complete imports\n"
 
     write_file("b/book.json", "")
     expect run_command("b status") == refusal("b/book.json is damaged")
@@ -68,5 +77,22 @@ test "an import that is wrong or cut short is excluded" with scenarios {
   with_book(() => {
     expect run_command("b import - {flags}", header + rows)
       == refusal("batch 1 of 2027-01 is excluded: {reason}")
+  })
+}
+
+test "status tells a running importer from a dead one" with scenarios {
+  with_book(() => {
+    _ = ok("import -", header)
+    _ = run_command("b import - --name bad", "{header}sale\n")
+    dead = start_import("dead", "sale,S1,Ann,1,\n")
+    _ = start_import("slow", "sale,S2,Ann,1,\nsale,S3,Ann,1,\nsale,S4,")
+    dead.signal(:kill)
+    wait(1s)
+
+    [month, bad, died, slow] = ok("status").lines() else panic("expected four lines")
+    expect month == "2027-01 open, 1 complete import"
+    expect bad == "  batch 2 (bad, 0 rows): rejected: line 2: expected 5 cells, but found 1"
+    expect died == "  batch 3 (dead, 1 row): died"
+    expect slow.starts_with("  batch 4 (slow, 2 rows): running as process ")
   })
 }

@@ -1,20 +1,40 @@
-// Shows where each month stands. It changes nothing, and waits for nobody.
+// Shows where each month stands. It changes nothing, and holds nobody up.
+import printf
+import ./batches { Batch, Progress }
 import ./book { Book }
 
 pub fn report(book: Book) -> Text {
   var report = ""
   open = book.open_month()
   for month in book.first.through(open) {
-    state = if month == open {
-      "open"
-    } else if book.is_closed(month) {
-      "closed"
-    } else {
-      "cut off"
+    if book.is_closed(month) {
+      report.add("{month} closed\n")
+      continue
     }
 
-    report.add("{month} {state}\n")
+    all = batches.list(book.imports_folder(month))
+    incomplete = all.filter_map(batch => describe_incomplete(batch))
+    state = if month == open { "open" } else { "cut off" }
+    complete = (all.size - incomplete.size).with_noun("complete import", "complete imports")
+    report.add("{month} {state}, {complete}\n")
+    for line in incomplete { report.add("  {printf.replace_control_chars(line)}\n") }
   }
 
   report
+}
+
+fn describe_incomplete(batch: Batch) -> Text? {
+  if batch.receipt() is some(:completed(_)) { return none }
+  Progress { start: some(start), rows } =
+    batch.progress() else return "batch {batch.number}: nothing written"
+
+  // The receipt is read after the lock, so an importer that finishes meanwhile isn't called dead.
+  is_running = batch.is_being_written()
+  state = match batch.receipt() {
+    some(:completed(_)) => return none
+    some(:rejected(reason)) => "rejected: {reason}"
+    none => if is_running { "running as process {start.pid} since {start.at}" } else { "died" }
+  }
+
+  "batch {batch.number} ({start.source}, {rows.with_noun("row", "rows")}): {state}"
 }

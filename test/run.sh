@@ -3,4 +3,4 @@
 set -eu
 
 "$PROGRAM" book init 2027-01
-test "$("$PROGRAM" book status)" = '2027-01 open'
+test "$("$PROGRAM" book status)" = '2027-01 open, 0 complete imports'
