@@ -37,6 +37,12 @@ pub fn Batch.receipt(self) -> Receipt? {
   records.read_one<Receipt>(@receipt_path()) catch io.Error { reason: :missing, .. } { return none }
 }
 
+pub fn Batch.each_entry(self, checksum: Str, visit: fn(Entry)) {
+  records.read_checked<Line>(@rows_path(), checksum, line => if line is :entry(entry) {
+    visit(entry)
+  })
+}
+
 // What a batch holds so far. It has no start if its importer never got as far as writing that.
 pub data Progress { start: Start? = none, rows: Int = 0 }
 

@@ -7,6 +7,7 @@
 import io
 import time { YearMonth }
 import ./book { Book }
+import ./failures { Refused }
 
 // While this is held, its month can't be calculated.
 pub unique type Pin { pub readonly month: YearMonth, pub readonly folder: Path, lock: io.Lock }
@@ -40,4 +41,38 @@ fn try_pin(book: Book, month: YearMonth) -> Pin? {
 
   if book.open_month() != month { return none }
   Pin { month, folder, lock }
+}
+
+// A month that no new importer can pin.
+pub type Cut { pub readonly month: YearMonth, folder: Path }
+
+// Opens the next month, unless that has been done. Making its folder is the cut.
+pub fn cut(book: Book, month: YearMonth) -> Cut {
+  // The cut waits for nobody.
+  claim io.lock never called
+
+  open = book.open_month()
+  if not (book.first <= month <= open) {
+    fail Refused { reason: "{month} isn't a month of this book: the open month is {open}" }
+  }
+
+  if month == open {
+    next = month.plus_months(1) else fail Refused { reason: "there is no month after {month}" }
+    io.make_folders(book.imports_folder(next))
+  }
+
+  book.sync()
+  Cut { month, folder: book.imports_folder(month) }
+}
+
+// A month whose importers have all finished or died, so that its batches can't change. While this
+// is held, no other closer has one for that month.
+pub unique type Drained { pub readonly month: YearMonth, pub readonly folder: Path, lock: io.Lock }
+
+// Returns none if the month is still in use after `wait`.
+pub fn Cut.drain(self, wait: Duration) -> Drained? {
+  claim if succeeds and result is not none { io.lock(shared: false) returned _ }
+
+  lock = io.lock("{@folder}/", wait) catch io.Error { reason: :busy, .. } { return none }
+  Drained { month: @month, folder: @folder, lock }
 }

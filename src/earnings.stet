@@ -1,4 +1,5 @@
 // What each of a month's sales earns.
+import json { Json }
 import time { YearMonth }
 import ./entries { Sale }
 import ./money { Money, Total }
@@ -11,6 +12,8 @@ pub type Credit {
   pub readonly earned: Money,
 }
   claim 0 <= @earned <= @sale.amount
+
+pub Credit is Json
 
 // Each sale earns what it adds to its rep's commission, so no cent is lost to rounding.
 pub fn credit(plan: Plan, month: YearMonth, sales: [Sale]) -> List<Credit> {

@@ -6,3 +6,6 @@ pub data Refused { reason: Text }
 pub data Damaged { path: Text }
 
 pub fn damaged(path: Path) -> Damaged { Damaged { path: path.display() } }
+
+// The month has been cut off, but can't be calculated yet.
+pub data NotYet { reason: Text }

@@ -1,4 +1,5 @@
 // Settles one month against what earlier months counted.
+import json { Json }
 import time { YearMonth }
 import ./arrivals { Conflict }
 import ./earnings { Credit, earned_by, sold_by }
@@ -8,6 +9,7 @@ import ./refunds { Account, Adjustment, taken_from }
 
 // What a closed month passes on to the months after it.
 pub type Posting = credit(Credit) | adjustment(Adjustment)
+pub Posting is Json { is_saved = true }
 
 // The postings of earlier months don't fit together.
 pub data Inconsistent { id: Text }

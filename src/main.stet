@@ -1,10 +1,14 @@
 import cli
+import csv
+import error
 import io
 import system
 import time { YearMonth }
 import ./book
-import ./failures { Damaged, Refused }
+import ./closer
+import ./failures { Damaged, NotYet, Refused }
 import ./importer
+import ./plan { InvalidPlan, Plan }
 import ./status
 
 // Closes a commission month while sales imports keep arriving.
@@ -17,15 +21,34 @@ type Command =
   | init(month: YearMonth)  // start a book, with this month open (as in 2027-01)
   // add a CSV file, or - for standard input, to the open month
   | import(file: cli.FileOrDash, Import)
-  | status  // show each month, and the imports that aren't complete
+  | close(month: YearMonth, Close)  // open the next month, and calculate this one
+  | status                          // show each month, and the imports that aren't complete
 
 data Import {
   name: Text?,  // what reports call this import (by default, its file)
   rows: Size?,  // exclude the import unless it has exactly this many rows
 }
 
+data Close {
+  plan: cli.File,   // a CSV file of tiers, with the columns from and percent
+  wait: Duration?,  // give up waiting for importers after this long, with exit code 3
+}
+
 Options is cli.Cli { book as "BOOK", command as "COMMAND" }
 Import is cli.Cli { name as "--name NAME", rows as "--rows N" }
+Close is cli.Cli { plan as "--plan FILE" }
+
+fn read_plan(path: Path) -> Plan {
+  text = io.read_text(path)
+  plan.parse(text) catch e {
+    reason = match e {
+      InvalidPlan(invalid) => invalid.reason
+      csv.ParseError(invalid) => "{invalid}"
+    }
+
+    fail Refused { reason: "{path.display()}: {reason}" }
+  }
+}
 
 // Returns what to print. By then every lock is released, so a slow reader holds nobody up.
 fn run(options: Options) -> Text {
@@ -38,6 +61,11 @@ fn run(options: Options) -> Text {
     :import(file, flags) => {
       input = io.reader_or_stdin(file.path())
       importer.run(book.open(root), flags.name else file.text(), input, flags.rows)
+    }
+    :close(month, flags) => {
+      // The plan is read first, since the cut can't be undone.
+      tiers = read_plan(flags.plan.path())
+      closer.run(book.open(root), month, tiers, flags.wait else forever)
     }
     :status => status.report(book.open(root))
   }
@@ -52,6 +80,8 @@ fn main() -> u8 {
   output = run(options) catch e {
     return match e {
       Refused(refused) => stop(1, refused.reason)
+      NotYet(not_yet) => stop(3, not_yet.reason)
+      error.Error(failure) => stop(1, failure.operator_message())
       Damaged(file) => stop(1, "{file.path} is damaged")
       io.Error(failure) => stop(1, failure.unquoted())
     }

@@ -1,7 +1,7 @@
 // These tests run the real main on a simulated machine.
 import server/scenarios {
-  CommandResult, HostProcess, start_command, wait, check_all_or_nothing, check_concurrent,
-  run_command, write_file,
+  CommandResult, HostProcess, read_file, start_command, wait, check_all_or_nothing,
+  check_concurrent, run_command, write_file,
 }
 
 fn with_machine(scene: fn()) { scenarios.run(main, autostart: false, scene) }
@@ -12,6 +12,7 @@ const header = "kind,id,rep,amount,sale\n"
 fn with_book(scene: fn()) {
   with_machine(() => {
     _ = ok("init 2027-01")
+    write_file("plan.csv", "from,percent\n0,5\n100,10\n")
     scene()
   })
 }
@@ -29,6 +30,16 @@ fn start_import(name: Str, rows: Str) -> HostProcess {
   process.type_text(header + rows)
   wait(1s)
   process
+}
+
+fn import_rows(rows: Str) { _ = ok("import -", header + rows) }
+
+fn close(month: Str) { _ = ok("close {month} --plan plan.csv") }
+
+// Returns the rows of a closed month's report, without its header or any quotes.
+fn report(month: Str, name: Str) -> List<Text> {
+  text = read_file("b/{month}-closed/{name}.csv") else panic("there is no such report")
+  csv.rows(text, ',')[1..].map(cells => cells.join(","))
 }
 
 fn refusal(message: Str) -> CommandResult {
@@ -94,5 +105,66 @@ test "status tells a running importer from a dead one" with scenarios {
     expect bad == "  batch 2 (bad, 0 rows): rejected: line 2: expected 5 cells, but found 1"
     expect died == "  batch 3 (dead, 1 row): died"
     expect slow.starts_with("  batch 4 (slow, 2 rows): running as process ")
+  })
+}
+
+test "three months, with repeated imports and refunds of earlier sales" with scenarios {
+  with_book(() => {
+    import_rows("sale,S1,Ann,80,\nsale,S2,Ann,40,\nrefund,R0,,10,S4\n")
+    import_rows("sale,S2,Ann,40,\nsale,S3,Bo,60,\n")
+    _ = run_command("b import - --name bad", "{header}sale,S4,Bo,20,\nsale,S5,Bo,x,\n")
+    expect ok("close 2027-01 --plan plan.csv").lines() == [
+      "2027-01 is closed",
+      "  sales counted: 3",
+      "  refunds applied: 0",
+      "  refunds held for a missing sale: 1",
+      "  duplicates skipped: 1",
+      "  conflicting rows skipped: 0",
+      "  partial imports excluded: 1",
+      "The reports are in b/2027-01-closed",
+    ]
+
+    expect report("2027-01", "statements")
+      == ["Ann,2,120.00,7.00,0.00,0.00,7.00", "Bo,1,60.00,3.00,0.00,0.00,3.00"]
+    expect report("2027-01", "excluded")[0].starts_with("3,bad,1,line 3: amount must be")
+
+    write_file("plan.csv", "from,percent\n0,50\n")
+    import_rows("sale,S1,Ann,80,\nsale,S3,Ann,60,\nsale,S4,Bo,20,\nrefund,R1,,30,S2\n")
+    close("2027-02")
+    expect report("2027-02", "statements")
+      == ["Ann,0,0.00,0.00,30.00,2.25,-2.25", "Bo,1,20.00,10.00,10.00,5.00,5.00"]
+    expect report("2027-02", "conflicts") == ["sale,S3,60.00 by Bo,60.00 by Ann"]
+
+    import_rows("refund,R0,,10,S4\nrefund,R1,,30,S2\nrefund,R2,,30,S2\n")
+    close("2027-03")
+    expect report("2027-03", "adjustments") == ["R2,S2,Ann,2027-01,3.00,30.00,10.00,0.75"]
+    expect ok("status").lines()
+      == ["2027-01 closed", "2027-02 closed", "2027-03 closed", "2027-04 open, 0 complete imports"]
+  })
+}
+
+test "closing a month again changes nothing" with scenarios {
+  with_book(() => {
+    import_rows("sale,S1,Ann,80,\n")
+    printed = ok("close 2027-01 --plan plan.csv")
+    import_rows("sale,S2,Ann,80,\n")
+    expect ok("close 2027-01 --plan plan.csv") == printed
+
+    write_file("plan.csv", "from,percent\n0,50\n")
+    expect run_command("b close 2027-01 --plan plan.csv")
+      == refusal("2027-01 was closed under another plan, and can't be changed")
+    expect report("2027-01", "statements") == ["Ann,1,80.00,4.00,0.00,0.00,4.00"]
+    expect ok("status") == "2027-01 closed\n2027-02 open, 1 complete import\n"
+  })
+}
+
+test "a close with the wrong month or a bad plan cuts nothing off" with scenarios {
+  with_book(() => {
+    month = each("2026-12", "2027-02")
+    expect run_command("b close {month} --plan plan.csv")
+      == refusal("{month} isn't a month of this book: the open month is 2027-01")
+    write_file("plan.csv", "from,percent\n")
+    expect run_command("b close 2027-01 --plan plan.csv") == refusal("plan.csv: there are no tiers")
+    expect ok("status") == "2027-01 open, 0 complete imports\n"
   })
 }

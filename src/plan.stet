@@ -2,7 +2,7 @@
 import csv
 import ./money { Money, Total }
 
-type FourPlaces = Decimal(4)
+pub type FourPlaces = Decimal(4)
 pub type Percent = FourPlaces where 0 <= it <= 100
 pub type Threshold = Money where it >= 0
 

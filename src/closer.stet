@@ -1,0 +1,81 @@
+// Closes a month: cuts it off, waits for its importers, and then calculates. Each step can be
+// repeated, so a close that was interrupted is finished by running it again.
+import io
+import time { YearMonth }
+import ./batches
+import ./book { Book }
+import ./closed
+import ./cutoff { Cut, Drained }
+import ./entries { Refund, Sale }
+import ./failures { NotYet, Refused, damaged }
+import ./ledger { Inconsistent, Ledger }
+import ./plan { Plan }
+import ./reports { Excluded }
+
+// Returns what to tell the user.
+pub fn run(book: Book, month: YearMonth, plan: Plan, wait: Duration) -> Text {
+  cut = cutoff.cut(book, month)
+  if not book.is_closed(month) {
+    drained = wait_for_importers(cut, wait)
+
+    // Another closer may have been ahead of this one.
+    if not book.is_closed(month) { calculate(book, drained, plan) }
+  }
+
+  book.sync()
+  folder = book.closed_folder(month)
+  if closed.seal(folder).plan != plan {
+    fail Refused { reason: "{month} was closed under another plan, and can't be changed" }
+  }
+
+  "{closed.summary(folder)}The reports are in {folder.display()}\n"
+}
+
+fn wait_for_importers(cut: Cut, wait: Duration) -> Drained {
+  if take cut.drain(0s) is some(drained) { return drained }
+  Log.line("commissions: {cut.month} is cut off, and waiting for those who are still working on it")
+  cut.drain(wait)
+    else fail NotYet { reason: "{cut.month} is still in use: see status, and run close again" }
+}
+
+fn calculate(book: Book, drained: Drained, plan: Plan) {
+  earlier = book.first.through(drained.month).filter(month => month < drained.month)
+  for month in earlier {
+    if not book.is_closed(month) {
+      fail NotYet { reason: "{drained.month} is cut off, but {month} has to be closed first" }
+    }
+  }
+
+  // A killed closer or importer may have left work that a power cut would still undo.
+  book.sync()
+  io.sync(drained.folder)
+
+  var sales = List<Sale>(), refunds = List<Refund>(), excluded = List<Excluded>()
+  if earlier.last() is some(previous) { refunds = closed.seal(book.closed_folder(previous)).held }
+  for batch in batches.list(drained.folder) {
+    match batch.receipt() {
+      some(:completed(checksum)) => batch.each_entry(checksum, entry => match entry {
+        :sale(sale) => sales.push(sale)
+        :refund(refund) => refunds.push(refund)
+      })
+      some(:rejected(reason)) => excluded.push(exclude(batch, reason))
+      none => excluded.push(exclude(batch, "the importer died"))
+    }
+  }
+
+  var ledger = Ledger.new(sales, refunds)
+  for month in earlier {
+    folder = book.closed_folder(month)
+    closed.each_posting(folder, posting => ledger.recall(posting)) catch Inconsistent(_) {
+      fail damaged(folder)
+    }
+  }
+
+  settled = ledger.settle(plan, drained.month)
+  sheets = reports.render(drained.month, settled, excluded)
+  closed.save(book.closed_folder(drained.month), plan, settled, sheets)
+}
+
+fn exclude(batch: batches.Batch, reason: Str) -> Excluded {
+  Excluded { batch: batch.number, progress: batch.progress(), reason }
+}
