@@ -1,7 +1,9 @@
 // These tests run the real main on a simulated machine.
+import sim
+import tasks
 import server/scenarios {
-  CommandResult, HostProcess, read_file, start_command, wait, check_all_or_nothing,
-  check_concurrent, run_command, write_file,
+  power_loss, remove_file, main_host, CommandResult, HostProcess, read_file, start_command, wait,
+  check_all_or_nothing, check_concurrent, run_command, write_file,
 }
 
 fn with_machine(scene: fn()) { scenarios.run(main, autostart: false, scene) }
@@ -166,5 +168,114 @@ test "a close with the wrong month or a bad plan cuts nothing off" with scenario
     write_file("plan.csv", "from,percent\n")
     expect run_command("b close 2027-01 --plan plan.csv") == refusal("plan.csv: there are no tiers")
     expect ok("status") == "2027-01 open, 0 complete imports\n"
+  })
+}
+
+fn sale_ids(month: Str) -> List<Text> { report(month, "sales").map(row => Text(row.cut(',').0)) }
+
+test "the closer waits for importers from before the cut, and for no others" with scenarios {
+  with_book(() => {
+    slow = start_import("slow", "sale,S1,Ann,10,\n")
+    doomed = start_import("doomed", "sale,S2,Ann,10,\n")
+    closer = start_command("b close 2027-01 --plan plan.csv")
+    wait(1s)
+
+    late = start_import("late", "sale,S3,Ann,10,\n")
+    expect ok("import -", "{header}sale,S1,Ann,10,\nsale,S4,Ann,10,\n").contains("of 2027-02")
+
+    slow.type_text("sale,S5,Ann,10,\n")
+    slow.close_input()
+    expect slow.wait_for_exit(1s) == 0
+    expect closer.wait_for_exit(1m) is none
+
+    doomed.signal(:kill)
+    expect closer.wait_for_exit(1s) == 0
+    expect sale_ids("2027-01") == ["S1", "S5"]
+    expect report("2027-01", "excluded") is [row]
+      and row.starts_with("2,doomed,1,the importer died,")
+
+    late.close_input()
+    close("2027-02")
+    expect sale_ids("2027-02") == ["S3", "S4"]
+  })
+}
+
+test "a stuck importer delays statements, but never a cut" with scenarios {
+  with_book(() => {
+    stuck = start_import("stuck", "sale,S1,Ann,10,\n")
+    expect run_command("b close 2027-01 --plan plan.csv --wait 5s").exit_code == 3
+    import_rows("sale,S1,Ann,10,\n")
+    expect run_command("b close 2027-02 --plan plan.csv") == CommandResult {
+      exit_code: 3,
+      stderr: "commissions: 2027-02 is cut off, but 2027-01 has to be closed first\n",
+    }
+
+    expect ok("import -", header).contains("of 2027-03")
+    stuck.close_input()
+    close("2027-01")
+    close("2027-02")
+    expect sale_ids("2027-01") == ["S1"] and sale_ids("2027-02").is_empty()
+  })
+}
+
+const one_sale = "kind,id,rep,amount\nsale,S1,Ann,10\n"
+
+// The sale has to be in the month that its importer named, and in no other.
+fn expect_counted_as_told(imported: CommandResult) {
+  expect imported.exit_code == 0
+  close("2027-02")
+  (told, other) = if imported.stdout.contains("2027-01") {
+    ("2027-01", "2027-02")
+  } else {
+    ("2027-02", "2027-01")
+  }
+
+  expect sale_ids(told) == ["S1"] and sale_ids(other).is_empty()
+  expect report("2027-01", "excluded").is_empty()
+}
+
+test "wherever an importer is when the cut comes, its sale counts once" with scenarios {
+  with_book(() => {
+    operation = each(1..=60)
+    (imported, closed) = sim.pause_at_file_operation(
+      operation,
+      5s,
+      () => run_command("b import -", one_sale),
+      _ => run_command("b close 2027-01 --plan plan.csv"),
+    )
+
+    if operation == 60 { expect closed is none }  // So no operation was left out.
+    if closed is some(ran) { expect ran.exit_code == 0 } else { close("2027-01") }
+    expect_counted_as_told(imported)
+  })
+}
+
+test "wherever a closer is paused, an importer doesn't wait for it" with scenarios {
+  set_time_limit(120s)
+  with_book(() => {
+    operation = each(1..=200)
+    (closed, imported) = sim.pause_at_file_operation(
+      operation,
+      5s,
+      () => run_command("b close 2027-01 --plan plan.csv"),
+      _ => {
+        began = Clock.monotonic()
+        ran = run_command("b import -", one_sale)
+        expect Clock.monotonic() - began < 1s
+        ran
+      },
+    )
+
+    if operation == 200 { expect imported is none }  // So no operation was left out.
+    expect closed.exit_code == 0
+    if imported is some(ran) { expect_counted_as_told(ran) }
+  })
+}
+
+test "two closers at once close one month, once" with scenarios {
+  with_book(() => {
+    import_rows("sale,S1,Ann,10,\n")
+    write_file("other.csv", "from,percent\n0,50\n")
+    check_concurrent("b close 2027-01 --plan plan.csv", "b close 2027-01 --plan other.csv")
   })
 }
