@@ -10,7 +10,7 @@ import ./plan { Plan }
 import ./records
 import ./reports
 
-pub data Seal { plan: Plan, held: List<Refund>, postings_checksum: Text }
+pub data Seal { plan: Plan, postings_checksum: Text, held_checksum: Text }
 Seal is Json { is_saved = true }
 
 pub fn save(folder: Path, plan: Plan, settled: Settlement, sheets: [(Text, Text)]) {
@@ -20,13 +20,16 @@ pub fn save(folder: Path, plan: Plan, settled: Settlement, sheets: [(Text, Text)
   file_trees.save_tree_with(folder, options, (edit tree) => {
     for (name, text) in sheets { tree.add_file(name, fill: add => add(text)) }
 
-    var encoder = records.Encoder.new()
+    var postings = records.Encoder.new(), held = records.Encoder.new()
     tree.add_file("postings.jsonl", fill: add => settled.each_posting(posting => {
-      encoder.add(posting)
-      add(encoder.take_lines())
+      postings.add(posting)
+      add(postings.take_lines())
     }))
 
-    seal = Seal { plan, held: settled.held, postings_checksum: encoder.checksum() }
+    for refund in settled.held { held.add(refund) }
+    tree.add_file("held.jsonl", fill: add => add(held.take_lines()))
+
+    seal = Seal { plan, postings_checksum: postings.checksum(), held_checksum: held.checksum() }
     tree.add_file("seal.json", fill: add => add(json.encode(seal)))
   })
 }
@@ -37,4 +40,14 @@ pub fn summary(folder: Path) -> Text { io.read_text("{folder}/{reports.summary_n
 
 pub fn each_posting<E>(folder: Path, visit: fn(Posting) fails E) {
   records.read_checked<Posting>("{folder}/postings.jsonl", seal(folder).postings_checksum, visit)
+}
+
+pub fn held_refunds(folder: Path) -> List<Refund> {
+  var held = List<Refund>()
+  records.read_checked<Refund>(
+    "{folder}/held.jsonl",
+    seal(folder).held_checksum,
+    refund => held.push(refund),
+  )
+  held
 }

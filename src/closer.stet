@@ -51,7 +51,10 @@ fn calculate(book: Book, drained: Drained, plan: Plan) {
   io.sync(drained.folder)
 
   var sales = List<Sale>(), refunds = List<Refund>(), excluded = List<Excluded>()
-  if earlier.last() is some(previous) { refunds = closed.seal(book.closed_folder(previous)).held }
+  if earlier.last() is some(previous) {
+    refunds = closed.held_refunds(book.closed_folder(previous))
+  }
+
   for batch in batches.list(drained.folder) {
     match batch.receipt() {
       some(:completed(checksum)) => batch.each_entry(checksum, entry => match entry {

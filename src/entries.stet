@@ -1,8 +1,10 @@
 // The sales and refunds that importers bring.
+import json { Json }
 import ./money { Amount }
 
 // Sales and refunds each have their own ids, so a refund may have the same id as a sale.
 pub data Sale { id: Text, rep: Text, amount: Amount }
 pub data Refund { id: Text, sale: Text, amount: Amount }
+Refund is Json { is_saved = true }
 
 pub type Entry = sale(Sale) | refund(Refund)

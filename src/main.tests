@@ -279,3 +279,93 @@ test "two closers at once close one month, once" with scenarios {
     check_concurrent("b close 2027-01 --plan plan.csv", "b close 2027-01 --plan other.csv")
   })
 }
+
+fn saved_reports(month: Str) -> List<Text?> {
+  ["statements", "sales", "adjustments", "excluded"].map(
+    name => read_file("b/{month}-closed/{name}.csv")
+  )
+}
+
+test "whatever fails during imports and a close, no sale is lost, split or counted twice"
+    with scenarios {
+  set_time_limit(300s)
+  with_book(() => {
+    import_rows("sale,S1,Ann,10,\n")
+    (first, second, closed) = simulate(
+      () => tasks.all(
+        () => run_command(
+          "b import -",
+          "{header}sale,S1,Ann,10,\nsale,S2,Ann,10,\nsale,S3,Ann,10,\n",
+        ),
+        () => run_command("b import -", "{header}sale,S4,Bo,10,\n"),
+        () => run_command("b close 2027-01 --plan plan.csv"),
+      )
+    )
+
+    published = saved_reports("2027-01")
+    power_loss()
+    close("2027-01")
+    if closed.exit_code == 0 { expect saved_reports("2027-01") == published }
+    close("2027-02")
+
+    counted = sale_ids("2027-01") + sale_ids("2027-02")
+    expect sale_ids("2027-01").has("S1") and Set.of(counted).size == counted.size
+    expect counted.has("S2") == counted.has("S3")
+    if first.exit_code == 0 { expect counted.has("S2") }
+    if second.exit_code == 0 { expect counted.has("S4") }
+  })
+}
+
+test "whatever fails during a close, running it again gives the same reports" with scenarios {
+  set_time_limit(300s)
+  with_book(() => {
+    import_rows("sale,S1,Ann,80,\n")
+    close("2027-01")
+    import_rows("sale,S1,Ann,80,\nsale,S2,Ann,120,\nrefund,R1,,20,S1\n")
+    january = saved_reports("2027-01")
+
+    _ = simulate(() => run_command("b close 2027-02 --plan plan.csv"))
+    seen = read_file("b/2027-02-closed/statements.csv")
+    close("2027-02")
+    power_loss()
+
+    expect report("2027-02", "statements") == ["Ann,1,120.00,7.00,20.00,1.00,6.00"]
+    expect seen is none or seen == read_file("b/2027-02-closed/statements.csv")
+    expect saved_reports("2027-01") == january
+    expect ok("status") == "2027-01 closed\n2027-02 closed\n2027-03 open, 0 complete imports\n"
+  })
+}
+
+test "an import that follows a killed closer survives a power cut" with scenarios {
+  with_book(() => {
+    _ = simulate(only: [:crash], () => run_command("b close 2027-01 --plan plan.csv"))
+    imported = run_command("b import -", one_sale)
+    power_loss()
+    close("2027-01")
+    expect_counted_as_told(imported)
+  })
+}
+
+test "damage stops a close, and doesn't change what anyone is paid" with scenarios {
+  (path, was, now) = each(
+    ("b/2027-02-imports/000001.jsonl", "20.00", "90.00"),
+    ("b/2027-02-imports/000001.receipt", "completed", "complete"),
+    ("b/2027-01-closed/postings.jsonl", "S1", "S7"),
+    ("b/2027-01-closed/seal.json", "held", "hold"),
+    ("b/2027-01-closed/held.jsonl", "30.00", "10.00"),
+  )
+
+  with_book(() => {
+    import_rows("sale,S1,Ann,80,\nrefund,R1,,30,S2\n")
+    close("2027-01")
+    import_rows("sale,S1,Ann,80,\nsale,S2,Ann,20,\n")
+    intact = read_file(path) else panic("it was saved")
+
+    write_file(path, intact.replace(was, now))
+    expect run_command("b close 2027-02 --plan plan.csv") == refusal("{path} is damaged")
+
+    write_file(path, intact)
+    close("2027-02")
+    expect report("2027-02", "statements") == ["Ann,1,20.00,1.00,20.00,1.00,0.00"]
+  })
+}
