@@ -33,7 +33,7 @@ pub fn run(book: Book, month: YearMonth, plan: Plan, wait: Duration) -> Text {
 
 fn wait_for_importers(cut: Cut, wait: Duration) -> Drained {
   if take cut.drain(0s) is some(drained) { return drained }
-  Log.line("commissions: {cut.month} is cut off, and waiting for those who are still working on it")
+  Log.line("commissions: {cut.month} is cut off, and is waiting for an importer or another close")
   cut.drain(wait)
     else fail NotYet { reason: "{cut.month} is still in use: see status, and run close again" }
 }

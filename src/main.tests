@@ -273,6 +273,7 @@ test "wherever a closer is paused, an importer doesn't wait for it" with scenari
 }
 
 test "two closers at once close one month, once" with scenarios {
+  set_time_limit(120s)
   with_book(() => {
     import_rows("sale,S1,Ann,10,\n")
     write_file("other.csv", "from,percent\n0,50\n")
