@@ -93,6 +93,14 @@ test "an import that is wrong or cut short is excluded" with scenarios {
   })
 }
 
+test "an import's name can't put control characters in a report" with scenarios {
+  with_book(() => {
+    _ = run_command("b import - --name 'a\u{1b}b'")
+    close("2027-01")
+    expect report("2027-01", "excluded")[0].starts_with("1,a\u{fffd}b,0,the input is empty,")
+  })
+}
+
 test "status tells a running importer from a dead one" with scenarios {
   with_book(() => {
     _ = ok("import -", header)

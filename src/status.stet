@@ -1,5 +1,4 @@
 // Shows where each month stands. It changes nothing, and holds nobody up.
-import printf
 import ./batches { Batch, Progress }
 import ./book { Book }
 
@@ -17,7 +16,7 @@ pub fn report(book: Book) -> Text {
     state = if month == open { "open" } else { "cut off" }
     complete = (all.size - incomplete.size).with_noun("complete import", "complete imports")
     report.add("{month} {state}, {complete}\n")
-    for line in incomplete { report.add("  {printf.replace_control_chars(line)}\n") }
+    for line in incomplete { report.add("  {line}\n") }
   }
 
   report
