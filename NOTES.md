@@ -21,3 +21,27 @@ SPEC.md is silent on these. Each says what the program does until the owner deci
    before the cut.
 5. A sale's refunds, all together, take back no more commission than the sale earned.
 6. A rep's commission is what the plan's tiers give for that month's sales, to the cent.
+
+## Other rules
+- A row's month is the one that was open when its import began. Dates play no part, and a month may
+  be closed on any day.
+- If an id arrives again with other details, the first stands: the earliest month, then the batch
+  that began first. To correct a sale, refund it and import it under a new id.
+- Sales and refunds have separate ids. Ids and reps are compared exactly, after trimming spaces.
+- One bad row excludes its whole import. So does a last line with no line ending, since its amount
+  may have been cut short.
+- Column names may be in any order and case, and unknown columns are ignored.
+- There is one currency. Amounts are above zero and in whole cents, and rates are 0 to 100 percent.
+- A rep's commission is rounded once a month, with half a cent going up.
+- A refund is charged to its sale's rep, in proportion to the amount refunded, and rounded down. Any
+  part beyond what is left of the sale takes back nothing.
+- A refund in the month of its sale is an adjustment like any other. One whose sale never arrives
+  is held for ever.
+- A month's plan is the one given to the close that calculates it. Closing it again with another
+  plan is refused.
+- A month can be cut off while an earlier one is still waiting, but months are calculated in order.
+- An import that reports that it "may not count" failed while saving its receipt. It counts whole or
+  not at all, and should be sent again.
+- A close stops at a completed batch that is damaged. Restore the batch, or remove its receipt to
+  exclude it and import it again.
+- In reports, a name or an id that a spreadsheet would run as a formula gets a `'` in front.
