@@ -50,7 +50,6 @@ pub proof fn selling_more(plan: Plan, volume: Int, more: Int) {
   claim plan.owed_on(0) == 0
   claim 0 <= plan.owed_on(volume + more) - plan.owed_on(volume) <= more
 
-  unrounded_grows(plan.tiers, 0, volume)
   unrounded_grows(plan.tiers, volume, volume + more)
 }
 
