@@ -52,8 +52,7 @@ These are about one month's calculation, given the rows and the earlier months t
 - Each refund's id is applied or held exactly once, unless an earlier month applied it.
 - A rep's commission is the tiers' formula on their counted sales, and what those sales earned adds
   up to it. No sale earns less than nothing or more than its amount.
-- A sale's refunds, with those of earlier months, take back no more than it earned, and take back
-  just that once it's fully refunded.
+- A sale's refunds, with those of earlier months, take back no more than it earned.
 
 These are about the order of system calls.
 - An importer asks for the month's lock as shared and without waiting, and sees that the month is
@@ -66,6 +65,7 @@ These are about the order of system calls.
 - That those calls add up to a clean cut. Simulations pause an importer and a closer at each file
   operation, and add kills, power cuts and disk failures. The scripts in test/ race real processes.
 - That partial imports are left out and listed, and that a closed month's reports don't change.
+- That a refund's share reaches the right rep, and that a full refund takes back all that was earned.
 - Reading CSV, finding an id in earlier months, carrying held refunds, and writing the reports.
 
 Checksums on completed batches, and on what closed months pass on, are checked at run time. A

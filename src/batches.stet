@@ -112,6 +112,7 @@ pub fn Writer.flush(edit self) { @file.add(@encoder.take_lines()) }
 
 pub fn Writer.complete(take self) {
   claim before io.save(_, _, _) { io.File.sync returned _ }
+  claim before io.File.add(_, _) { not io.File.sync called }
 
   @flush()
   @file.sync()
