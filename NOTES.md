@@ -44,4 +44,6 @@ SPEC.md is silent on these. Each says what the program does until the owner deci
   not at all, and should be sent again.
 - A close stops at a completed batch that is damaged. Restore the batch, or remove its receipt to
   exclude it and import it again.
+- A close stops at a batch that is missing, since it may have been completed. Restore it, or exclude
+  it by leaving an empty `.jsonl` file with its number and no receipt.
 - In reports, a name or an id that a spreadsheet would run as a formula gets a `'` in front.

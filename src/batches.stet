@@ -19,19 +19,25 @@ Receipt is Json { is_saved = true }
 
 pub data Batch { folder: Path, number: Int }
 
-fn Batch.rows_path(self) -> Path { "{@folder}/{@number.zero_pad(6)}.jsonl" }
+pub fn Batch.rows_path(self) -> Path { "{@folder}/{@number.zero_pad(6)}.jsonl" }
 fn Batch.receipt_path(self) -> Path { "{@folder}/{@number.zero_pad(6)}.receipt" }
 
-// Returns a month's batches in the order that they began.
+// Returns a month's batches in the order that they began. No number is ever skipped, so this
+// includes those whose files have been lost.
 pub fn list(folder: Path) -> List<Batch> {
-  var numbers = io.list_names(folder).filter_map(name => {
-    (name.strip_suffix(".jsonl") else name.strip_suffix(".receipt"))?.to_int()
-  })
-
-  numbers.sort()
-  numbers.dedup()
-  numbers.map(number => Batch { folder, number })
+  List.filled_by(last_number(folder), at => Batch { folder, number: at + 1 })
 }
+
+fn last_number(folder: Path) -> Size {
+  io.list_names(folder).filter_map(name => number_in(name)).max() else 0
+}
+
+fn number_in(name: Str) -> Size? {
+  digits = try (name.strip_suffix(".jsonl") else name.strip_suffix(".receipt"))
+  Size.of(try digits.to_int())
+}
+
+pub fn Batch.is_lost(self) -> Bool { not io.exists(@rows_path()) }
 
 pub fn Batch.receipt(self) -> Receipt? {
   records.read_one<Receipt>(@receipt_path()) catch io.Error { reason: :missing, .. } { return none }
@@ -88,8 +94,9 @@ pub fn begin(take pin: Pin, source: Str) -> Writer {
 
 // Importers race for a number by creating its file, and the loser tries the next.
 fn create_next(folder: Path) -> (Batch, io.File) {
-  var number = list(folder).last()?.number else 0
+  var number = last_number(folder)
   loop {
+    io.sync(folder)  // Otherwise a power cut could keep this number and lose the one before.
     number += 1
     batch = Batch { folder, number }
     file = io.create_new(

@@ -7,7 +7,7 @@ import ./book { Book }
 import ./closed
 import ./cutoff { Cut, Drained }
 import ./entries { Refund, Sale }
-import ./failures { NotYet, Refused, damaged }
+import ./failures { NotYet, Refused, damaged, lost }
 import ./ledger { Inconsistent, Ledger }
 import ./plan { Plan }
 import ./reports { Excluded }
@@ -56,6 +56,7 @@ fn calculate(book: Book, drained: Drained, plan: Plan) {
   }
 
   for batch in batches.list(drained.folder) {
+    if batch.is_lost() { fail lost(batch.rows_path()) }
     match batch.receipt() {
       some(:completed(checksum)) => batch.each_entry(checksum, entry => match entry {
         :sale(sale) => sales.push(sale)

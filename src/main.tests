@@ -378,3 +378,66 @@ test "damage stops a close, and doesn't change what anyone is paid" with scenari
     expect report("2027-02", "statements") == ["Ann,1,20.00,1.00,20.00,1.00,0.00"]
   })
 }
+
+// Removes every file and folder whose path begins with `prefix`, and returns the files.
+fn lose(prefix: Str) -> List<(Text, List<u8>)> {
+  main_host().edit_disk((edit disk) => {
+    gone = disk.files.keys()
+      .filter(path => path.starts_with(prefix))
+      .map(path => (path, disk.files[path]))
+    disk.files.retain((path, _) => not path.starts_with(prefix))
+    disk.folders.retain((path, _) => not path.starts_with(prefix))
+    gone
+  })
+}
+
+fn restore(files: [(Text, List<u8>)]) {
+  for (path, contents) in files { write_file(path, contents) }
+}
+
+fn try_close(month: Str) -> CommandResult { run_command("b close {month} --plan plan.csv") }
+
+test "a lost batch stops the close until it's restored" with scenarios {
+  number = each(1, 2)
+  files = each("", ".jsonl")
+  with_book(() => {
+    for id in 1..=3 { import_rows("sale,S{id},Ann,10,\n") }
+    batch = "b/2027-01-imports/00000{number}"
+    backup = lose(batch + files)
+    expect ok("status") == "2027-01 open, 2 complete imports\n  batch {number}: missing\n"
+    expect try_close("2027-01") == refusal("{batch}.jsonl is missing: restore it")
+
+    restore(backup)
+    close("2027-01")
+    expect sale_ids("2027-01") == ["S1", "S2", "S3"]
+  })
+}
+
+test "an empty file in a lost batch's place has it listed as excluded" with scenarios {
+  with_book(() => {
+    for id in 1..=3 { import_rows("sale,S{id},Ann,10,\n") }
+    _ = lose("b/2027-01-imports/000002")
+    write_file("b/2027-01-imports/000002.jsonl", "")
+    close("2027-01")
+    expect sale_ids("2027-01") == ["S1", "S3"]
+    expect report("2027-01", "excluded") == ["2,,0,the importer died,"]
+  })
+}
+
+test "importers that race into a power cut leave nothing that looks like a lost batch"
+    with scenarios {
+  set_time_limit(300s)
+  with_book(() => {
+    _ = simulate(
+      () => tasks.all(
+        () => run_command("b import -", one_sale),
+        () => run_command("b import -", one_sale),
+      )
+    )
+
+    power_loss()
+    _ = ok("import -", one_sale)
+    close("2027-01")
+    expect sale_ids("2027-01") == ["S1"]
+  })
+}
