@@ -2,9 +2,14 @@
 //
 //   000001.jsonl     who began it, and then its rows
 //   000001.receipt   how it ended. This is saved last, so an importer that died has none.
+//
+// It also leaves an empty file with its number in the month's register, which is another folder. So
+// even the last batch, or all of them, can't be lost unnoticed.
 import io
 import json { Json }
+import time { YearMonth }
 import unix { Process }
+import ./book { Book }
 import ./cutoff { Pin }
 import ./entries { Entry }
 import ./records
@@ -24,17 +29,20 @@ fn Batch.receipt_path(self) -> Path { "{@folder}/{@number.zero_pad(6)}.receipt" 
 
 // Returns a month's batches in the order that they began. No number is ever skipped, so this
 // includes those whose files have been lost.
-pub fn list(folder: Path) -> List<Batch> {
-  List.filled_by(last_number(folder), at => Batch { folder, number: at + 1 })
+pub fn list(book: Book, month: YearMonth) -> List<Batch> {
+  folder = book.imports_folder(month)
+  List.filled_by(last_number(book, month), at => Batch { folder, number: at + 1 })
 }
 
-fn last_number(folder: Path) -> Size {
-  io.list_names(folder).filter_map(name => number_in(name)).max() else 0
-}
+fn last_number(book: Book, month: YearMonth) -> Size {
+  present = io.list_names(book.imports_folder(month)).filter_map(name => {
+    Text(try (name.strip_suffix(".jsonl") else name.strip_suffix(".receipt")))
+  })
 
-fn number_in(name: Str) -> Size? {
-  digits = try (name.strip_suffix(".jsonl") else name.strip_suffix(".receipt"))
-  Size.of(try digits.to_int())
+  // A month has no register until its first import.
+  register = book.register_folder(month)
+  registered = io.list_names(register) catch io.Error { reason: :missing, .. } { [] }
+  (present + registered).filter_map(digits => Size.of(try digits.to_int())).max() else 0
 }
 
 pub fn Batch.is_lost(self) -> Bool { not io.exists(@rows_path()) }
@@ -81,10 +89,11 @@ pub unique type Writer {
   encoder: records.Encoder,
 }
 
-pub fn begin(take pin: Pin, source: Str) -> Writer {
-  (batch, file) = create_next(pin.folder)
+pub fn begin(book: Book, take pin: Pin, source: Str) -> Writer {
+  (batch, file) = create_next(pin.folder, last_number(book, pin.month))
   file.lock(wait: 0s)
   io.sync(pin.folder)  // Otherwise a power cut could keep the receipt and lose the rows.
+  enter_in_register(book.register_folder(pin.month), batch.number)
 
   var writer = Writer { pin, batch, file, encoder: records.Encoder.new() }
   writer.encoder.add(Line.start(Start { source, at: Clock.now(), pid: Process.pid() }))
@@ -93,8 +102,8 @@ pub fn begin(take pin: Pin, source: Str) -> Writer {
 }
 
 // Importers race for a number by creating its file, and the loser tries the next.
-fn create_next(folder: Path) -> (Batch, io.File) {
-  var number = last_number(folder)
+fn create_next(folder: Path, last: Int) -> (Batch, io.File) {
+  var number = last
   loop {
     io.sync(folder)  // Otherwise a power cut could keep this number and lose the one before.
     number += 1
@@ -108,6 +117,11 @@ fn create_next(folder: Path) -> (Batch, io.File) {
 
     return (batch, file)
   }
+}
+
+fn enter_in_register(register: Path, number: Int) {
+  io.make_folders(register)
+  _ = io.open_to_write("{register}/{number.zero_pad(6)}")
 }
 
 pub fn Writer.add(edit self, entry: Entry) {

@@ -9,14 +9,13 @@ const january = YearMonth { year: 2027, month: 1 }
 test "a power cut leaves no gap in the numbers" {
   book.create("b", january)
   opened = book.open("b")
-  folder = opened.imports_folder(january)
   pin = cutoff.pin_open_month(opened)
-  _ = create_next(folder)  // This importer gets no further.
+  _ = create_next(pin.folder, 0)  // This importer gets no further.
 
   changes = each(0..=12)
   Disk.power_loss_after = changes
   Process.pid.answer_next(7)
-  _ = begin(pin, "second") catch _ { expect changes < 12 }  // So no change was left out.
+  _ = begin(opened, pin, "second") catch _ { expect changes < 12 }  // So no change was left out.
   Disk.restart(each(0..16))
-  expect not list(folder).any(batch => batch.is_lost())
+  expect not list(opened, january).any(batch => batch.is_lost())
 }

@@ -1,9 +1,10 @@
 // The folder that holds every month:
 //
-//   book.json          names the first month
-//   2027-01-imports/   the batches that pinned January
-//   2027-01-closed/    January's reports, once it is closed
-//   2027-02-imports/   the latest of these is the open month
+//   book.json           names the first month
+//   2027-01-imports/    the batches that pinned January
+//   2027-01-register/   their numbers
+//   2027-01-closed/     January's reports, once it is closed
+//   2027-02-imports/    the latest of these is the open month
 import io
 import json { Json }
 import time { YearMonth }
@@ -46,6 +47,8 @@ fn not_a_book(root: Path) -> Refused {
 
 pub fn Book.imports_folder(self, month: YearMonth) -> Path { "{@root}/{month}-imports" }
 
+pub fn Book.register_folder(self, month: YearMonth) -> Path { "{@root}/{month}-register" }
+
 pub fn Book.closed_folder(self, month: YearMonth) -> Path { "{@root}/{month}-closed" }
 
 pub fn Book.is_closed(self, month: YearMonth) -> Bool { io.exists(@closed_folder(month)) }
@@ -53,7 +56,7 @@ pub fn Book.is_closed(self, month: YearMonth) -> Bool { io.exists(@closed_folder
 // The month that a new import goes into.
 pub fn Book.open_month(self) -> YearMonth { @latest_month() else fail not_a_book(@root) }
 
-// Closed months are looked at too, so that one can't reopen if the folder after it is lost.
+// It looks at more than the imports, so that a month can't reopen if the folder after it is lost.
 fn Book.latest_month(self) -> YearMonth? {
   io.list_names(@root)
     .filter_map(name => {
@@ -61,7 +64,7 @@ fn Book.latest_month(self) -> YearMonth? {
         return YearMonth.parse(closed)?.plus_months(1)
       }
 
-      YearMonth.parse(try name.strip_suffix("-imports"))
+      YearMonth.parse(try (name.strip_suffix("-imports") else name.strip_suffix("-register")))
     })
     .max()
 }

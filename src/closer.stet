@@ -55,7 +55,7 @@ fn calculate(book: Book, drained: Drained, plan: Plan) {
     refunds = closed.held_refunds(book.closed_folder(previous))
   }
 
-  for batch in batches.list(drained.folder) {
+  for batch in batches.list(book, drained.month) {
     if batch.is_lost() { fail lost(batch.rows_path()) }
     match batch.receipt() {
       some(:completed(checksum)) => batch.each_entry(checksum, entry => match entry {

@@ -11,7 +11,7 @@ import ./feed { Feed, InvalidFeed }
 pub fn run(book: Book, source: Str, take input: io.Reader, expected_rows: Size?) -> Text {
   pin = cutoff.pin_open_month(book)
   month = pin.month
-  var writer = batches.begin(pin, printf.replace_control_chars(source))
+  var writer = batches.begin(book, pin, printf.replace_control_chars(source))
   name = "batch {writer.batch.number} of {month}"
   copy_rows(input, expected_rows, edit writer) catch e {
     reason = match e {

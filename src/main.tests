@@ -398,7 +398,7 @@ fn restore(files: [(Text, List<u8>)]) {
 fn try_close(month: Str) -> CommandResult { run_command("b close {month} --plan plan.csv") }
 
 test "a lost batch stops the close until it's restored" with scenarios {
-  number = each(1, 2)
+  number = each(1, 2, 3)
   files = each("", ".jsonl")
   with_book(() => {
     for id in 1..=3 { import_rows("sale,S{id},Ann,10,\n") }
@@ -410,6 +410,42 @@ test "a lost batch stops the close until it's restored" with scenarios {
     restore(backup)
     close("2027-01")
     expect sale_ids("2027-01") == ["S1", "S2", "S3"]
+  })
+}
+
+test "a lost batch's number isn't given to the next import" with scenarios {
+  with_book(() => {
+    import_rows("sale,S1,Ann,10,\n")
+    _ = lose("b/2027-01-imports/000001")
+    expect ok("import -", header).starts_with("batch 2 ")
+    expect try_close("2027-01") == refusal("b/2027-01-imports/000001.jsonl is missing: restore it")
+  })
+}
+
+test "a hole in the numbers is noticed in a month that has no register" with scenarios {
+  with_book(() => {
+    for id in 1..=3 { import_rows("sale,S{id},Ann,10,\n") }
+    _ = lose("b/2027-01-register")
+    _ = lose("b/2027-01-imports/000002")
+    expect try_close("2027-01") == refusal("b/2027-01-imports/000002.jsonl is missing: restore it")
+  })
+}
+
+test "losing all of the open month's imports doesn't reopen the month before" with scenarios {
+  with_book(() => {
+    stuck = start_import("stuck", "sale,S1,Ann,10,\n")
+    expect run_command("b close 2027-01 --plan plan.csv --wait 1s").exit_code == 3
+    import_rows("sale,S2,Ann,10,\n")
+    backup = lose("b/2027-02-imports")
+    gone = refusal("b/2027-02-imports/: no such file or folder")
+    expect run_command("b import -", one_sale) == gone
+
+    stuck.close_input()
+    close("2027-01")
+    expect try_close("2027-02") == gone
+    restore(backup)
+    close("2027-02")
+    expect sale_ids("2027-02") == ["S2"]
   })
 }
 

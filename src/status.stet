@@ -11,7 +11,7 @@ pub fn report(book: Book) -> Text {
       continue
     }
 
-    all = batches.list(book.imports_folder(month))
+    all = batches.list(book, month)
     incomplete = all.filter_map(batch => describe_incomplete(batch))
     state = if month == open { "open" } else { "cut off" }
     complete = (all.size - incomplete.size).with_noun("complete import", "complete imports")
