@@ -53,6 +53,16 @@ pub fn Book.closed_folder(self, month: YearMonth) -> Path { "{@root}/{month}-clo
 
 pub fn Book.is_closed(self, month: YearMonth) -> Bool { io.exists(@closed_folder(month)) }
 
+// Whether a month was closed, and its folder is gone. Months close in order, so a later one shows
+// it.
+pub fn Book.is_lost(self, month: YearMonth) -> Bool {
+  // The listing comes first, so that a month which is closed meanwhile isn't called lost.
+  io.list_names(@root).any(name => closed_month_in(name) is some(closed) and closed >= month)
+    and not @is_closed(month)
+}
+
+fn closed_month_in(name: Str) -> YearMonth? { YearMonth.parse(try name.strip_suffix("-closed")) }
+
 // The month that a new import goes into.
 pub fn Book.open_month(self) -> YearMonth { @latest_month() else fail not_a_book(@root) }
 
@@ -60,10 +70,7 @@ pub fn Book.open_month(self) -> YearMonth { @latest_month() else fail not_a_book
 fn Book.latest_month(self) -> YearMonth? {
   io.list_names(@root)
     .filter_map(name => {
-      if name.strip_suffix("-closed") is some(closed) {
-        return YearMonth.parse(closed)?.plus_months(1)
-      }
-
+      if closed_month_in(name) is some(closed) { return closed.plus_months(1) }
       YearMonth.parse(try (name.strip_suffix("-imports") else name.strip_suffix("-register")))
     })
     .max()

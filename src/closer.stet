@@ -40,8 +40,10 @@ fn wait_for_importers(cut: Cut, wait: Duration) -> Drained {
 
 fn calculate(book: Book, drained: Drained, plan: Plan) {
   earlier = book.first.through(drained.month).filter(month => month < drained.month)
+  if book.is_lost(drained.month) { fail lost(book.closed_folder(drained.month)) }
   for month in earlier {
     if not book.is_closed(month) {
+      if book.is_lost(month) { fail lost(book.closed_folder(month)) }
       fail NotYet { reason: "{drained.month} is cut off, but {month} has to be closed first" }
     }
   }

@@ -477,3 +477,31 @@ test "importers that race into a power cut leave nothing that looks like a lost 
     expect sale_ids("2027-01") == ["S1"]
   })
 }
+
+// Closes January on the sales and the plan in README.md, and imports its refund into February.
+fn with_readme_book(scene: fn()) {
+  with_book(() => {
+    write_file("plan.csv", "from,percent\n0,5\n10000,7.5\n")
+    write_file("other.csv", "from,percent\n0,1\n")
+    import_rows("sale,S1,Ann,8000,\nsale,S2,Ann,4000,\n")
+    close("2027-01")
+    import_rows("refund,R1,,1000,S2\n")
+    scene()
+  })
+}
+
+test "a lost month isn't calculated again once a later one has been closed" with scenarios {
+  with_readme_book(() => {
+    close("2027-02")
+    backup = lose("b/2027-01-closed")
+    expect ok("status").starts_with("2027-01 closed, but its reports are missing\n2027-02 closed\n")
+
+    gone = refusal("b/2027-01-closed is missing: restore it")
+    expect run_command("b close 2027-01 --plan other.csv") == gone
+    expect try_close("2027-03") == gone
+
+    restore(backup)
+    close("2027-03")
+    expect report("2027-01", "statements") == ["Ann,2,12000.00,650.00,0.00,0.00,650.00"]
+  })
+}

@@ -11,6 +11,11 @@ pub fn report(book: Book) -> Text {
       continue
     }
 
+    if book.is_lost(month) {
+      report.add("{month} closed, but its reports are missing\n")
+      continue
+    }
+
     all = batches.list(book, month)
     incomplete = all.filter_map(batch => describe_incomplete(batch))
     state = if month == open { "open" } else { "cut off" }
