@@ -37,8 +37,11 @@ SPEC.md is silent on these. Each says what the program does until the owner deci
   part beyond what is left of the sale takes back nothing.
 - A refund in the month of its sale is an adjustment like any other. One whose sale never arrives
   is held for ever.
-- A month's plan is the one given to the close that calculates it. Closing it again with another
-  plan is refused.
+- A month's plan is the one given to the close that seals it, even if that close is then interrupted
+  before its reports appear. Closing it again with another plan is refused.
+- A close stops if an earlier month's closed folder is missing, or doesn't match its seal.
+- A month that was closed before seals were kept outside its folder can't be made again. Its loss is
+  only noticed once a later month has been closed.
 - A month can be cut off while an earlier one is still waiting, but months are calculated in order.
 - An import that reports that it "may not count" failed while saving its receipt. It counts whole or
   not at all, and should be sent again.

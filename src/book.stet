@@ -4,6 +4,7 @@
 //   2027-01-imports/    the batches that pinned January
 //   2027-01-register/   their numbers
 //   2027-01-closed/     January's reports, once it is closed
+//   2027-01-seal.json   what that folder has to hold
 //   2027-02-imports/    the latest of these is the open month
 import io
 import json { Json }
@@ -51,17 +52,22 @@ pub fn Book.register_folder(self, month: YearMonth) -> Path { "{@root}/{month}-r
 
 pub fn Book.closed_folder(self, month: YearMonth) -> Path { "{@root}/{month}-closed" }
 
+pub fn Book.seal_path(self, month: YearMonth) -> Path { "{@root}/{month}-seal.json" }
+
+pub fn Book.is_sealed(self, month: YearMonth) -> Bool { io.exists(@seal_path(month)) }
+
 pub fn Book.is_closed(self, month: YearMonth) -> Bool { io.exists(@closed_folder(month)) }
 
-// Whether a month was closed, and its folder is gone. Months close in order, so a later one shows
-// it.
+// Whether a month has no closed folder, though it or a later one has been sealed or closed.
 pub fn Book.is_lost(self, month: YearMonth) -> Bool {
   // The listing comes first, so that a month which is closed meanwhile isn't called lost.
   io.list_names(@root).any(name => closed_month_in(name) is some(closed) and closed >= month)
     and not @is_closed(month)
 }
 
-fn closed_month_in(name: Str) -> YearMonth? { YearMonth.parse(try name.strip_suffix("-closed")) }
+fn closed_month_in(name: Str) -> YearMonth? {
+  YearMonth.parse(try (name.strip_suffix("-closed") else name.strip_suffix("-seal.json")))
+}
 
 // The month that a new import goes into.
 pub fn Book.open_month(self) -> YearMonth { @latest_month() else fail not_a_book(@root) }

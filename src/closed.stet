@@ -1,23 +1,35 @@
 // A closed month's folder. It appears whole or not at all, and nothing replaces it. Beside the
 // reports it has what later closes read, so they never depend on an old month's batches.
+//
+// Its seal is also kept outside it, and is saved there before the folder appears. So if the folder
+// is lost, it can only be made again with the same contents.
 import file_trees
 import io
 import json { Json }
 import system
+import time { YearMonth }
+import ./book { Book }
 import ./entries { Refund }
+import ./failures { Refused, lost }
 import ./ledger { Posting, Settlement }
 import ./plan { Plan }
 import ./records
 import ./reports
 
-pub data Seal { plan: Plan, postings_checksum: Text, held_checksum: Text }
+pub data Seal {
+  plan: Plan,
+  postings_checksum: Text,
+  held_checksum: Text,
+  report_checksums: Map<Text, Text> = Map(),  // Earlier versions saved none.
+}
+
 Seal is Json { is_saved = true }
 
-pub fn save(folder: Path, plan: Plan, settled: Settlement, sheets: [(Text, Text)]) {
+pub fn save(book: Book, month: YearMonth, plan: Plan, settled: Settlement, sheets: [(Text, Text)]) {
   claim before file_trees.save_tree_with(_, options, _) { not options.replace_target }
 
   options = system.TreeOptions { max_total_bytes: system.no_limit, mode: 0o666 }
-  file_trees.save_tree_with(folder, options, (edit tree) => {
+  file_trees.save_tree_with(book.closed_folder(month), options, (edit tree) => {
     for (name, text) in sheets { tree.add_file(name, fill: add => add(text)) }
 
     var postings = records.Encoder.new(), held = records.Encoder.new()
@@ -29,24 +41,68 @@ pub fn save(folder: Path, plan: Plan, settled: Settlement, sheets: [(Text, Text)
     for refund in settled.held { held.add(refund) }
     tree.add_file("held.jsonl", fill: add => add(held.take_lines()))
 
-    seal = Seal { plan, postings_checksum: postings.checksum(), held_checksum: held.checksum() }
+    seal = Seal {
+      plan,
+      postings_checksum: postings.checksum(),
+      held_checksum: held.checksum(),
+      report_checksums: Map.of(sheets, ((name, text)) => (name, records.checksum_of(text))),
+    }
+
     tree.add_file("seal.json", fill: add => add(json.encode(seal)))
+    commit_to(book, month, seal)
   })
 }
 
-pub fn seal(folder: Path) -> Seal { records.read_one<Seal>("{folder}/seal.json") }
-
-pub fn summary(folder: Path) -> Text { io.read_text("{folder}/{reports.summary_name}") }
-
-pub fn each_posting<E>(folder: Path, visit: fn(Posting) fails E) {
-  records.read_checked<Posting>("{folder}/postings.jsonl", seal(folder).postings_checksum, visit)
+// Fails if the month has ever had another seal.
+fn commit_to(book: Book, month: YearMonth, seal: Seal) {
+  match kept_seal(book, month) {
+    none => io.save_new(book.seal_path(month), json.encode(seal))
+    some(kept) => {
+      if kept.plan != seal.plan { fail under_another_plan(month) }
+      if kept != seal { fail lost(book.closed_folder(month)) }
+    }
+  }
 }
 
-pub fn held_refunds(folder: Path) -> List<Refund> {
+// There's none for a month that an earlier version closed.
+fn kept_seal(book: Book, month: YearMonth) -> Seal? {
+  records.read_one<Seal>(book.seal_path(month)) catch io.Error { reason: :missing, .. } {
+    return none
+  }
+}
+
+fn under_another_plan(month: YearMonth) -> Refused {
+  Refused { reason: "{month} was closed under another plan, and can't be changed" }
+}
+
+// A folder whose seal is the one that its month was closed with.
+pub type Closed { month: YearMonth, folder: Path, seal: Seal }
+
+pub fn open(book: Book, month: YearMonth) -> Closed {
+  folder = book.closed_folder(month)
+  seal = records.read_one<Seal>("{folder}/seal.json")
+  if kept_seal(book, month) is some(kept) and kept != seal {
+    fail Refused { reason: "{folder.display()} doesn't match {book.seal_path(month).display()}" }
+  }
+
+  Closed { month, folder, seal }
+}
+
+pub fn Closed.check_plan(self, plan: Plan) {
+  if @seal.plan != plan { fail under_another_plan(@month) }
+}
+
+pub fn Closed.summary(self) -> Text { io.read_text("{@folder}/{reports.summary_name}") }
+
+pub fn Closed.each_posting<E>(self, visit: fn(Posting) fails E) {
+  records.read_checked<Posting>("{@folder}/postings.jsonl", @seal.postings_checksum, visit)
+}
+
+pub fn Closed.held_refunds(self) -> List<Refund> {
   var held = List<Refund>()
   records.read_checked<Refund>(
-    "{folder}/held.jsonl",
-    seal(folder).held_checksum,
+    "{@folder}/held.jsonl",
+    @seal.held_checksum,
     refund => held.push(refund),
   )
   held

@@ -7,7 +7,7 @@ import ./book { Book }
 import ./closed
 import ./cutoff { Cut, Drained }
 import ./entries { Refund, Sale }
-import ./failures { NotYet, Refused, damaged, lost }
+import ./failures { NotYet, damaged, lost }
 import ./ledger { Inconsistent, Ledger }
 import ./plan { Plan }
 import ./reports { Excluded }
@@ -23,12 +23,9 @@ pub fn run(book: Book, month: YearMonth, plan: Plan, wait: Duration) -> Text {
   }
 
   book.sync()
-  folder = book.closed_folder(month)
-  if closed.seal(folder).plan != plan {
-    fail Refused { reason: "{month} was closed under another plan, and can't be changed" }
-  }
-
-  "{closed.summary(folder)}The reports are in {folder.display()}\n"
+  saved = closed.open(book, month)
+  saved.check_plan(plan)
+  "{saved.summary()}The reports are in {book.closed_folder(month).display()}\n"
 }
 
 fn wait_for_importers(cut: Cut, wait: Duration) -> Drained {
@@ -39,8 +36,12 @@ fn wait_for_importers(cut: Cut, wait: Duration) -> Drained {
 }
 
 fn calculate(book: Book, drained: Drained, plan: Plan) {
+  // With no seal, nothing could show that a lost month comes out as it did before.
+  if book.is_lost(drained.month) and not book.is_sealed(drained.month) {
+    fail lost(book.closed_folder(drained.month))
+  }
+
   earlier = book.first.through(drained.month).filter(month => month < drained.month)
-  if book.is_lost(drained.month) { fail lost(book.closed_folder(drained.month)) }
   for month in earlier {
     if not book.is_closed(month) {
       if book.is_lost(month) { fail lost(book.closed_folder(month)) }
@@ -53,9 +54,7 @@ fn calculate(book: Book, drained: Drained, plan: Plan) {
   io.sync(drained.folder)
 
   var sales = List<Sale>(), refunds = List<Refund>(), excluded = List<Excluded>()
-  if earlier.last() is some(previous) {
-    refunds = closed.held_refunds(book.closed_folder(previous))
-  }
+  if earlier.last() is some(previous) { refunds = closed.open(book, previous).held_refunds() }
 
   for batch in batches.list(book, drained.month) {
     if batch.is_lost() { fail lost(batch.rows_path()) }
@@ -71,15 +70,14 @@ fn calculate(book: Book, drained: Drained, plan: Plan) {
 
   var ledger = Ledger.new(sales, refunds)
   for month in earlier {
-    folder = book.closed_folder(month)
-    closed.each_posting(folder, posting => ledger.recall(posting)) catch Inconsistent(_) {
-      fail damaged(folder)
+    closed.open(book, month).each_posting(posting => ledger.recall(posting)) catch Inconsistent(_) {
+      fail damaged(book.closed_folder(month))
     }
   }
 
   settled = ledger.settle(plan, drained.month)
   sheets = reports.render(drained.month, settled, excluded)
-  closed.save(book.closed_folder(drained.month), plan, settled, sheets)
+  closed.save(book, drained.month, plan, settled, sheets)
 }
 
 fn exclude(batch: batches.Batch, reason: Str) -> Excluded {

@@ -2,8 +2,8 @@
 import sim
 import tasks
 import server/scenarios {
-  power_loss, remove_file, main_host, CommandResult, HostProcess, read_file, start_command, wait,
-  check_all_or_nothing, check_concurrent, run_command, write_file,
+  power_loss, read_file_bytes, remove_file, main_host, CommandResult, HostProcess, read_file,
+  start_command, wait, check_all_or_nothing, check_concurrent, run_command, write_file,
 }
 
 fn with_machine(scene: fn()) { scenarios.run(main, autostart: false, scene) }
@@ -490,9 +490,10 @@ fn with_readme_book(scene: fn()) {
   })
 }
 
-test "a lost month isn't calculated again once a later one has been closed" with scenarios {
+test "a lost month with no seal isn't calculated again once a later one is closed" with scenarios {
   with_readme_book(() => {
     close("2027-02")
+    _ = lose("b/2027-01-seal.json")  // Earlier versions saved none.
     backup = lose("b/2027-01-closed")
     expect ok("status").starts_with("2027-01 closed, but its reports are missing\n2027-02 closed\n")
 
@@ -503,5 +504,56 @@ test "a lost month isn't calculated again once a later one has been closed" with
     restore(backup)
     close("2027-03")
     expect report("2027-01", "statements") == ["Ann,2,12000.00,650.00,0.00,0.00,650.00"]
+  })
+}
+
+test "a lost month can only be made again as it was" with scenarios {
+  is_latest = each(true, false)
+  with_readme_book(() => {
+    if not is_latest { close("2027-02") }
+    next = if is_latest { "2027-02" } else { "2027-03" }
+    original = lose("b/2027-01-closed")
+    expect ok("status").starts_with("2027-01 closed, but its reports are missing\n")
+    expect run_command("b close 2027-01 --plan other.csv")
+      == refusal("2027-01 was closed under another plan, and can't be changed")
+    expect try_close(next) == refusal("b/2027-01-closed is missing: restore it")
+
+    close("2027-01")
+    expect original.size == 10
+    for (path, contents) in original { expect read_file_bytes(path) == contents }
+    close(next)
+  })
+}
+
+test "a lost month isn't made again from other batches" with scenarios {
+  with_readme_book(() => {
+    _ = lose("b/2027-01-closed")
+    remove_file("b/2027-01-imports/000001.receipt")
+    expect try_close("2027-01") == refusal("b/2027-01-closed is missing: restore it")
+    expect read_file("b/2027-01-closed/statements.csv") is none
+  })
+}
+
+test "a closed folder from another run isn't taken for the month's own" with scenarios {
+  with_readme_book(() => {
+    other_run = lose("b/2027-01-closed")
+    remove_file("b/2027-01-seal.json")
+    _ = ok("close 2027-01 --plan other.csv")
+    restore(other_run)
+    expect try_close("2027-02") == refusal("b/2027-01-closed doesn't match b/2027-01-seal.json")
+  })
+}
+
+test "whatever fails during a close, a statement that could be seen is sealed" with scenarios {
+  set_time_limit(300s)
+  with_readme_book(() => {
+    _ = simulate(() => try_close("2027-02"))
+    was_seen = read_file("b/2027-02-closed/statements.csv") is not none
+    power_loss()
+    _ = lose("b/2027-02-closed")
+    if was_seen {
+      expect run_command("b close 2027-02 --plan other.csv")
+        == refusal("2027-02 was closed under another plan, and can't be changed")
+    }
   })
 }

@@ -20,6 +20,8 @@ pub fn Encoder.take_lines(edit self) -> List<u8> { replace(edit @pending, []) }
 
 pub fn Encoder.checksum(self) -> Text { codec.hex(@hash.digest()) }
 
+pub fn checksum_of(contents: [u8]) -> Text { codec.hex(sha256.sha256(contents)) }
+
 // Damage may come to light only at the end, so act on the records once this has returned.
 pub fn read_checked<T: Json + Owned, E>(path: Path, checksum: Str, visit: fn(T) fails E) {
   var hash = Sha256.new()
