@@ -10,7 +10,7 @@ import system
 import time { YearMonth }
 import ./book { Book }
 import ./entries { Refund }
-import ./failures { Refused, lost }
+import ./failures { Refused, damaged, lost }
 import ./ledger { Posting, Settlement }
 import ./plan { Plan }
 import ./records
@@ -90,6 +90,13 @@ pub fn open(book: Book, month: YearMonth) -> Closed {
 
 pub fn Closed.check_plan(self, plan: Plan) {
   if @seal.plan != plan { fail under_another_plan(@month) }
+}
+
+pub fn Closed.check_reports(self) {
+  for name, checksum in @seal.report_checksums {
+    path: Path = "{@folder}/{name}"
+    if records.checksum_of(io.read(path)) != checksum { fail damaged(path) }
+  }
 }
 
 pub fn Closed.summary(self) -> Text { io.read_text("{@folder}/{reports.summary_name}") }

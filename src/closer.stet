@@ -25,6 +25,7 @@ pub fn run(book: Book, month: YearMonth, plan: Plan, wait: Duration) -> Text {
   book.sync()
   saved = closed.open(book, month)
   saved.check_plan(plan)
+  saved.check_reports()
   "{saved.summary()}The reports are in {book.closed_folder(month).display()}\n"
 }
 

@@ -557,3 +557,51 @@ test "whatever fails during a close, a statement that could be seen is sealed" w
     }
   })
 }
+
+test "closing a month again notices an edit to any of its reports" with scenarios {
+  name = each(
+    "summary.txt",
+    "statements.csv",
+    "sales.csv",
+    "adjustments.csv",
+    "held.csv",
+    "conflicts.csv",
+    "excluded.csv",
+  )
+  with_readme_book(() => {
+    path = "b/2027-01-closed/{name}"
+    write_file(path, ((read_file(path) else panic("it was saved")).bytes) + "edited\n")
+    expect try_close("2027-01") == refusal("{path} is damaged")
+    close("2027-02")  // Later months don't depend on the reports.
+  })
+}
+
+// Every file and folder in the book.
+fn book_paths() -> List<Text> {
+  files =
+    main_host().edit_disk((edit disk) => disk.files.keys()).filter(path => path.starts_with("b/"))
+  Set.of(files + files.map(path => Text(path.cut_last('/').0) + "/")).keys().sorted()
+}
+
+test "whichever file or folder is lost, a close stops, or lists it, or pays the same"
+    with scenarios {
+  set_time_limit(120s)
+  at = each(0..40)
+  with_readme_book(() => {
+    import_rows("sale,S1,Ann,8000,\nsale,S3,Bo,100,\n")
+    paths = book_paths()
+    expect paths.size <= 40
+    path = paths[at % paths.size]
+    _ = lose(path.trim_suffix("/"))
+
+    ran = try_close("2027-02")
+    if path.starts_with("b/2027-02") and path.ends_with(".receipt") {
+      expect report("2027-02", "excluded").size == 1
+    } else if ran.exit_code == 0 {
+      expect report("2027-02", "statements")
+        == ["Ann,0,0.00,0.00,1000.00,62.50,-62.50", "Bo,1,100.00,5.00,0.00,0.00,5.00"]
+    } else {
+      expect ran.exit_code == 1 and read_file("b/2027-02-closed/statements.csv") is none
+    }
+  })
+}
