@@ -20,6 +20,15 @@ pub fn sort_out<T: Equal + Copy>(
   claim every item in result.fresh { arrived.has(item) }
   claim result.fresh.size + result.duplicates + result.conflicts.size == arrived.size
 
+  // Each is the first to arrive with its id, and they stay in the order that they arrived.
+  claim every item in result.fresh {
+    arrived.first_where(each => id_of(each) == id_of(item)) == item
+  }
+
+  claim every i in 1..result.fresh.size {
+    (arrived.find(result.fresh[i - 1]) else 0) < (arrived.find(result.fresh[i]) else 0)
+  }
+
   var firsts = Map<Text, T>(), fresh = List<T>(), duplicates = 0, conflicts = List<Conflict<T>>()
   for at, item in arrived {
     invariant every id: Text {
@@ -31,6 +40,15 @@ pub fn sort_out<T: Equal + Copy>(
     }
 
     invariant every each in fresh { arrived.has(each) }
+    invariant every kept in fresh {
+      arrived.first_where(each => id_of(each) == id_of(kept)) == kept
+    }
+
+    invariant every kept in fresh { arrived.find(kept) is some(position) and position < at }
+    invariant every i in 1..fresh.size {
+      (arrived.find(fresh[i - 1]) else 0) < (arrived.find(fresh[i]) else 0)
+    }
+
     invariant fresh.size + duplicates + conflicts.size == at
 
     match known.get(id_of(item)) else firsts.get(id_of(item)) {

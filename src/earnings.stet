@@ -20,12 +20,19 @@ pub fn credit(plan: Plan, month: YearMonth, sales: [Sale]) -> List<Credit> {
   claim result.size == sales.size
   claim every i in 0..sales.size { result[i].sale == sales[i] and result[i].month == month }
   claim every rep: Text { earned_by(result, rep) == plan.owed_on(sold_by(sales, rep)) }
+  claim every i in 0..sales.size {
+    result[i].earned.units == added_by(plan, sales[..i], sales[i])
+  }
 
   var volumes = Map<Text, Total>(), credits = List<Credit>()
   proof plans.selling_more(plan, 0, 0)
   for at, sale in sales {
     invariant credits.size == at
     invariant every i in 0..at { credits[i].sale == sales[i] and credits[i].month == month }
+    invariant every i in 0..at {
+      credits[i].earned.units == added_by(plan, sales[..i], sales[i])
+    }
+
     invariant every rep: Text { (volumes.get(rep) else 0) == sold_by(sales[..at], rep) }
     invariant every rep: Text {
       earned_by(credits, rep) == plan.owed_on(volumes.get(rep) else 0)
@@ -40,6 +47,11 @@ pub fn credit(plan: Plan, month: YearMonth, sales: [Sale]) -> List<Credit> {
   }
 
   credits
+}
+
+spec fn added_by(plan: Plan, earlier: [Sale], sale: Sale) -> Int {
+  volume = sold_by(earlier, sale.rep)
+  plan.owed_on(volume + sale.amount.units) - plan.owed_on(volume)
 }
 
 pub spec fn sold_by(sales: [Sale], rep: Text) -> Int {

@@ -71,7 +71,21 @@ pub fn Ledger.settle(self, plan: Plan, month: YearMonth) -> Settlement {
       == if not @earlier_sales.has(id) and @sales.any(sale => sale.id == id) { 1 } else { 0 }
   }
 
-  claim every each in result.credits { @sales.has(each.sale) }
+  // The first to arrive with an id is the one that stands, and sales keep their order.
+  claim every each in result.credits {
+    @sales.first_where(sale => sale.id == each.sale.id) == each.sale and each.month == month
+  }
+
+  claim every i in 1..result.credits.size {
+    (@sales.find(result.credits[i - 1].sale) else 0) < (@sales.find(result.credits[i].sale) else 0)
+  }
+
+  claim every each in result.adjustments {
+    @refunds.first_where(refund => refund.id == each.refund.id) == each.refund
+  }
+
+  claim every each in result.held { @refunds.first_where(refund => refund.id == each.id) == each }
+
   claim every rep: Text {
     earned_by(result.credits, rep)
       == plan.owed_on(sold_by(result.credits.map(each => each.sale), rep))
