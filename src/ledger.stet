@@ -35,6 +35,7 @@ pub type Ledger {
   accounts: Map<Text, Account> = Map(),
 }
   claim every id: Text { @accounts.has(id) == @earlier_sales.has(id) }
+  claim every id, account in @accounts { account.credit.sale.id == id }
 
 // `refunds` begins with those that the month before held.
 pub fn Ledger.new(take sales: List<Sale>, take refunds: List<Refund>) -> Ledger {
@@ -102,6 +103,17 @@ pub fn Ledger.settle(self, plan: Plan, month: YearMonth) -> Settlement {
       }
   }
 
+  // A refund is charged to the sale that it names, and is held only if there's no such sale.
+  claim every each in result.adjustments {
+    each.credit.sale.id == each.refund.sale
+      and (@accounts.get(each.refund.sale)?.credit == each.credit
+        or result.credits.has(each.credit))
+  }
+
+  claim every each in result.held {
+    not @accounts.has(each.sale) and not result.credits.any(credit => credit.sale.id == each.sale)
+  }
+
   // No sale loses more than it earned, whether it's from an earlier month or from this one.
   claim every id, account in @accounts {
     account.taken_back.units + taken_from(result.adjustments, id) <= account.credit.earned.units
@@ -133,10 +145,16 @@ fn with_new_accounts(earlier: Map<Text, Account>, credits: [Credit]) -> Map<Text
 
   claim every id, account in earlier { result.get(id) == account }
   claim every each in credits { result.get(each.sale.id) == Account.new(each) }
+  claim every id, account in result {
+    earlier.has(id) or (account.credit.sale.id == id and credits.has(account.credit))
+  }
 
   var accounts = copy earlier
   for at, credit in credits {
     invariant every each in credits[..at] { accounts.get(each.sale.id) == Account.new(each) }
+    invariant every id, account in accounts {
+      earlier.has(id) or (account.credit.sale.id == id and credits.has(account.credit))
+    }
 
     accounts[credit.sale.id] = Account.new(credit)
   }

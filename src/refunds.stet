@@ -55,6 +55,15 @@ pub fn apply_all(take accounts: Map<Text, Account>, refunds: [Refund]) -> Outcom
     account.taken_back.units + taken_from(result.adjustments, id) <= account.credit.earned.units
   }
 
+  claim every each in result.adjustments {
+    (old accounts).get(each.refund.sale)?.credit == each.credit
+  }
+
+  claim every id, account in old accounts {
+    account.taken_back.units + taken_from(result.adjustments, id)
+      == share_of(account.credit, account.refunded.units + asked_of(result.adjustments, id))
+  }
+
   spec before = accounts
   var adjustments = List<Adjustment>(), held = List<Refund>()
   for at, refund in refunds {
@@ -73,6 +82,12 @@ pub fn apply_all(take accounts: Map<Text, Account>, refunds: [Refund]) -> Outcom
         and accounts[id].taken_back.units == was.taken_back.units + taken_from(adjustments, id)
     }
 
+    invariant every each in adjustments { before.get(each.refund.sale)?.credit == each.credit }
+    invariant every id, was in before {
+      accounts[id].refunded.units
+        == min(was.refunded.units + asked_of(adjustments, id), was.credit.sale.amount.units)
+    }
+
     if edit accounts.get(refund.sale) is some(account) {
       adjustments.push(account.apply(refund))
     } else {
@@ -85,4 +100,14 @@ pub fn apply_all(take accounts: Map<Text, Account>, refunds: [Refund]) -> Outcom
 
 pub spec fn taken_from(adjustments: [Adjustment], sale: Text) -> Int {
   adjustments.sum(each => if each.refund.sale == sale { each.taken_back.units } else { 0 })
+}
+
+pub spec fn asked_of(adjustments: [Adjustment], sale: Text) -> Int {
+  adjustments.sum(each => if each.refund.sale == sale { each.refund.amount.units } else { 0 })
+}
+
+// What refunds of `asked` cents, all together, take back from a sale.
+pub spec fn share_of(credit: Credit, asked: Int) -> Int {
+  sold = credit.sale.amount.units
+  credit.earned.units * min(asked, sold) / sold
 }
