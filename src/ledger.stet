@@ -4,12 +4,21 @@ import time { YearMonth }
 import ./arrivals { Conflict }
 import ./earnings { Credit, earned_by, sold_by }
 import ./entries { Refund, Sale }
+import ./history
 import ./plan as plans { Plan }
-import ./refunds { Account, Adjustment, taken_from }
+import ./refunds { Account, Adjustment, asked_of, taken_from }
 
 // What a closed month passes on to the months after it.
 pub type Posting = credit(Credit) | adjustment(Adjustment)
 pub Posting is Json { is_saved = true }
+
+pub spec fn credits_in(postings: [Posting]) -> [Credit] {
+  postings.filter_map(posting => if posting is :credit(credit) { some(credit) } else { none })
+}
+
+pub spec fn adjustments_in(postings: [Posting]) -> [Adjustment] {
+  postings.filter_map(posting => if posting is :adjustment(made) { some(made) } else { none })
+}
 
 // The postings of earlier months don't fit together.
 pub data Inconsistent { id: Text }
@@ -26,19 +35,37 @@ pub data Settlement {
 // A month's sales and refunds, in order of arrival. Of earlier months it keeps only what concerns
 // their ids, so a close needs no more memory as the years go by.
 pub type Ledger {
-  sales: List<Sale>,
-  refunds: List<Refund>,
+  pub readonly sales: List<Sale>,
+  pub readonly refunds: List<Refund>,
+  pub readonly past: ProofOnly<List<Posting>> = proof_only([]),  // all that has been recalled
   sale_ids: Set<Text>,
   refund_ids: Set<Text>,
   earlier_sales: Map<Text, Sale> = Map(),
   earlier_refunds: Map<Text, Refund> = Map(),
   accounts: Map<Text, Account> = Map(),
 }
+  // It looks out for every id that the month names.
+  claim every sale in @sales { @sale_ids.has(sale.id) }
+  claim every refund in @refunds { @refund_ids.has(refund.id) and @sale_ids.has(refund.sale) }
+
+  // Of those, it forgets no earlier sale, refund or amount taken back, and makes none up.
   claim every id: Text { @accounts.has(id) == @earlier_sales.has(id) }
-  claim every id, account in @accounts { account.credit.sale.id == id }
+  claim history.are_up_to_date(@accounts, credits_in(@past), adjustments_in(@past))
+  claim every id, _ in @accounts { @sale_ids.has(id) }
+  claim every each in credits_in(@past) {
+    if @sale_ids.has(each.sale.id) { @accounts.has(each.sale.id) }
+  }
+  claim every each in adjustments_in(@past) {
+    if @sale_ids.has(each.refund.sale) { @accounts.has(each.refund.sale) }
+  }
+  claim every id in @refund_ids {
+    @earlier_refunds.has(id) == adjustments_in(@past).any(each => each.refund.id == id)
+  }
 
 // `refunds` begins with those that the month before held.
 pub fn Ledger.new(take sales: List<Sale>, take refunds: List<Refund>) -> Ledger {
+  claim result.sales == old sales and result.refunds == old refunds and result.past.is_empty()
+
   sale_ids = Set.of(sales.map(sale => sale.id) + refunds.map(refund => refund.sale))
   refund_ids = Set.of(refunds.map(refund => refund.id))
   Ledger { sales, refunds, sale_ids, refund_ids }
@@ -46,30 +73,49 @@ pub fn Ledger.new(take sales: List<Sale>, take refunds: List<Refund>) -> Ledger 
 
 // Call this with every posting of every earlier month, oldest first.
 pub fn Ledger.recall(edit self, posting: Posting) {
+  claim @sales == old @sales and @refunds == old @refunds
+  claim if succeeds { @past == old @past + [posting] }
+
   match posting {
-    :credit(credit) => {
+    :credit(credit) => if @sale_ids.has(credit.sale.id) {
       id = credit.sale.id
-      if not @sale_ids.has(id) { return }
       if @accounts.has(id) { fail Inconsistent { id } }
       @earlier_sales[id] = credit.sale
       @accounts[id] = Account.new(credit)
     }
     :adjustment(adjustment) => {
       refund = adjustment.refund
+      if @sale_ids.has(refund.sale) {
+        var account = @accounts.get(refund.sale) else fail Inconsistent { id: refund.id }
+        if account.apply(refund) != adjustment { fail Inconsistent { id: refund.id } }
+        @accounts[refund.sale] = account
+      }
+
       if @refund_ids.has(refund.id) { @earlier_refunds[refund.id] = refund }
-      if not @sale_ids.has(refund.sale) { return }
-      edit account = @accounts.get(refund.sale) else fail Inconsistent { id: refund.id }
-      if account.apply(refund) != adjustment { fail Inconsistent { id: refund.id } }
     }
   }
+
+  @past = proof_only(@past + [posting])
 }
 
 // Sales come before refunds, so it doesn't matter which of the two was imported first.
 pub fn Ledger.settle(self, plan: Plan, month: YearMonth) -> Settlement {
+  spec counted = credits_in(@past)
+  spec applied = adjustments_in(@past)
+
+  // The rules that span months still hold with this one added.
+  claim if history.is_sound(counted, applied) {
+    history.is_sound(counted + result.credits, applied + result.adjustments)
+  }
+
   // A sale counts once, unless an earlier month has counted it.
   claim every id: Text {
     result.credits.count(each => each.sale.id == id)
-      == if not @earlier_sales.has(id) and @sales.any(sale => sale.id == id) { 1 } else { 0 }
+      == if not counted.any(each => each.sale.id == id) and @sales.any(sale => sale.id == id) {
+        1
+      } else {
+        0
+      }
   }
 
   // The first to arrive with an id is the one that stands, and sales keep their order.
@@ -96,38 +142,63 @@ pub fn Ledger.settle(self, plan: Plan, month: YearMonth) -> Settlement {
   claim every id: Text {
     result.adjustments.count(each => each.refund.id == id)
         + result.held.count(each => each.id == id)
-      == if not @earlier_refunds.has(id) and @refunds.any(refund => refund.id == id) {
-        1
-      } else {
-        0
-      }
+      == if not applied.any(each => each.refund.id == id)
+          and @refunds.any(refund => refund.id == id) {
+            1
+          } else {
+            0
+          }
   }
 
   // A refund is charged to the sale that it names, and is held only if there's no such sale.
-  claim every each in result.adjustments {
-    each.credit.sale.id == each.refund.sale
-      and (@accounts.get(each.refund.sale)?.credit == each.credit
-        or result.credits.has(each.credit))
-  }
-
+  claim history.charges_the_named_sales(counted + result.credits, result.adjustments)
+  claim every each in result.adjustments { each.taken_back >= 0 }
   claim every each in result.held {
-    not @accounts.has(each.sale) and not result.credits.any(credit => credit.sale.id == each.sale)
+    not (counted + result.credits).any(credit => credit.sale.id == each.sale)
   }
 
   // No sale loses more than it earned, whether it's from an earlier month or from this one.
   claim every id, account in @accounts {
-    account.taken_back.units + taken_from(result.adjustments, id) <= account.credit.earned.units
+    taken_from(applied + result.adjustments, id) <= account.credit.earned.units
   }
 
   claim every each in result.credits {
-    taken_from(result.adjustments, each.sale.id) <= each.earned.units
+    taken_from(applied + result.adjustments, each.sale.id) <= each.earned.units
   }
 
   new_sales = arrivals.sort_out(@earlier_sales, @sales, sale => sale.id)
   new_refunds = arrivals.sort_out(@earlier_refunds, @refunds, refund => refund.id)
   credits = earnings.credit(plan, month, new_sales.fresh)
 
-  outcome = refunds.apply_all(with_new_accounts(@accounts, credits), new_refunds.fresh)
+  accounts = with_new_accounts(@accounts, credits)
+  prove every each in credits {
+    @sale_ids.has(each.sale.id) and not @accounts.has(each.sale.id)
+  }
+
+  prove every each in credits {
+    taken_from(applied, each.sale.id) == 0 and asked_of(applied, each.sale.id) == 0
+  }
+
+  prove every each in counted + credits {
+    if @sale_ids.has(each.sale.id) { accounts.has(each.sale.id) }
+  }
+
+  prove history.are_up_to_date(accounts, counted + credits, applied)
+
+  spec opening = accounts
+  outcome = refunds.apply_all(accounts, new_refunds.fresh)
+  prove every each in outcome.held { @sale_ids.has(each.sale) and not opening.has(each.sale) }
+  proof history.shares_add_up(opening, counted + credits, applied, outcome.adjustments)
+  prove if history.is_sound(counted, applied) {
+    history.counts_no_id_twice(counted + credits, applied + outcome.adjustments)
+  }
+
+  prove if history.is_sound(counted, applied) {
+    history.takes_back_fair_shares(counted + credits, applied + outcome.adjustments)
+  } by {
+    history.shares_stay_fair(opening, counted + credits, applied, outcome.adjustments)
+  }
+
   Settlement {
     credits,
     adjustments: outcome.adjustments,
