@@ -11,7 +11,7 @@ import time { YearMonth }
 import unix { Process }
 import ./book { Book }
 import ./cutoff { Pin }
-import ./entries { Entry }
+import ./entries { Entry, Refund, Sale }
 import ./records
 
 pub data Start { source: Text, at: Moment, pid: Int }
@@ -30,6 +30,15 @@ fn Batch.receipt_path(self) -> Path { "{@folder}/{@number.zero_pad(6)}.receipt" 
 // Returns a month's batches in the order that they began. No number is ever skipped, so this
 // includes those whose files have been lost.
 pub fn list(book: Book, month: YearMonth) -> List<Batch> {
+  claim if succeeds {
+    any last_number(of, asked) returned last {
+      of == book and asked == month and last == result.size
+    }
+      and every at, batch in result {
+        batch.folder == book.imports_folder(month) and batch.number == at + 1
+      }
+  }
+
   folder = book.imports_folder(month)
   List.filled_by(last_number(book, month), at => Batch { folder, number: at + 1 })
 }
@@ -51,10 +60,35 @@ pub fn Batch.receipt(self) -> Receipt? {
   records.read_one<Receipt>(@receipt_path()) catch io.Error { reason: :missing, .. } { return none }
 }
 
-pub fn Batch.each_entry(self, checksum: Str, visit: fn(Entry)) {
-  records.read_checked<Line>(@rows_path(), checksum, line => if line is :entry(entry) {
-    visit(entry)
-  })
+pub data Rows { sales: List<Sale> = [], refunds: List<Refund> = [] }
+
+pub fn Batch.rows(self, checksum: Str) -> Rows {
+  claim if succeeds {
+    any records.Reader<Line>.next(reader) returned none {
+      reader.path == @rows_path()
+        and reader.checksum == checksum
+        and result.are_all_of(reader.so_far)
+    }
+  }
+
+  var reader = records.open<Line>(@rows_path(), checksum), rows = Rows {}
+  while take reader.next() is some(line) {
+    invariant rows.are_all_of(reader.so_far)
+
+    match take line {
+      :start(_) => {}
+      :entry(:sale(sale)) => rows.sales.push(sale)
+      :entry(:refund(refund)) => rows.refunds.push(refund)
+    }
+  }
+
+  rows
+}
+
+spec fn Rows.are_all_of(self, lines: [Line]) -> Bool {
+  @sales == lines.filter_map(line => if line is :entry(:sale(sale)) { some(sale) } else { none })
+    and @refunds
+      == lines.filter_map(line => if line is :entry(:refund(refund)) { some(refund) } else { none })
 }
 
 // What a batch holds so far. It has no start if its importer never got as far as writing that.

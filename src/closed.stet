@@ -102,15 +102,13 @@ pub fn Closed.check_reports(self) {
 pub fn Closed.summary(self) -> Text { io.read_text("{@folder}/{reports.summary_name}") }
 
 pub fn Closed.each_posting<E>(self, visit: fn(Posting) fails E) {
-  records.read_checked<Posting>("{@folder}/postings.jsonl", @seal.postings_checksum, visit)
+  var reader = records.open<Posting>("{@folder}/postings.jsonl", @seal.postings_checksum)
+  while reader.next() is some(posting) { visit(posting) }
 }
 
 pub fn Closed.held_refunds(self) -> List<Refund> {
+  var reader = records.open<Refund>("{@folder}/held.jsonl", @seal.held_checksum)
   var held = List<Refund>()
-  records.read_checked<Refund>(
-    "{@folder}/held.jsonl",
-    @seal.held_checksum,
-    refund => held.push(refund),
-  )
+  while reader.next() is some(refund) { held.push(refund) }
   held
 }

@@ -6,11 +6,11 @@ import ./batches
 import ./book { Book }
 import ./closed
 import ./cutoff { Cut, Drained }
-import ./entries { Refund, Sale }
 import ./failures { NotYet, damaged, lost }
+import ./intake { Intake }
 import ./ledger { Inconsistent, Ledger }
 import ./plan { Plan }
-import ./reports { Excluded }
+import ./reports
 
 // Returns what to tell the user.
 pub fn run(book: Book, month: YearMonth, plan: Plan, wait: Duration) -> Text {
@@ -54,22 +54,15 @@ fn calculate(book: Book, drained: Drained, plan: Plan) {
   book.sync()
   io.sync(drained.folder)
 
-  var sales = List<Sale>(), refunds = List<Refund>(), excluded = List<Excluded>()
-  if earlier.last() is some(previous) { refunds = closed.open(book, previous).held_refunds() }
-
-  for batch in batches.list(book, drained.month) {
-    if batch.is_lost() { fail lost(batch.rows_path()) }
-    match batch.receipt() {
-      some(:completed(checksum)) => batch.each_entry(checksum, entry => match entry {
-        :sale(sale) => sales.push(sale)
-        :refund(refund) => refunds.push(refund)
-      })
-      some(:rejected(reason)) => excluded.push(exclude(batch, reason))
-      none => excluded.push(exclude(batch, "the importer died"))
-    }
+  held = if earlier.last() is some(previous) {
+    closed.open(book, previous).held_refunds()
+  } else {
+    []
   }
 
-  var ledger = Ledger.new(sales, refunds)
+  Intake { sales, refunds, excluded } =
+    intake.join(intake.read_each(batches.list(book, drained.month)))
+  var ledger = Ledger.new(sales, held + refunds)
   for month in earlier {
     closed.open(book, month).each_posting(posting => ledger.recall(posting)) catch Inconsistent(_) {
       fail damaged(book.closed_folder(month))
@@ -79,8 +72,4 @@ fn calculate(book: Book, drained: Drained, plan: Plan) {
   settled = ledger.settle(plan, drained.month)
   sheets = reports.render(drained.month, settled, excluded)
   closed.save(book, drained.month, plan, settled, sheets)
-}
-
-fn exclude(batch: batches.Batch, reason: Str) -> Excluded {
-  Excluded { batch: batch.number, progress: batch.progress(), reason }
 }

@@ -3,6 +3,8 @@ import codec
 import io
 import json { Json }
 import sha256 { Sha256 }
+import streams { LineReader }
+import system
 import ./failures { damaged }
 
 pub type Encoder { pending: List<u8> = [], hash: Sha256 }
@@ -22,16 +24,38 @@ pub fn Encoder.checksum(self) -> Text { codec.hex(@hash.digest()) }
 
 pub fn checksum_of(contents: [u8]) -> Text { codec.hex(sha256.sha256(contents)) }
 
-// Damage may come to light only at the end, so act on the records once this has returned.
-pub fn read_checked<T: Json + Owned, E>(path: Path, checksum: Str, visit: fn(T) fails E) {
-  var hash = Sha256.new()
-  io.open(path).each_line(line => {
-    hash.add(line)
-    hash.add("\n")
-    visit(decode<T>(path, line))
-  })
+// Reads a file that has to match its checksum. Damage may come to light only at the end, so act on
+// the records once `next` has returned none.
+pub unique type Reader<T: Json + Owned> {
+  pub readonly path: Path,
+  pub readonly checksum: Text,
+  pub readonly so_far: ProofOnly<List<T>> = proof_only([]),
+  file: io.File,
+  lines: LineReader,
+  hash: Sha256,
+}
 
-  if codec.hex(hash.digest()) != checksum { fail damaged(path) }
+pub fn open<T: Json + Owned>(path: Path, checksum: Str) -> Reader<T> {
+  lines = LineReader.new(system.no_limit)
+  Reader { path, checksum, file: io.open(path), lines, hash: Sha256.new() }
+}
+
+pub fn Reader.next(edit self) -> T? {
+  claim @path == old @path and @checksum == old @checksum
+  claim if succeeds {
+    @so_far == if result is some(record) { old @so_far + [record] } else { old @so_far }
+  }
+
+  if not @file.next_line(edit @lines) {
+    if codec.hex(@hash.digest()) != @checksum { fail damaged(@path) }
+    return none
+  }
+
+  @hash.add(@lines.line())
+  @hash.add("\n")
+  record = decode<T>(@path, @lines.line())
+  @so_far = proof_only(@so_far + [record])
+  record
 }
 
 // Reads what can be read of a file whose writer hasn't finished, and perhaps never will.

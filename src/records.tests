@@ -15,8 +15,8 @@ fn save_notes(notes: [Note]) -> Text {
 }
 
 fn read_notes(checksum: Str) -> List<Note> {
-  var notes = List<Note>()
-  read_checked<Note>("notes", checksum, note => notes.push(note))
+  var reader = open<Note>("notes", checksum), notes = List<Note>()
+  while reader.next() is some(note) { notes.push(note) }
   notes
 }
 

@@ -1,13 +1,10 @@
 // The files that people read in a closed month's folder.
 import csv
 import time { YearMonth }
-import ./batches { Progress }
+import ./intake { Excluded }
 import ./ledger { Settlement }
 import ./money { total_text }
 import ./statements
-
-// A partial import, none of whose rows count.
-pub data Excluded { batch: Int, progress: Progress, reason: Text }
 
 pub const summary_name = "summary.txt"
 

@@ -1,4 +1,4 @@
-import ./batches { Start }
+import ./batches { Progress, Start }
 import ./entries { Refund, Sale }
 import ./ledger { Ledger }
 import ./plan

@@ -1,0 +1,75 @@
+// What a month's batches bring to its close.
+import ./batches { Batch, Progress, Rows }
+import ./entries { Refund, Sale }
+import ./failures { lost }
+
+// A partial import, none of whose rows count.
+pub data Excluded { batch: Int, progress: Progress, reason: Text }
+
+pub data Intake {
+  sales: List<Sale> = [],
+  refunds: List<Refund> = [],
+  excluded: List<Excluded> = [],
+}
+
+pub fn read_batch(batch: Batch) -> Intake {
+  // A completed batch brings all of its rows. Any other brings none, and is listed.
+  claim if succeeds {
+    any Batch.receipt(asked) returned receipt {
+      asked == batch and match receipt {
+        some(:completed(checksum)) => result.has_just_rows_of(batch, checksum)
+        else => result.just_excludes(batch)
+      }
+    }
+  }
+
+  if batch.is_lost() { fail lost(batch.rows_path()) }
+  match batch.receipt() {
+    some(:completed(checksum)) => {
+      Rows { sales, refunds } = take batch.rows(checksum)
+      Intake { sales, refunds }
+    }
+    some(:rejected(reason)) => exclude(batch, reason)
+    none => exclude(batch, "the importer died")
+  }
+}
+
+spec fn Intake.has_just_rows_of(self, batch: Batch, checksum: Text) -> Bool {
+  @excluded.is_empty()
+    and any Batch.rows(from, expected) returned rows {
+      from == batch and expected == checksum and rows.sales == @sales and rows.refunds == @refunds
+    }
+}
+
+spec fn Intake.just_excludes(self, batch: Batch) -> Bool {
+  @sales.is_empty() and @refunds.is_empty() and @excluded.map(each => each.batch) == [batch.number]
+}
+
+fn exclude(batch: Batch, reason: Str) -> Intake {
+  Intake { excluded: [Excluded { batch: batch.number, progress: batch.progress(), reason }] }
+}
+
+pub fn read_each(all: [Batch]) -> List<Intake> {
+  claim if succeeds {
+    result.size == all.size and every i in 0..all.size {
+      any read_batch(batch) returned part { batch == all[i] and part == result[i] }
+    }
+  }
+
+  all.map(batch => read_batch(batch))
+}
+
+pub fn join(take parts: List<Intake>) -> Intake {
+  claim result.sales == (old parts).flat_map(each => each.sales)
+  claim result.refunds == (old parts).flat_map(each => each.refunds)
+  claim result.excluded == (old parts).flat_map(each => each.excluded)
+
+  var whole = Intake {}
+  for each in take parts {
+    whole.sales.append(each.sales)
+    whole.refunds.append(each.refunds)
+    whole.excluded.append(each.excluded)
+  }
+
+  whole
+}
