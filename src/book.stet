@@ -46,6 +46,16 @@ fn not_a_book(root: Path) -> Refused {
   Refused { reason: "{root.display()} isn't a book yet: run init" }
 }
 
+pub fn Book.months_before(self, month: YearMonth) -> List<YearMonth> {
+  claim result.size == max(@first.months_until(month), 0)
+  claim every at, earlier in result { @first.months_until(earlier) == at }
+
+  List.filled_by(
+    max(@first.months_until(month), 0),
+    at => @first.plus_months(at) else panic("it's before `month`"),
+  )
+}
+
 pub fn Book.imports_folder(self, month: YearMonth) -> Path { "{@root}/{month}-imports" }
 
 pub fn Book.register_folder(self, month: YearMonth) -> Path { "{@root}/{month}-register" }

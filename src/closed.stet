@@ -11,7 +11,7 @@ import time { YearMonth }
 import ./book { Book }
 import ./entries { Refund }
 import ./failures { Refused, damaged, lost }
-import ./ledger { Posting, Settlement }
+import ./ledger { Inconsistent, Ledger, Posting, Settlement }
 import ./plan { Plan }
 import ./records
 import ./reports
@@ -76,9 +76,11 @@ fn under_another_plan(month: YearMonth) -> Refused {
 }
 
 // A folder whose seal is the one that its month was closed with.
-pub type Closed { month: YearMonth, folder: Path, seal: Seal }
+pub type Closed { month: YearMonth, pub readonly folder: Path, seal: Seal }
 
 pub fn open(book: Book, month: YearMonth) -> Closed {
+  claim if succeeds { result.folder == book.closed_folder(month) }
+
   folder = book.closed_folder(month)
   seal = records.read_one<Seal>("{folder}/seal.json")
   if kept_seal(book, month) is some(kept) and kept != seal {
@@ -101,14 +103,48 @@ pub fn Closed.check_reports(self) {
 
 pub fn Closed.summary(self) -> Text { io.read_text("{@folder}/{reports.summary_name}") }
 
-pub fn Closed.each_posting<E>(self, visit: fn(Posting) fails E) {
-  var reader = records.open<Posting>("{@folder}/postings.jsonl", @seal.postings_checksum)
-  while reader.next() is some(posting) { visit(posting) }
+pub type Postings = ProofOnly<List<Posting>>
+
+// Tells the ledger of all that this month posted.
+pub fn Closed.recall_into(self, edit ledger: Ledger) -> Postings {
+  claim ledger.sales == old ledger.sales and ledger.refunds == old ledger.refunds
+  claim if succeeds {
+    ledger.past == old ledger.past + result
+      and any records.Reader<Posting>.next(reader) returned none {
+        reader.path == @postings_path()
+          and reader.checksum == @seal.postings_checksum
+          and reader.so_far == result
+      }
+  }
+
+  var reader = records.open<Posting>(@postings_path(), @seal.postings_checksum)
+  while reader.next() is some(posting) {
+    invariant ledger.past == old ledger.past + reader.so_far
+
+    ledger.recall(posting) catch Inconsistent(_) { fail damaged(@folder) }
+  }
+
+  reader.so_far
 }
 
 pub fn Closed.held_refunds(self) -> List<Refund> {
-  var reader = records.open<Refund>("{@folder}/held.jsonl", @seal.held_checksum)
-  var held = List<Refund>()
-  while reader.next() is some(refund) { held.push(refund) }
+  claim if succeeds {
+    any records.Reader<Refund>.next(reader) returned none {
+      reader.path == @held_path()
+        and reader.checksum == @seal.held_checksum
+        and reader.so_far == result
+    }
+  }
+
+  var reader = records.open<Refund>(@held_path(), @seal.held_checksum), held = List<Refund>()
+  while reader.next() is some(refund) {
+    invariant held == reader.so_far
+
+    held.push(refund)
+  }
+
   held
 }
+
+fn Closed.postings_path(self) -> Path { "{@folder}/postings.jsonl" }
+fn Closed.held_path(self) -> Path { "{@folder}/held.jsonl" }

@@ -2,13 +2,13 @@
 // repeated, so a close that was interrupted is finished by running it again.
 import io
 import time { YearMonth }
-import ./batches
 import ./book { Book }
-import ./closed
+import ./closed { Closed, Postings }
 import ./cutoff { Cut, Drained }
-import ./failures { NotYet, damaged, lost }
+import ./entries { Refund }
+import ./failures { NotYet, lost }
 import ./intake { Intake }
-import ./ledger { Inconsistent, Ledger }
+import ./ledger { Ledger, Posting }
 import ./plan { Plan }
 import ./reports
 
@@ -37,39 +37,121 @@ fn wait_for_importers(cut: Cut, wait: Duration) -> Drained {
 }
 
 fn calculate(book: Book, drained: Drained, plan: Plan) {
-  // With no seal, nothing could show that a lost month comes out as it did before.
-  if book.is_lost(drained.month) and not book.is_sealed(drained.month) {
-    fail lost(book.closed_folder(drained.month))
-  }
-
-  earlier = book.first.through(drained.month).filter(month => month < drained.month)
-  for month in earlier {
-    if not book.is_closed(month) {
-      if book.is_lost(month) { fail lost(book.closed_folder(month)) }
-      fail NotYet { reason: "{drained.month} is cut off, but {month} has to be closed first" }
+  // The ledger has each of the month's batches in turn, after what the month before held.
+  claim before Ledger.settle(ledger, _, _) {
+    any intake.read_month(from, month) returned arrived {
+      from == book
+        and month == drained.month
+        and ledger.sales == arrived.sales
+        and any held_before(of, next) returned held {
+          of == book and next == month and ledger.refunds == held + arrived.refunds
+        }
     }
   }
+
+  // It has recalled every earlier month, and nothing else.
+  claim before Ledger.settle(ledger, _, _) {
+    any recall_before(from, month, _) returned months {
+      from == book and month == drained.month and ledger.past == months.flat_map(each => each)
+    }
+  }
+
+  // What it settles is what's saved.
+  claim before closed.save(into, month, under, settled, sheets) {
+    into == book
+      and month == drained.month
+      and under == plan
+      and Ledger.settle(plan: plan, month: month) returned settled
+      and any reports.render(titled, shown, excluded) returned made {
+        titled == month
+          and shown == settled
+          and made == sheets
+          and any intake.read_month(_, _) returned arrived { excluded == arrived.excluded }
+      }
+  }
+
+  claim if succeeds { closed.save returned _ }
+
+  month = drained.month
+  check_turn(book, month)
 
   // A killed closer or importer may have left work that a power cut would still undo.
   book.sync()
   io.sync(drained.folder)
 
-  held = if earlier.last() is some(previous) {
-    closed.open(book, previous).held_refunds()
-  } else {
-    []
-  }
-
-  Intake { sales, refunds, excluded } =
-    intake.join(intake.read_each(batches.list(book, drained.month)))
+  held = held_before(book, month)
+  Intake { sales, refunds, excluded } = take intake.read_month(book, month)
   var ledger = Ledger.new(sales, held + refunds)
-  for month in earlier {
-    closed.open(book, month).each_posting(posting => ledger.recall(posting)) catch Inconsistent(_) {
-      fail damaged(book.closed_folder(month))
+  _ = recall_before(book, month, edit ledger)
+
+  settled = ledger.settle(plan, month)
+  closed.save(book, month, plan, settled, reports.render(month, settled, excluded))
+}
+
+// Fails unless this month is the next to be calculated.
+fn check_turn(book: Book, month: YearMonth) {
+  // With no seal, nothing could show that a lost month comes out as it did before.
+  if book.is_lost(month) and not book.is_sealed(month) { fail lost(book.closed_folder(month)) }
+
+  for earlier in book.months_before(month) {
+    if book.is_closed(earlier) { continue }
+    if book.is_lost(earlier) { fail lost(book.closed_folder(earlier)) }
+    fail NotYet { reason: "{month} is cut off, but {earlier} has to be closed first" }
+  }
+}
+
+fn held_before(book: Book, month: YearMonth) -> List<Refund> {
+  claim if succeeds {
+    if book.months_before(month).last() is some(previous) {
+      any Closed.held_refunds(from) returned held {
+        from.folder == book.closed_folder(previous) and held == result
+      }
+    } else {
+      result.is_empty()
     }
   }
 
-  settled = ledger.settle(plan, drained.month)
-  sheets = reports.render(drained.month, settled, excluded)
-  closed.save(book, drained.month, plan, settled, sheets)
+  previous = book.months_before(month).last() else return []
+  closed.open(book, previous).held_refunds()
+}
+
+fn recall_before(book: Book, month: YearMonth, edit ledger: Ledger) -> List<Postings> {
+  claim ledger.sales == old ledger.sales and ledger.refunds == old ledger.refunds
+  claim if succeeds {
+    ledger.past == old ledger.past + result.flat_map(each => each)
+  }
+
+  claim if succeeds {
+    result.size == book.months_before(month).size
+      and every at, earlier in book.months_before(month) { was_recalled(book, earlier, result[at]) }
+  }
+
+  var recalled = List<Postings>()
+  months = book.months_before(month)
+  for at, earlier in months {
+    invariant recalled.size == at
+    invariant ledger.past == old ledger.past + recalled.flat_map(each => each)
+    invariant every i in 0..at { was_recalled(book, months[i], recalled[i]) }
+
+    recalled.push(recall_month(book, earlier, edit ledger))
+  }
+
+  recalled
+}
+
+spec fn was_recalled(book: Book, month: YearMonth, postings: [Posting]) -> Bool {
+  any recall_month(from, asked, _) returned all {
+    from == book and asked == month and all == postings
+  }
+}
+
+fn recall_month(book: Book, month: YearMonth, edit ledger: Ledger) -> Postings {
+  claim before Closed.recall_into(from, _) { from.folder == book.closed_folder(month) }
+  claim ledger.sales == old ledger.sales and ledger.refunds == old ledger.refunds
+  claim if succeeds {
+    ledger.past == old ledger.past + result
+      and any Closed.recall_into(_, _) returned all { all == result }
+  }
+
+  closed.open(book, month).recall_into(edit ledger)
 }

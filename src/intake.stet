@@ -1,5 +1,7 @@
 // What a month's batches bring to its close.
+import time { YearMonth }
 import ./batches { Batch, Progress, Rows }
+import ./book { Book }
 import ./entries { Refund, Sale }
 import ./failures { lost }
 
@@ -12,7 +14,19 @@ pub data Intake {
   excluded: List<Excluded> = [],
 }
 
-pub fn read_batch(batch: Batch) -> Intake {
+pub fn read_month(book: Book, month: YearMonth) -> Intake {
+  claim if succeeds {
+    any read_each(all) returned parts {
+      result.is_joined_from(parts) and any batches.list(from, asked) returned listed {
+        from == book and asked == month and listed == all
+      }
+    }
+  }
+
+  join(read_each(batches.list(book, month)))
+}
+
+fn read_batch(batch: Batch) -> Intake {
   // A completed batch brings all of its rows. Any other brings none, and is listed.
   claim if succeeds {
     any Batch.receipt(asked) returned receipt {
@@ -49,7 +63,7 @@ fn exclude(batch: Batch, reason: Str) -> Intake {
   Intake { excluded: [Excluded { batch: batch.number, progress: batch.progress(), reason }] }
 }
 
-pub fn read_each(all: [Batch]) -> List<Intake> {
+fn read_each(all: [Batch]) -> List<Intake> {
   claim if succeeds {
     result.size == all.size and every i in 0..all.size {
       any read_batch(batch) returned part { batch == all[i] and part == result[i] }
@@ -59,10 +73,14 @@ pub fn read_each(all: [Batch]) -> List<Intake> {
   all.map(batch => read_batch(batch))
 }
 
-pub fn join(take parts: List<Intake>) -> Intake {
-  claim result.sales == (old parts).flat_map(each => each.sales)
-  claim result.refunds == (old parts).flat_map(each => each.refunds)
-  claim result.excluded == (old parts).flat_map(each => each.excluded)
+spec fn Intake.is_joined_from(self, parts: [Intake]) -> Bool {
+  @sales == parts.flat_map(each => each.sales)
+    and @refunds == parts.flat_map(each => each.refunds)
+    and @excluded == parts.flat_map(each => each.excluded)
+}
+
+fn join(take parts: List<Intake>) -> Intake {
+  claim result.is_joined_from(old parts)
 
   var whole = Intake {}
   for each in take parts {
