@@ -166,7 +166,10 @@ pub fn Writer.add(edit self, entry: Entry) {
 pub fn Writer.flush(edit self) { @file.add(@encoder.take_lines()) }
 
 pub fn Writer.complete(take self) {
-  claim before io.save(_, _, _) { io.File.sync returned _ }
+  claim before io.save(path, _, _) {
+    path == (old self).batch.receipt_path() and io.File.sync returned _
+  }
+
   claim before io.File.add(_, _) { not io.File.sync called }
 
   @flush()
@@ -175,6 +178,8 @@ pub fn Writer.complete(take self) {
 }
 
 pub fn Writer.reject(take self, reason: Str) {
+  claim before io.save(path, _, _) { path == (old self).batch.receipt_path() }
+
   @flush()
   io.save(@batch.receipt_path(), json.encode(Receipt.rejected(reason)))
 }

@@ -14,6 +14,15 @@ import ./reports
 
 // Returns what to tell the user.
 pub fn run(book: Book, month: YearMonth, plan: Plan, wait: Duration) -> Text {
+  // It takes the lock that this month's importers take and no other, after the cut.
+  claim before io.lock(path, _, _) {
+    path == cutoff.lock_on(book.imports_folder(month)) and cutoff.cut(book, month) returned _
+  }
+
+  claim before calculate(_, drained, under) {
+    drained.month == month and under == plan and io.lock(shared: false) returned _
+  }
+
   cut = cutoff.cut(book, month)
   if not book.is_closed(month) {
     drained = wait_for_importers(cut, wait)

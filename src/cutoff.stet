@@ -9,6 +9,9 @@ import time { YearMonth }
 import ./book { Book }
 import ./failures { Refused }
 
+// The slash makes it the folder's own lock, so that a missing folder isn't replaced by a file.
+pub fn lock_on(folder: Path) -> Path { "{folder}/" }
+
 // While this is held, its month can't be calculated.
 pub unique type Pin { pub readonly month: YearMonth, pub readonly folder: Path, lock: io.Lock }
 
@@ -26,6 +29,8 @@ pub fn pin_open_month(book: Book) -> Pin {
 
 // Returns none if the month has been cut off.
 fn try_pin(book: Book, month: YearMonth) -> Pin? {
+  claim before io.lock(path, _, _) { path == lock_on(book.imports_folder(month)) }
+  claim if succeeds and result is some(pin) { pin.folder == book.imports_folder(month) }
   claim if succeeds and result is some(pin) {
     pin.month == month and io.lock returned _ and after io.lock(_, _, _) returned _ {
       any Book.open_month(_) returned open { open == month }
@@ -33,7 +38,7 @@ fn try_pin(book: Book, month: YearMonth) -> Pin? {
   }
 
   folder = book.imports_folder(month)
-  lock = io.lock("{folder}/", wait: 0s, shared: true) catch e {
+  lock = io.lock(lock_on(folder), wait: 0s, shared: true) catch e {
     // A closer locks a month only after the cut, so on an open month this is some other program.
     if e.reason is :busy and book.open_month() != month { return none }
     fail e
@@ -73,6 +78,6 @@ pub unique type Drained { pub readonly month: YearMonth, pub readonly folder: Pa
 pub fn Cut.drain(self, wait: Duration) -> Drained? {
   claim if succeeds and result is not none { io.lock(shared: false) returned _ }
 
-  lock = io.lock("{@folder}/", wait) catch io.Error { reason: :busy, .. } { return none }
+  lock = io.lock(lock_on(@folder), wait) catch io.Error { reason: :busy, .. } { return none }
   Drained { month: @month, folder: @folder, lock }
 }

@@ -9,6 +9,9 @@ import ./feed { Feed, InvalidFeed }
 
 // Returns what to tell the user.
 pub fn run(book: Book, source: Str, take input: io.Reader, expected_rows: Size?) -> Text {
+  claim before batches.Writer.complete(_) { copy_rows returned _ }
+  claim if succeeds { batches.Writer.complete returned _ }
+
   pin = cutoff.pin_open_month(book)
   month = pin.month
   var writer = batches.begin(book, pin, printf.replace_control_chars(source))

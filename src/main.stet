@@ -1,15 +1,41 @@
 import cli
 import csv
 import error
+import file_trees
 import io
 import system
 import time { YearMonth }
+import ./batches
 import ./book
+import ./closed
 import ./closer
 import ./failures { Damaged, NotYet, Refused }
 import ./importer
 import ./plan { InvalidPlan, Plan }
 import ./status
+
+// Nothing is removed or renamed, and a receipt is the only file that is saved without asking
+// whether its name is free.
+claim never uses files except [
+  files.read,
+  io.lock,
+  io.File.lock,
+  io.sync,
+  io.File.sync,
+  io.make_folders,
+  io.create_new,
+  io.open_to_write,
+  io.File.add,
+  io.save,
+  io.save_new,
+  file_trees.save_tree_with,
+  file_trees.TreeWriter.add_file,
+]
+
+claim never uses io.save except [batches.Writer.complete, batches.Writer.reject]
+claim never uses io.File.add except [batches.Writer.flush]
+claim never uses file_trees.save_tree_with except [closed.save]
+claim never uses closed.save except [closer.calculate]
 
 // Closes a commission month while sales imports keep arriving.
 data Options {

@@ -15,16 +15,12 @@ pub fn Statement.net(self) -> Total { @commission - @taken_back }
 
 // Returns a statement for each rep who has a sale or an adjustment.
 pub fn by_rep(credits: [Credit], adjustments: [Adjustment]) -> Map<Text, Statement> {
-  claim every rep: Text {
-    statement_of(result, rep).commission == earned_by(credits, rep)
-      and statement_of(result, rep).taken_back == taken_from_rep(adjustments, rep)
-  }
+  claim every rep: Text { statement_of(result, rep).adds_up(rep, credits, adjustments) }
 
   var statements = Map<Text, Statement>()
   for at, credit in credits {
     invariant every rep: Text {
-      statement_of(statements, rep).commission == earned_by(credits[..at], rep)
-        and statement_of(statements, rep).taken_back == 0
+      statement_of(statements, rep).adds_up(rep, credits[..at], [])
     }
 
     edit statement = statements.get_or_insert(credit.sale.rep, Statement {})
@@ -35,8 +31,7 @@ pub fn by_rep(credits: [Credit], adjustments: [Adjustment]) -> Map<Text, Stateme
 
   for at, adjustment in adjustments {
     invariant every rep: Text {
-      statement_of(statements, rep).commission == earned_by(credits, rep)
-        and statement_of(statements, rep).taken_back == taken_from_rep(adjustments[..at], rep)
+      statement_of(statements, rep).adds_up(rep, credits, adjustments[..at])
     }
 
     edit statement = statements.get_or_insert(adjustment.credit.sale.rep, Statement {})
@@ -51,6 +46,12 @@ spec fn statement_of(statements: Map<Text, Statement>, rep: Text) -> Statement {
   statements.get(rep) else Statement {}
 }
 
-spec fn taken_from_rep(adjustments: [Adjustment], rep: Text) -> Int {
-  adjustments.sum(each => if each.credit.sale.rep == rep { each.taken_back.units } else { 0 })
+spec fn Statement.adds_up(self, rep: Text, credits: [Credit], adjustments: [Adjustment]) -> Bool {
+  own = credits.filter(each => each.sale.rep == rep)
+  charged = adjustments.filter(each => each.credit.sale.rep == rep)
+  @sales == own.size
+    and @sold == own.sum(each => each.sale.amount.units)
+    and @commission == earned_by(credits, rep)
+    and @refunded == charged.sum(each => each.applied.units)
+    and @taken_back == charged.sum(each => each.taken_back.units)
 }

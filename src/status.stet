@@ -1,8 +1,11 @@
 // Shows where each month stands. It changes nothing, and holds nobody up.
+import io
 import ./batches { Batch, Progress }
 import ./book { Book }
 
 pub fn report(book: Book) -> Text {
+  claim never uses files except [files.read, io.File.lock]
+
   var report = ""
   open = book.open_month()
   for month in book.first.through(open) {
