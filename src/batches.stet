@@ -120,7 +120,7 @@ pub unique type Writer {
   pub readonly batch: Batch,
   pub readonly rows: Int = 0,
   file: io.File,
-  encoder: records.Encoder,
+  encoder: records.Encoder<Line>,
 }
 
 pub fn begin(book: Book, take pin: Pin, source: Str) -> Writer {

@@ -11,7 +11,7 @@ import time { YearMonth }
 import ./book { Book }
 import ./entries { Refund }
 import ./failures { Refused, damaged, lost }
-import ./ledger { Inconsistent, Ledger, Posting, Settlement }
+import ./ledger { Inconsistent, Ledger, Posting, Settlement, adjustments_in, credits_in }
 import ./plan { Plan }
 import ./records
 import ./reports
@@ -28,18 +28,30 @@ Seal is Json { is_saved = true }
 pub fn save(book: Book, month: YearMonth, plan: Plan, settled: Settlement, sheets: [(Text, Text)]) {
   claim before file_trees.save_tree_with(_, options, _) { not options.replace_target }
 
+  // What's sealed for later months is all that was settled.
+  claim before commit_to(into, sealed, seal) {
+    into == book
+      and sealed == month
+      and seal.plan == plan
+      and any records.Encoder<Posting>.checksum(postings) returned checksum {
+        checksum == seal.postings_checksum
+          and credits_in(postings.so_far) == settled.credits
+          and adjustments_in(postings.so_far) == settled.adjustments
+      }
+      and any records.Encoder<Refund>.checksum(held) returned checksum {
+        checksum == seal.held_checksum and held.so_far == settled.held
+      }
+  }
+
+  claim if succeeds { commit_to returned _ }
+
   options = system.TreeOptions { max_total_bytes: system.no_limit, mode: 0o666 }
   file_trees.save_tree_with(book.closed_folder(month), options, (edit tree) => {
     for (name, text) in sheets { tree.add_file(name, fill: add => add(text)) }
 
-    var postings = records.Encoder.new(), held = records.Encoder.new()
-    tree.add_file("postings.jsonl", fill: add => settled.each_posting(posting => {
-      postings.add(posting)
-      add(postings.take_lines())
-    }))
-
-    for refund in settled.held { held.add(refund) }
-    tree.add_file("held.jsonl", fill: add => add(held.take_lines()))
+    var postings = records.Encoder<Posting>.new(), held = records.Encoder<Refund>.new()
+    tree.add_file("postings.jsonl", fill: add => { postings = write_postings(settled, add) })
+    tree.add_file("held.jsonl", fill: add => { held = write_held(settled.held, add) })
 
     seal = Seal {
       plan,
@@ -53,8 +65,56 @@ pub fn save(book: Book, month: YearMonth, plan: Plan, settled: Settlement, sheet
   })
 }
 
+fn write_postings<E>(settled: Settlement, add: fn([u8]) fails E) -> records.Encoder<Posting> {
+  claim if succeeds {
+    credits_in(result.so_far) == settled.credits
+      and adjustments_in(result.so_far) == settled.adjustments
+  }
+
+  var encoder = records.Encoder<Posting>.new()
+  for at, credit in settled.credits {
+    invariant credits_in(encoder.so_far) == settled.credits[..at]
+    invariant adjustments_in(encoder.so_far).is_empty()
+
+    encoder.add(:credit(credit))
+    add(encoder.take_lines())
+  }
+
+  for at, adjustment in settled.adjustments {
+    invariant credits_in(encoder.so_far) == settled.credits
+    invariant adjustments_in(encoder.so_far) == settled.adjustments[..at]
+
+    encoder.add(:adjustment(adjustment))
+    add(encoder.take_lines())
+  }
+
+  encoder
+}
+
+fn write_held<E>(held: [Refund], add: fn([u8]) fails E) -> records.Encoder<Refund> {
+  claim if succeeds { result.so_far == held }
+
+  var encoder = records.Encoder<Refund>.new()
+  for at, refund in held {
+    invariant encoder.so_far == held[..at]
+
+    encoder.add(refund)
+  }
+
+  add(encoder.take_lines())
+  encoder
+}
+
 // Fails if the month has ever had another seal.
 fn commit_to(book: Book, month: YearMonth, seal: Seal) {
+  claim if succeeds {
+    any kept_seal(from, asked) returned kept {
+      from == book
+        and asked == month
+        and (kept == seal or (kept is none and io.save_new(book.seal_path(month)) returned _))
+    }
+  }
+
   match kept_seal(book, month) {
     none => io.save_new(book.seal_path(month), json.encode(seal))
     some(kept) => {

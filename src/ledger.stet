@@ -232,8 +232,3 @@ fn with_new_accounts(earlier: Map<Text, Account>, credits: [Credit]) -> Map<Text
 
   accounts
 }
-
-pub fn Settlement.each_posting<E>(self, visit: fn(Posting) fails E) {
-  for credit in @credits { visit(:credit(credit)) }
-  for adjustment in @adjustments { visit(:adjustment(adjustment)) }
-}

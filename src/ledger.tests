@@ -16,7 +16,11 @@ fn settle_months(plan: Plan, months: [List<Entry>]) -> List<Settlement> {
     }
 
     var ledger = Ledger.new(sales, refunded)
-    for earlier in settled { earlier.each_posting(posting => ledger.recall(posting)) }
+    for earlier in settled {
+      for credit in earlier.credits { ledger.recall(:credit(credit)) }
+      for adjustment in earlier.adjustments { ledger.recall(:adjustment(adjustment)) }
+    }
+
     settled.push(ledger.settle(plan, january.plus_months(at) else panic("it's within range")))
   }
 

@@ -7,14 +7,21 @@ import streams { LineReader }
 import system
 import ./failures { damaged }
 
-pub type Encoder { pending: List<u8> = [], hash: Sha256 }
+pub type Encoder<T: Json + Owned> {
+  pub readonly so_far: ProofOnly<List<T>> = proof_only([]),
+  pending: List<u8> = [],
+  hash: Sha256,
+}
 
-pub fn Encoder.new() -> Encoder { Encoder { hash: Sha256.new() } }
+pub fn Encoder.new() -> Encoder<T> { Encoder { hash: Sha256.new() } }
 
-pub fn Encoder.add<T: Json>(edit self, record: T) {
+pub fn Encoder.add(edit self, record: T) {
+  claim @so_far == old @so_far + [record]
+
   line = json.encode(record) + "\n"
   @hash.add(line)
   @pending.extend(line)
+  @so_far = proof_only(@so_far + [record])
 }
 
 // Returns the lines that have been added since the last call.

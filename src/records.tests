@@ -8,7 +8,7 @@ Note is Json
 
 // Saves the file "notes", and returns its checksum.
 fn save_notes(notes: [Note]) -> Text {
-  var encoder = Encoder.new()
+  var encoder = Encoder<Note>.new()
   for note in notes { encoder.add(note) }
   io.save("notes", encoder.take_lines())
   encoder.checksum()
