@@ -179,7 +179,11 @@ test "a close with the wrong month or a bad plan cuts nothing off" with scenario
   })
 }
 
-fn sale_ids(month: Str) -> List<Text> { report(month, "sales").map(row => Text(row.cut(',').0)) }
+fn first_column(month: Str, name: Str) -> List<Text> {
+  report(month, name).map(row => Text(row.cut(',').0))
+}
+
+fn sale_ids(month: Str) -> List<Text> { first_column(month, "sales") }
 
 test "the closer waits for importers from before the cut, and for no others" with scenarios {
   with_book(() => {
@@ -602,6 +606,141 @@ test "whichever file or folder is lost, a close stops, or lists it, or pays the 
         == ["Ann,0,0.00,0.00,1000.00,62.50,-62.50", "Bo,1,100.00,5.00,0.00,0.00,5.00"]
     } else {
       expect ran.exit_code == 1 and read_file("b/2027-02-closed/statements.csv") is none
+    }
+  })
+}
+
+test "wherever an importer is paused, another gets by and no batch looks lost" with scenarios {
+  set_time_limit(120s)
+  with_book(() => {
+    operation = each(1..=60)
+    (first, shown) = sim.pause_at_file_operation(
+      operation,
+      5s,
+      () => run_command("b import -", one_sale),
+      _ => {
+        began = Clock.monotonic()
+        import_rows("sale,S2,Bo,10,\n")
+        expect Clock.monotonic() - began < 1s
+        ok("status")
+      },
+    )
+
+    if operation == 60 { expect shown is none }  // So no operation was left out.
+    expect first.exit_code == 0
+    status_text = shown else return
+    expect not status_text.contains("missing")
+    close("2027-01")
+    expect sale_ids("2027-01").sorted() == ["S1", "S2"]
+  })
+}
+
+test "a book from before registers and outside seals carries on" with scenarios {
+  with_readme_book(() => {
+    for added in ["b/2027-01-register", "b/2027-02-register", "b/2027-01-seal.json"] {
+      _ = lose(added)
+    }
+
+    seal = read_file("b/2027-01-closed/seal.json") else panic("it was saved")
+    (older, some(_)) = seal.cut_text(`,"report_checksums"`) else panic("it's the last field")
+    write_file("b/2027-01-closed/seal.json", "{older}}")
+
+    close("2027-01")
+    close("2027-02")
+    expect report("2027-02", "adjustments") == ["R1,S2,Ann,2027-01,250.00,1000.00,1000.00,62.50"]
+  })
+}
+
+// There are few ids, so that they're often repeated and refunded.
+type Id = Int where 0 <= it <= 3
+type Cents = Int where 1 <= it <= 150_00
+type Rep = ann | bo
+type Row = sale(id: Id, rep: Rep, cents: Cents) | refund(id: Id, of: Id, cents: Cents)
+type Rows = List<Row> where 1 <= it.size <= 4
+type Ending = completed | rejected | killed
+type Imports = List<(Rows, Ending)> where it.size <= 4
+
+fn dollars(cents: Int) -> Text {
+  "{if cents < 0 { "-" } else { "" }}{cents.abs() / 100}.{(cents.abs() % 100).zero_pad(2)}"
+}
+
+fn send(rows: [Row], ending: Ending) {
+  lines = rows
+    .map(row => match row {
+      :sale(id, rep, cents) => "sale,{id},{rep.name},{dollars(cents)},\n"
+      :refund(id, of, cents) => "refund,{id},,{dollars(cents)},{of}\n"
+    })
+    .join("")
+
+  match ending {
+    :completed => import_rows(lines)
+    :rejected => expect run_command("b import -", "{header}{lines}bad\n").exit_code == 1
+    :killed => start_import("killed", lines).signal(:kill)
+  }
+}
+
+// The rules in NOTES.md, for `with_book`'s plan. This shares no code with the program.
+data ModelSale { rep: Rep, cents: Int, earned: Int, refunded: Int = 0 }
+data ModelRefund { of: Id, cents: Int, is_applied: Bool = false }
+data ModelPay { sales: Int = 0, sold: Int = 0, refunded: Int = 0, taken_back: Int = 0 }
+data Model { sales: Map<Id, ModelSale> = Map(), refunds: Map<Id, ModelRefund> = Map() }
+
+fn model_commission(sold: Int) -> Int { (sold * 5 + max(sold - 100_00, 0) * 5 + 50) / 100 }
+
+// Returns the rows of the month's statements.
+fn Model.close(edit self, rows: [Row]) -> List<Text> {
+  var pay = Map<Rep, ModelPay>()
+  for row in rows {
+    match row {
+      :sale(id, rep, cents) => if not @sales.has(id) {
+        edit own = pay.get_or_insert(rep, ModelPay {})
+        earned = model_commission(own.sold + cents) - model_commission(own.sold)
+        @sales[id] = ModelSale { rep, cents, earned }
+        own.sales += 1
+        own.sold += cents
+      }
+      :refund(id, of, cents) => if not @refunds.has(id) { @refunds[id] = ModelRefund { of, cents } }
+    }
+  }
+
+  for _, edit refund in @refunds {
+    if refund.is_applied { continue }
+    edit sale = @sales.get(refund.of) else continue
+    edit own = pay.get_or_insert(sale.rep, ModelPay {})
+    refunded = min(sale.refunded + refund.cents, sale.cents)
+    own.refunded += refunded - sale.refunded
+    own.taken_back += sale.earned * refunded / sale.cents - sale.earned * sale.refunded / sale.cents
+    sale.refunded = refunded
+    refund.is_applied = true
+  }
+
+  pay
+    .map((rep, own) => {
+      earned = model_commission(own.sold)
+      amounts = [own.sold, earned, own.refunded, own.taken_back, earned - own.taken_back]
+      "{rep.name},{own.sales},{amounts.map(cents => dollars(cents)).join(",")}"
+    })
+    .sorted()
+}
+
+test "four months of any imports give the reports of a plain model" (months: [Imports; 4])
+    with scenarios {
+  set_time_limit(300s)
+  with_book(() => {
+    var model = Model {}
+    for at, imports in months {
+      var completed = List<Row>(), partial = List<Text>()
+      for index, (rows, ending) in imports {
+        send(rows, ending)
+        if ending is :completed { completed.extend(rows) } else { partial.push("{index + 1}") }
+      }
+
+      month = "2027-0{at + 1}"
+      close(month)
+      expect report(month, "statements") == model.close(completed)
+      expect first_column(month, "excluded") == partial
+      expect first_column(month, "held")
+        == model.refunds.keys().filter(id => not model.refunds[id].is_applied).map(id => "{id}")
     }
   })
 }
