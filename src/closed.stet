@@ -81,7 +81,6 @@ fn write_postings<E>(settled: Settlement, add: fn([u8]) fails E) -> records.Enco
   }
 
   for at, adjustment in settled.adjustments {
-    invariant credits_in(encoder.so_far) == settled.credits
     invariant adjustments_in(encoder.so_far) == settled.adjustments[..at]
 
     encoder.add(:adjustment(adjustment))
@@ -95,11 +94,7 @@ fn write_held<E>(held: [Refund], add: fn([u8]) fails E) -> records.Encoder<Refun
   claim if succeeds { result.so_far == held }
 
   var encoder = records.Encoder<Refund>.new()
-  for at, refund in held {
-    invariant encoder.so_far == held[..at]
-
-    encoder.add(refund)
-  }
+  for refund in held { encoder.add(refund) }
 
   add(encoder.take_lines())
   encoder

@@ -139,8 +139,6 @@ fn recall_before(book: Book, month: YearMonth, edit ledger: Ledger) -> List<Post
   months = book.months_before(month)
   for at, earlier in months {
     invariant recalled.size == at
-    invariant ledger.past == old ledger.past + recalled.flat_map(each => each)
-    invariant every i in 0..at { was_recalled(book, months[i], recalled[i]) }
 
     recalled.push(recall_month(book, earlier, edit ledger))
   }

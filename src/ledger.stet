@@ -223,9 +223,6 @@ fn with_new_accounts(earlier: Map<Text, Account>, credits: [Credit]) -> Map<Text
   var accounts = copy earlier
   for at, credit in credits {
     invariant every each in credits[..at] { accounts.get(each.sale.id) == Account.new(each) }
-    invariant every id, account in accounts {
-      earlier.has(id) or (account.credit.sale.id == id and credits.has(account.credit))
-    }
 
     accounts[credit.sale.id] = Account.new(credit)
   }

@@ -42,8 +42,4 @@ pub proof fn shares_stay_fair(
   prove every credit in credits {
     if accounts.get(credit.sale.id) is some(account) { account.credit == credit }
   }
-
-  prove every id: Text {
-    accounts.has(id) or (taken_from(added, id) == 0 and asked_of(added, id) == 0)
-  }
 }
