@@ -2,7 +2,7 @@
 // reports it has what later closes read, so they never depend on an old month's batches.
 //
 // Its seal is also kept outside it, and is saved there before the folder appears. So if the folder
-// is lost, it can only be made again with the same contents.
+// is lost, it can only be made again with the same results.
 import file_trees
 import io
 import json { Json }
@@ -24,6 +24,14 @@ pub data Seal {
 }
 
 Seal is Json { is_saved = true }
+
+// The part that's kept outside the folder. The list of excluded imports tells of rows that were
+// never synced, so a power cut may change it before an interrupted close is run again.
+fn Seal.lasting_part(self) -> Seal {
+  var lasting = copy self
+  lasting.report_checksums.retain((name, _) => name != reports.excluded_name)
+  lasting
+}
 
 pub fn save(book: Book, month: YearMonth, plan: Plan, settled: Settlement, sheets: [(Text, Text)]) {
   claim before file_trees.save_tree_with(_, options, _) { not options.replace_target }
@@ -61,7 +69,7 @@ pub fn save(book: Book, month: YearMonth, plan: Plan, settled: Settlement, sheet
     }
 
     tree.add_file("seal.json", fill: add => add(json.encode(seal)))
-    commit_to(book, month, seal)
+    commit_to(book, month, seal.lasting_part())
   })
 }
 
@@ -95,7 +103,6 @@ fn write_held<E>(held: [Refund], add: fn([u8]) fails E) -> records.Encoder<Refun
 
   var encoder = records.Encoder<Refund>.new()
   for refund in held { encoder.add(refund) }
-
   add(encoder.take_lines())
   encoder
 }
@@ -138,7 +145,7 @@ pub fn open(book: Book, month: YearMonth) -> Closed {
 
   folder = book.closed_folder(month)
   seal = records.read_one<Seal>("{folder}/seal.json")
-  if kept_seal(book, month) is some(kept) and kept != seal {
+  if kept_seal(book, month) is some(kept) and kept != seal.lasting_part() {
     fail Refused { reason: "{folder.display()} doesn't match {book.seal_path(month).display()}" }
   }
 

@@ -562,6 +562,33 @@ test "whatever fails during a close, a statement that could be seen is sealed" w
   })
 }
 
+test "a close can be finished after a power cut has taken a dead importer's rows" with scenarios {
+  set_time_limit(300s)
+  with_book(() => {
+    import_rows("sale,S1,Ann,10,\n")
+    start_import("dead", "sale,S2,Ann,10,\n").signal(:kill)
+    wait(1s)
+    _ = simulate(() => try_close("2027-01"))
+    power_loss()
+    close("2027-01")
+    expect sale_ids("2027-01") == ["S1"] and first_column("2027-01", "excluded") == ["2"]
+  })
+}
+
+test "whatever became of an import, a power cut doesn't undo what its month was sealed with"
+    with scenarios {
+  set_time_limit(300s)
+  with_book(() => {
+    _ = simulate(() => run_command("b import -", one_sale))
+    close("2027-01")
+    statements = report("2027-01", "statements")
+    power_loss()
+    _ = lose("b/2027-01-closed")
+    close("2027-01")
+    expect report("2027-01", "statements") == statements
+  })
+}
+
 test "closing a month again notices an edit to any of its reports" with scenarios {
   name = each(
     "summary.txt",

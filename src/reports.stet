@@ -7,6 +7,7 @@ import ./money { total_text }
 import ./statements
 
 pub const summary_name = "summary.txt"
+pub const excluded_name = "excluded.csv"
 
 // Returns each file's name and text.
 pub fn render(month: YearMonth, settled: Settlement, excluded: [Excluded]) -> List<(Text, Text)> {
@@ -17,7 +18,7 @@ pub fn render(month: YearMonth, settled: Settlement, excluded: [Excluded]) -> Li
     ("adjustments.csv", adjustment_sheet(settled)),
     ("held.csv", held_sheet(settled)),
     ("conflicts.csv", conflict_sheet(settled)),
-    ("excluded.csv", excluded_sheet(excluded)),
+    (excluded_name, excluded_sheet(excluded)),
   ]
 }
 
