@@ -81,6 +81,12 @@ fn calculate(book: Book, drained: Drained, plan: Plan) {
 
   claim if succeeds { closed.save returned _ }
 
+  // The book is synced after the earlier months were found closed.
+  claim before closed.save(_, _, _, _, _) {
+    check_turn(book, drained.month) returned _
+      and after check_turn(_, _) returned _ { Book.sync(book) returned _ }
+  }
+
   month = drained.month
   check_turn(book, month)
 

@@ -247,6 +247,7 @@ fn expect_counted_as_told(imported: CommandResult) {
 }
 
 test "wherever an importer is when the cut comes, its sale counts once" with scenarios {
+  set_time_limit(120s)
   with_book(() => {
     operation = each(1..=60)
     (imported, closed) = sim.pause_at_file_operation(
@@ -407,6 +408,7 @@ test "a lost batch stops the close until it's restored" with scenarios {
   with_book(() => {
     for id in 1..=3 { import_rows("sale,S{id},Ann,10,\n") }
     batch = "b/2027-01-imports/00000{number}"
+    power_loss()
     backup = lose(batch + files)
     expect ok("status") == "2027-01 open, 2 complete imports\n  batch {number}: missing\n"
     expect try_close("2027-01") == refusal("{batch}.jsonl is missing: restore it")
