@@ -12,6 +12,8 @@ SPEC.md is silent on these. Each says what the program does until the owner deci
   began, and then by row. That decides what a refund takes back, but not the month's commission.
 - **What if refunds take back more than a rep earned this month?** The statement's net is negative.
   The debt isn't carried into the next statement.
+- **Should a lost batch stop the close, or be listed as excluded?** It stops the close, since a
+  statement that left out completed sales could never be corrected. The cut still happens.
 
 ## Rules that must always hold
 1. Every sale in a completed import counts in exactly one month, however often it is imported.
@@ -41,12 +43,15 @@ SPEC.md is silent on these. Each says what the program does until the owner deci
   before its reports appear. Closing it again with another plan is refused.
 - A close stops if an earlier month's closed folder is missing, or doesn't match its seal.
 - A month that was closed before seals were kept outside its folder can't be made again. Its loss is
-  only noticed once a later month has been closed.
+  only noticed once a later month has been closed. Likewise, the loss of a batch from before registers
+  were kept is only noticed if its month has a later batch.
 - A month can be cut off while an earlier one is still waiting, but months are calculated in order.
 - An import that reports that it "may not count" failed while saving its receipt. It counts whole or
   not at all, and should be sent again.
 - A close stops at a completed batch that is damaged. Restore the batch, or remove its receipt to
   exclude it and import it again.
-- A close stops at a batch that is missing, since it may have been completed. Restore it, or exclude
-  it by leaving an empty `.jsonl` file with its number and no receipt.
+- A close stops at a batch that is missing, since it may have been completed. Its number isn't reused.
+- When a closed folder is made again, excluded.csv may say less about a partial import, whose rows a
+  power cut can take. Every other report has to come out the same.
+- `status` says that a month's reports are missing from when it is sealed until they appear.
 - In reports, a name or an id that a spreadsheet would run as a formula gets a `'` in front.

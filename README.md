@@ -43,30 +43,68 @@ commissions book status
 | held.csv | refunds whose sale hasn't arrived, which wait for a later month |
 | conflicts.csv | rows that were skipped because they reuse an id with other details |
 
-Keep every closed folder, since later closes read them. A closed month's `-imports` folder is only an
-audit trail. On four cores, five million sales took 3 s to import, and 11 s and 2.6 GB to close.
+Keep every closed folder and its `MONTH-seal.json`, since later closes read them. A closed month's
+`-imports` and `-register` folders are only needed to make a lost closed folder again. On four cores,
+five million sales took 3 s to import, and 10 s and 2.6 GB to close.
+
+## If files are lost
+`status` shows a missing batch or closed folder, and a close that needs it stops.
+- **A batch:** restore it. Or give it up, by leaving an empty `.jsonl` file with its number and no
+  receipt, and import it again. The empty one is listed as excluded.
+- **A closed folder:** restore it, or close that month again with the same plan. That's refused
+  unless the results match the month's seal.
+
+Closing a closed month again checks its reports, and names one that has been edited.
 
 ## What's proved
-These are about one month's calculation, given the rows and the earlier months that were read.
-- Each sale's id counts exactly once, unless an earlier month counted it, and then not at all.
-- Each refund's id is applied or held exactly once, unless an earlier month applied it.
-- A rep's commission is the tiers' formula on their counted sales, and what those sales earned adds
-  up to it. No sale earns less than nothing or more than its amount.
-- A sale's refunds, with those of earlier months, take back no more than it earned.
+**Across months.** A new book keeps these rules, and if all earlier months together keep them, they
+still do with the next month added. They are in src/history.stet.
+- No sale's id counts twice, and no refund's id is applied twice.
+- A refund is charged to the sale that it names, and so to that sale's rep.
+- A sale's refunds, all together, take back no more than it earned. They take back exactly its
+  refunded share, rounded down, which is all that it earned if it's refunded in full.
 
-These are about the order of system calls.
+**In each month.**
+- Each sale's id counts, unless an earlier month counted it. Each refund's id is applied or held,
+  once, unless an earlier month applied it, and is held only if no month so far has its sale.
+- The first row to arrive with an id is the one that stands, and sales keep their order.
+- A rep's commission is the tiers' formula on their counted sales, and each sale earns what it adds
+  to that. No sale earns less than nothing or more than its amount.
+- The totals that are worked out for a rep are the sums of that rep's sales and adjustments.
+
+**What a close reads and saves.**
+- It takes the refunds that the month before held, and then every batch from 1 to the last, in
+  order. A completed batch brings all of its rows. Any other brings none, and is passed to the
+  reports as excluded.
+- It settles those against all that is read from every earlier month, and nothing else.
+- That result is what goes to the reports. All of its sales, adjustments and held refunds go into the
+  checksums of the month's seal, and the save fails if it finds the month sealed differently.
+
+**The order of system calls.**
 - An importer asks for the month's lock as shared and without waiting, and sees that the month is
   still open after it has the lock.
-- The cut doesn't ask for that lock, and the closer's wait succeeds only with an exclusive one.
-- A batch is marked complete only after its rows are synced.
-- The save of a closed month never asks to replace a folder.
+- The cut doesn't ask for that lock. The closer asks for the same lock after the cut, and calculates
+  only after it has got it exclusively.
+- A batch is marked complete only after its feed was read without a failure and its rows are synced.
+- The program never asks to remove or rename a file, apart from the drafts of the library's saves.
+  The save of a closed month never asks to replace a folder, and `status` writes nothing.
 
 ## What's only tested
-- That those calls add up to a clean cut. Simulations pause an importer and a closer at each file
-  operation, and add kills, power cuts and disk failures. The scripts in test/ race real processes.
-- That partial imports are left out and listed, and that a closed month's reports don't change.
-- That a refund's share reaches the right rep, and that a full refund takes back all that was earned.
-- Reading CSV, finding an id in earlier months, carrying held refunds, and writing the reports.
+The proofs stop at the records that are read from files and written to them. Nor do they say that a
+close succeeds. Generated books of four months are compared with a plain model to cover both.
+- Reading CSV and receipts, that what's saved reads back the same, and laying out the reports,
+  including a statement's net and the lists of duplicates and conflicts.
+- That the tiers' formula pays each cent at its own tier's rate.
+- That the system calls add up to a clean cut, and that a month is sealed before its reports appear.
+  Simulations pause an importer and a closer at each file operation, and add kills, power cuts and
+  disk failures. The scripts in test/ race real processes.
+- Finding the open month and a month's last batch, and that a closed month's reports don't change.
 
-Checksums on completed batches, and on what closed months pass on, are checked at run time. A
-mismatch stops the close. Nothing notices an edit to the reports themselves.
+## What's checked at run time
+A close stops if a batch or an earlier closed month is missing, if a completed batch or what a closed
+month passes on fails its checksum, or if a closed folder doesn't match its seal. Tests lose each file
+and folder of a book in turn. These checks have limits:
+- A loss isn't noticed if every record of it goes too, as when a whole book is put back from an old
+  copy.
+- A completed batch that loses only its receipt is listed as excluded, like one whose importer died.
+- An edited report is noticed only when its own month is closed again.
