@@ -639,6 +639,20 @@ test "whichever file or folder is lost, a close stops, or lists it, or pays the 
   })
 }
 
+test "a book that has lost book.json can only begin again where it began" with scenarios {
+  with_readme_book(() => {
+    remove_file("b/book.json")
+    expect run_command("b init 2027-02") == refusal("b is already a book, which began in 2027-01")
+    expect run_command("b status")
+      == refusal("b/book.json is missing: restore it, or run init 2027-01")
+
+    expect ok("init 2027-01") == "2027-02 is open\n"
+    import_rows("sale,S1,Ann,8000,\n")
+    close("2027-02")
+    expect report("2027-02", "statements") == ["Ann,0,0.00,0.00,1000.00,62.50,-62.50"]
+  })
+}
+
 test "wherever an importer is paused, another gets by and no batch looks lost" with scenarios {
   set_time_limit(120s)
   with_book(() => {
