@@ -653,6 +653,42 @@ test "a book that has lost book.json can only begin again where it began" with s
   })
 }
 
+// Sends January's sale S1 again, and closes every month that can be closed.
+fn expect_no_close_to_overlook_january() {
+  _ = run_command("b import -", "{header}sale,S1,Ann,8000,\n")
+  months = ["2027-01", "2027-02", "2027-03"]
+  for month in months { _ = try_close(month) }
+  for month in months[1..] {
+    if read_file("b/{month}-closed/sales.csv") is not none { expect sale_ids(month).is_empty() }
+  }
+
+  if read_file("b/2027-02-closed/held.csv") is not none {
+    expect report("2027-02", "held").is_empty()
+  }
+}
+
+test "whichever file or folder is lost, no init makes a close overlook a month" with scenarios {
+  set_time_limit(120s)
+  at = each(0..30)
+  first = each("2026-12", "2027-01", "2027-02", "2027-03")
+  with_readme_book(() => {
+    paths = book_paths()
+    expect paths.size <= 30
+    _ = lose(paths[at % paths.size].trim_suffix("/"))
+    _ = run_command("b init {first}")
+    expect_no_close_to_overlook_january()
+  })
+}
+
+test "whichever month book.json names, no close overlooks a month" with scenarios {
+  first = each("2026-12", "2027-02", "2027-03")
+  with_readme_book(() => {
+    cover = read_file("b/book.json") else panic("it was saved")
+    write_file("b/book.json", cover.replace("2027-01", first))
+    expect_no_close_to_overlook_january()
+  })
+}
+
 test "wherever an importer is paused, another gets by and no batch looks lost" with scenarios {
   set_time_limit(120s)
   with_book(() => {
