@@ -53,6 +53,7 @@ five million sales took 3 s to import, and 10 s and 2.6 GB to close.
   receipt, and import it again. The empty one is listed as excluded.
 - **A closed folder:** restore it, or close that month again with the same plan. That's refused
   unless the results match the month's seal.
+- **book.json:** restore it, or run `init` with the book's first month. Any other month is refused.
 
 Closing a closed month again checks its reports, and names one that has been edited.
 

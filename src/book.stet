@@ -9,7 +9,7 @@
 import io
 import json { Json }
 import time { YearMonth }
-import ./failures { Refused }
+import ./failures { Refused, damaged }
 import ./records
 
 pub type Book { root: Path, pub readonly first: YearMonth }
@@ -17,33 +17,50 @@ pub type Book { root: Path, pub readonly first: YearMonth }
 data Cover { first_month: YearMonth }
 Cover is Json { is_saved = true }
 
-// Running this again with the same month finishes a run that was interrupted, and changes nothing
-// otherwise.
+// Running this again with the same month finishes a run that was interrupted, or replaces a lost
+// book.json, and changes nothing otherwise.
 pub fn create(root: Path, first: YearMonth) {
   io.make_folders(root)
-  io.save_new("{root}/book.json", json.encode(Cover {
-    first_month: first,
-  })) catch io.Error { reason: :exists, .. } {}
-
-  book = open(root)
-  if book.first != first {
-    fail Refused { reason: "{root.display()} is already a book, which began in {book.first}" }
+  if not io.exists(cover_path(root)) and earliest_month(root) is some(began) and began != first {
+    fail already_a_book(root, began)
   }
 
+  cover = json.encode(Cover { first_month: first })
+  io.save_new(cover_path(root), cover) catch io.Error { reason: :exists, .. } {}
+
+  book = open(root)
+  if book.first != first { fail already_a_book(root, book.first) }
   if book.latest_month() is none { io.make_folders(book.imports_folder(first)) }
   book.sync()
 }
 
 pub fn open(root: Path) -> Book {
-  cover = records.read_one<Cover>("{root}/book.json") catch io.Error { reason: :missing, .. } {
-    fail not_a_book(root)
+  // The listing comes first, so that a book which is started meanwhile isn't said to lack a cover.
+  earliest = earliest_month(root)
+  path = cover_path(root)
+  cover = records.read_one<Cover>(path) catch io.Error { reason: :missing, .. } {
+    began = earliest else fail not_a_book(root)
+    fail Refused { reason: "{path.display()} is missing: restore it, or run init {began}" }
   }
 
+  // A close would overlook any month before the first, and pay its sales again.
+  if earliest is some(began) and began < cover.first_month { fail damaged(path) }
   Book { root, first: cover.first_month }
+}
+
+fn cover_path(root: Path) -> Path { "{root}/book.json" }
+
+fn earliest_month(root: Path) -> YearMonth? {
+  names = io.list_names(root) catch io.Error { reason: :missing, .. } { return none }
+  names.filter_map(name => closed_month_in(name) else opened_month_in(name)).min()
 }
 
 fn not_a_book(root: Path) -> Refused {
   Refused { reason: "{root.display()} isn't a book yet: run init" }
+}
+
+fn already_a_book(root: Path, began: YearMonth) -> Refused {
+  Refused { reason: "{root.display()} is already a book, which began in {began}" }
 }
 
 pub fn Book.months_before(self, month: YearMonth) -> List<YearMonth> {
@@ -79,6 +96,10 @@ fn closed_month_in(name: Str) -> YearMonth? {
   YearMonth.parse(try (name.strip_suffix("-closed") else name.strip_suffix("-seal.json")))
 }
 
+fn opened_month_in(name: Str) -> YearMonth? {
+  YearMonth.parse(try (name.strip_suffix("-imports") else name.strip_suffix("-register")))
+}
+
 // The month that a new import goes into.
 pub fn Book.open_month(self) -> YearMonth { @latest_month() else fail not_a_book(@root) }
 
@@ -87,7 +108,7 @@ fn Book.latest_month(self) -> YearMonth? {
   io.list_names(@root)
     .filter_map(name => {
       if closed_month_in(name) is some(closed) { return closed.plus_months(1) }
-      YearMonth.parse(try (name.strip_suffix("-imports") else name.strip_suffix("-register")))
+      opened_month_in(name)
     })
     .max()
 }

@@ -672,7 +672,7 @@ test "whichever file or folder is lost, no init makes a close overlook a month" 
   at = each(0..30)
   first = each("2026-12", "2027-01", "2027-02", "2027-03")
   with_readme_book(() => {
-    paths = book_paths()
+    paths = book_paths().filter(path => path != "b/")  // With that gone, init starts a new book.
     expect paths.size <= 30
     _ = lose(paths[at % paths.size].trim_suffix("/"))
     _ = run_command("b init {first}")
