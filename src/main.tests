@@ -419,6 +419,21 @@ test "a lost batch stops the close until it's restored" with scenarios {
   })
 }
 
+test "a completed batch that loses its receipt stops the close until it's restored" with scenarios {
+  with_book(() => {
+    import_rows("sale,S1,Ann,10,\n")
+    power_loss()
+    receipt = "b/2027-01-imports/000001.receipt"
+    backup = lose(receipt)
+    expect try_close("2027-01") == refusal("{receipt} is missing: restore it")
+    expect ok("status").starts_with("2027-01 cut off, 0 complete imports\n  batch 1: missing\n")
+
+    restore(backup)
+    close("2027-01")
+    expect sale_ids("2027-01") == ["S1"]
+  })
+}
+
 test "a lost batch's number isn't given to the next import" with scenarios {
   with_book(() => {
     import_rows("sale,S1,Ann,10,\n")
