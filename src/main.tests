@@ -384,16 +384,22 @@ test "damage stops a close, and doesn't change what anyone is paid" with scenari
   })
 }
 
+// Returns every file whose path begins with `prefix`.
+fn back_up(prefix: Str) -> List<(Text, List<u8>)> {
+  main_host().edit_disk((edit disk) => {
+    disk.files.keys().filter(path => path.starts_with(prefix)).map(path => (path, disk.files[path]))
+  })
+}
+
 // Removes every file and folder whose path begins with `prefix`, and returns the files.
 fn lose(prefix: Str) -> List<(Text, List<u8>)> {
+  gone = back_up(prefix)
   main_host().edit_disk((edit disk) => {
-    gone = disk.files.keys()
-      .filter(path => path.starts_with(prefix))
-      .map(path => (path, disk.files[path]))
     disk.files.retain((path, _) => not path.starts_with(prefix))
     disk.folders.retain((path, _) => not path.starts_with(prefix))
-    gone
   })
+
+  gone
 }
 
 fn restore(files: [(Text, List<u8>)]) {
@@ -631,8 +637,7 @@ fn book_paths() -> List<Text> {
   Set.of(files + files.map(path => Text(path.cut_last('/').0) + "/")).keys().sorted()
 }
 
-test "whichever file or folder is lost, a close stops, or lists it, or pays the same"
-    with scenarios {
+test "whichever file or folder is lost, a close stops or pays the same" with scenarios {
   set_time_limit(120s)
   at = each(0..40)
   with_readme_book(() => {
@@ -643,13 +648,39 @@ test "whichever file or folder is lost, a close stops, or lists it, or pays the 
     _ = lose(path.trim_suffix("/"))
 
     ran = try_close("2027-02")
-    if path.starts_with("b/2027-02") and path.ends_with(".receipt") {
-      expect report("2027-02", "excluded").size == 1
-    } else if ran.exit_code == 0 {
+    if ran.exit_code == 0 {
       expect report("2027-02", "statements")
         == ["Ann,0,0.00,0.00,1000.00,62.50,-62.50", "Bo,1,100.00,5.00,0.00,0.00,5.00"]
     } else {
       expect ran.exit_code == 1 and read_file("b/2027-02-closed/statements.csv") is none
+    }
+  })
+}
+
+test "whenever a restored copy of the imports was made, a close stops or counts every sale"
+    with scenarios {
+  set_time_limit(120s)
+  with_book(() => {
+    import_rows("sale,S0,Bo,10,\n")
+    operation = each(1..=70)
+    (imported, backup) = sim.pause_at_file_operation(
+      operation,
+      5s,
+      () => run_command("b import -", one_sale),
+      _ => back_up("b/2027-01-imports/"),
+    )
+
+    if operation == 70 { expect backup is none }  // So no operation was left out.
+    expect imported.exit_code == 0
+    files = backup else return
+    _ = lose("b/2027-01-imports/")
+    restore(files)
+
+    ran = try_close("2027-01")
+    if ran.exit_code == 0 {
+      expect sale_ids("2027-01") == ["S0", "S1"]
+    } else {
+      expect ran.exit_code == 1 and ran.stderr.ends_with(" is missing: restore it\n")
     }
   })
 }
