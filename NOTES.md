@@ -45,12 +45,13 @@ SPEC.md is silent on these. Each says what the program does until the owner deci
 - Every command stops if the book holds a month from before the one that book.json names as its first.
 - A month that was closed before seals were kept outside its folder can't be made again. Its loss is
   only noticed once a later month has been closed. Likewise, the loss of a batch from before registers
-  were kept is only noticed if its month has a later batch.
+  were kept is only noticed if its month has a later batch. A batch with no `.completed` file in the
+  register, as from an earlier version, is listed as excluded if it loses its receipt.
 - A month can be cut off while an earlier one is still waiting, but months are calculated in order.
-- An import that reports that it "may not count" failed while saving its receipt. It counts whole or
-  not at all, and should be sent again.
-- A close stops at a completed batch that is damaged. Restore the batch, or remove its receipt to
-  exclude it and import it again.
+- An import that reports that it "may not count" failed while it was being marked complete. It counts
+  whole or not at all, and should be sent again.
+- A close stops at a completed batch that is damaged. Restore the batch, or give it up as README.md
+  says for a lost one.
 - A close stops at a batch that is missing, since it may have been completed. Its number isn't reused.
 - When a closed folder is made again, excluded.csv may say less about a partial import, whose rows a
   power cut can take. Every other report has to come out the same.

@@ -49,8 +49,9 @@ five million sales took 3 s to import, and 10 s and 2.6 GB to close.
 
 ## If files are lost
 `status` shows a missing batch or closed folder, and a close that needs it stops.
-- **A batch:** restore it. Or give it up, by leaving an empty `.jsonl` file with its number and no
-  receipt, and import it again. The empty one is listed as excluded.
+- **A batch, or its receipt:** restore it. Or give the batch up, and import it again. To give up
+  batch 7, leave an empty `MONTH-imports/000007.jsonl`, and remove `000007.receipt` beside it and
+  `MONTH-register/000007.completed`. It's then listed as excluded.
 - **A closed folder:** restore it, or close that month again with the same plan. That's refused
   unless the results match the month's seal.
 - **book.json:** restore it, or run `init` with the book's first month. Any other month is refused.
@@ -102,10 +103,9 @@ close succeeds. Generated books of four months are compared with a plain model t
 - Finding the open month and a month's last batch, and that a closed month's reports don't change.
 
 ## What's checked at run time
-A close stops if a batch or an earlier closed month is missing, if a completed batch or what a closed
-month passes on fails its checksum, or if a closed folder doesn't match its seal. Tests lose each file
-and folder of a book in turn. These checks have limits:
+A close stops if a batch, a completed batch's receipt or an earlier closed month is missing, if a
+completed batch or what a closed month passes on fails its checksum, or if a closed folder doesn't
+match its seal. Tests lose each file and folder of a book in turn. These checks have limits:
 - A loss isn't noticed if every record of it goes too, as when a whole book is put back from an old
   copy.
-- A completed batch that loses only its receipt is listed as excluded, like one whose importer died.
 - An edited report is noticed only when its own month is closed again.

@@ -1,10 +1,13 @@
 // Each import writes a batch of its own, as two files in its month's folder:
 //
 //   000001.jsonl     who began it, and then its rows
-//   000001.receipt   how it ended. This is saved last, so an importer that died has none.
+//   000001.receipt   how it ended. This is saved after the rows, so an importer that died has none.
 //
-// It also leaves an empty file with its number in the month's register, which is another folder. So
-// even the last batch, or all of them, can't be lost unnoticed.
+// It also leaves empty files in the month's register, which is another folder, so that neither of
+// those can be lost unnoticed:
+//
+//   000001             it has begun
+//   000001.completed   its receipt says that it's complete
 import io
 import json { Json }
 import time { YearMonth }
@@ -22,10 +25,12 @@ Line is Json { is_saved = true }
 pub type Receipt = completed(checksum: Text) | rejected(reason: Text)
 Receipt is Json { is_saved = true }
 
-pub data Batch { folder: Path, number: Int }
+pub data Batch { folder: Path, register: Path, number: Int }
 
 pub fn Batch.rows_path(self) -> Path { "{@folder}/{@number.zero_pad(6)}.jsonl" }
 fn Batch.receipt_path(self) -> Path { "{@folder}/{@number.zero_pad(6)}.receipt" }
+fn Batch.begun_mark(self) -> Path { "{@register}/{@number.zero_pad(6)}" }
+fn Batch.completed_mark(self) -> Path { "{@register}/{@number.zero_pad(6)}.completed" }
 
 // Returns a month's batches in the order that they began. No number is ever skipped, so this
 // includes those whose files have been lost.
@@ -35,12 +40,14 @@ pub fn list(book: Book, month: YearMonth) -> List<Batch> {
       of == book and asked == month and last == result.size
     }
       and every at, batch in result {
-        batch.folder == book.imports_folder(month) and batch.number == at + 1
+        batch.folder == book.imports_folder(month)
+          and batch.register == book.register_folder(month)
+          and batch.number == at + 1
       }
   }
 
-  folder = book.imports_folder(month)
-  List.filled_by(last_number(book, month), at => Batch { folder, number: at + 1 })
+  (folder, register) = (book.imports_folder(month), book.register_folder(month))
+  List.filled_by(last_number(book, month), at => Batch { folder, register, number: at + 1 })
 }
 
 fn last_number(book: Book, month: YearMonth) -> Size {
@@ -51,10 +58,18 @@ fn last_number(book: Book, month: YearMonth) -> Size {
   // A month has no register until its first import.
   register = book.register_folder(month)
   registered = io.list_names(register) catch io.Error { reason: :missing, .. } { [] }
-  (present + registered).filter_map(digits => Size.of(try digits.to_int())).max() else 0
+  numbers = present + registered.map(name => Text(name.trim_suffix(".completed")))
+  numbers.filter_map(digits => Size.of(try digits.to_int())).max() else 0
 }
 
-pub fn Batch.is_lost(self) -> Bool { not io.exists(@rows_path()) }
+// Returns a file that this batch has had, and has no longer.
+pub fn Batch.lost_file(self) -> Path? {
+  if not io.exists(@rows_path()) { return @rows_path() }
+
+  // The mark is looked for first, so that a batch which is completed meanwhile isn't called lost.
+  if io.exists(@completed_mark()) and not io.exists(@receipt_path()) { return @receipt_path() }
+  none
+}
 
 pub fn Batch.receipt(self) -> Receipt? {
   records.read_one<Receipt>(@receipt_path()) catch io.Error { reason: :missing, .. } { return none }
@@ -124,10 +139,12 @@ pub unique type Writer {
 }
 
 pub fn begin(book: Book, take pin: Pin, source: Str) -> Writer {
-  (batch, file) = create_next(pin.folder, last_number(book, pin.month))
+  register = book.register_folder(pin.month)
+  (batch, file) = create_next(pin.folder, register, last_number(book, pin.month))
   file.lock(wait: 0s)
   io.sync(pin.folder)  // Otherwise a power cut could keep the receipt and lose the rows.
-  enter_in_register(book.register_folder(pin.month), batch.number)
+  io.make_folders(register)
+  _ = io.open_to_write(batch.begun_mark())
 
   var writer = Writer { pin, batch, file, encoder: records.Encoder.new() }
   writer.encoder.add(Line.start(Start { source, at: Clock.now(), pid: Process.pid() }))
@@ -136,12 +153,12 @@ pub fn begin(book: Book, take pin: Pin, source: Str) -> Writer {
 }
 
 // Importers race for a number by creating its file, and the loser tries the next.
-fn create_next(folder: Path, last: Int) -> (Batch, io.File) {
+fn create_next(folder: Path, register: Path, last: Int) -> (Batch, io.File) {
   var number = last
   loop {
     io.sync(folder)  // Otherwise a power cut could keep this number and lose the one before.
     number += 1
-    batch = Batch { folder, number }
+    batch = Batch { folder, register, number }
     file = io.create_new(
       batch.rows_path(),
       replacing: none,
@@ -151,11 +168,6 @@ fn create_next(folder: Path, last: Int) -> (Batch, io.File) {
 
     return (batch, file)
   }
-}
-
-fn enter_in_register(register: Path, number: Int) {
-  io.make_folders(register)
-  _ = io.open_to_write("{register}/{number.zero_pad(6)}")
 }
 
 pub fn Writer.add(edit self, entry: Entry) {
@@ -172,9 +184,16 @@ pub fn Writer.complete(take self) {
 
   claim before io.File.add(_, _) { not io.File.sync called }
 
+  // The register says that it's complete, and never does so before the receipt.
+  claim before io.open_to_write(_, _, _) { io.save returned _ }
+  claim if succeeds {
+    io.open_to_write((old self).batch.completed_mark()) returned _
+  }
+
   @flush()
   @file.sync()
   io.save(@batch.receipt_path(), json.encode(Receipt.completed(@encoder.checksum())))
+  _ = io.open_to_write(@batch.completed_mark())
 }
 
 pub fn Writer.reject(take self, reason: Str) {

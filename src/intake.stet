@@ -37,7 +37,9 @@ fn read_batch(batch: Batch) -> Intake {
     }
   }
 
-  if batch.is_lost() { fail lost(batch.rows_path()) }
+  claim if succeeds { Batch.lost_file(batch) returned none }
+
+  if batch.lost_file() is some(path) { fail lost(path) }
   match batch.receipt() {
     some(:completed(checksum)) => {
       Rows { sales, refunds } = take batch.rows(checksum)

@@ -476,11 +476,15 @@ test "losing all of the open month's imports doesn't reopen the month before" wi
   })
 }
 
-test "an empty file in a lost batch's place has it listed as excluded" with scenarios {
+test "a lost batch that's given up is listed as excluded" with scenarios {
   with_book(() => {
     for id in 1..=3 { import_rows("sale,S{id},Ann,10,\n") }
     _ = lose("b/2027-01-imports/000002")
     write_file("b/2027-01-imports/000002.jsonl", "")
+    expect try_close("2027-01")
+      == refusal("b/2027-01-imports/000002.receipt is missing: restore it")
+
+    remove_file("b/2027-01-register/000002.completed")
     close("2027-01")
     expect sale_ids("2027-01") == ["S1", "S3"]
     expect report("2027-01", "excluded") == ["2,,0,the importer died,"]
@@ -556,6 +560,7 @@ test "a lost month isn't made again from other batches" with scenarios {
   with_readme_book(() => {
     _ = lose("b/2027-01-closed")
     remove_file("b/2027-01-imports/000001.receipt")
+    remove_file("b/2027-01-register/000001.completed")
     expect try_close("2027-01") == refusal("b/2027-01-closed is missing: restore it")
     expect read_file("b/2027-01-closed/statements.csv") is none
   })

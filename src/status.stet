@@ -31,7 +31,7 @@ pub fn report(book: Book) -> Text {
 }
 
 fn describe_incomplete(batch: Batch) -> Text? {
-  if batch.is_lost() { return "batch {batch.number}: missing" }
+  if batch.lost_file() is not none { return "batch {batch.number}: missing" }
   if batch.receipt() is some(:completed(_)) { return none }
   Progress { start: some(start), rows } =
     batch.progress() else return "batch {batch.number}: nothing written"
