@@ -93,6 +93,37 @@ test "an import that is wrong or cut short is excluded" with scenarios {
   })
 }
 
+// An export that is long enough to take several reads.
+fn export_of(count: Int, prefix: Str, amount: Str) -> Text {
+  header + List.filled_by(count, at => "sale,{prefix}{at.zero_pad(3)},Ann,{amount},\n").join("")
+}
+
+test "a file that is rewritten during its import counts as one version, or not at all"
+    with scenarios {
+  set_time_limit(120s)
+  next_count = each(250, 300, 350)
+  operation = each(1..=70)
+  with_book(() => {
+    write_file("in.csv", export_of(300, "A", "10.00"))
+    (imported, rewritten) = sim.pause_at_file_operation(
+      operation,
+      5s,
+      () => run_command("b import in.csv"),
+      _ => write_file("in.csv", export_of(next_count, "B", "90.00")),
+    )
+
+    if operation == 70 { expect rewritten is none }  // So no operation was left out.
+    close("2027-01")
+    sold = report("2027-01", "statements").map(row => row.split(',').list()[1..3].join(","))
+    if imported.exit_code == 0 {
+      expect sold == ["300,3000.00"] or sold == ["{next_count},{next_count * 90}.00"]
+    } else {
+      expect rewritten is not none and sold.is_empty()
+      expect imported.exit_code == 1 and first_column("2027-01", "excluded") == ["1"]
+    }
+  })
+}
+
 test "an import's name can't put control characters in a report" with scenarios {
   with_book(() => {
     _ = run_command("b import - --name 'a\u{1b}b'")
