@@ -32,6 +32,8 @@ SPEC.md is silent on these. Each says what the program does until the owner deci
 - Sales and refunds have separate ids. Ids and reps are compared exactly, after trimming spaces.
 - One bad row excludes its whole import. So does a last line with no line ending, since its amount
   may have been cut short.
+- An import is excluded if its file is written to while it's being read, even if that only adds rows.
+  That's judged by the file's size and time. Renaming another file over it does no harm.
 - Column names may be in any order and case, and unknown columns are ignored.
 - There is one currency. Amounts are above zero and in whole cents, and rates are 0 to 100 percent.
 - A rep's commission is rounded once a month, with half a cent going up.

@@ -7,16 +7,16 @@ import ./cutoff
 import ./failures { Refused }
 import ./feed { Feed, InvalidFeed }
 
-// Returns what to tell the user.
-pub fn run(book: Book, source: Str, take input: io.Reader, expected_rows: Size?) -> Text {
-  claim before batches.Writer.complete(_) { copy_rows returned _ }
+// Returns what to tell the user. With no `input`, it reads standard input as a stream.
+pub fn run(book: Book, source: Str, input: io.File?, expected_rows: Size?) -> Text {
+  claim before batches.Writer.complete(_) { copy_input returned _ }
   claim if succeeds { batches.Writer.complete returned _ }
 
   pin = cutoff.pin_open_month(book)
   month = pin.month
   var writer = batches.begin(book, pin, printf.replace_control_chars(source))
   name = "batch {writer.batch.number} of {month}"
-  copy_rows(input, expected_rows, edit writer) catch e {
+  copy_input(input, expected_rows, edit writer) catch e {
     reason = match e {
       InvalidFeed(invalid) => invalid.reason
       io.Error(failure) => failure.unquoted()
@@ -33,6 +33,18 @@ pub fn run(book: Book, source: Str, take input: io.Reader, expected_rows: Size?)
   }
 
   "{name} is complete, with {rows.with_noun("row", "rows")}\n"
+}
+
+fn copy_input(input: io.File?, expected_rows: Size?, edit writer: batches.Writer) {
+  claim if succeeds { copy_rows returned _ }
+
+  match input {
+    // If the next export overwrites a file, the rows that were read may be part of each.
+    some(file) if file.stat().kind is :file =>
+      file.fail_if_changed(() => copy_rows(file.reader(), expected_rows, edit writer))
+    some(pipe) => copy_rows(pipe.reader(), expected_rows, edit writer)
+    none => copy_rows(io.stdin(), expected_rows, edit writer)
+  }
 }
 
 fn copy_rows(take input: io.Reader, expected_rows: Size?, edit writer: batches.Writer) {

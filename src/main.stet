@@ -85,7 +85,7 @@ fn run(options: Options) -> Text {
       "{book.open(root).open_month()} is open\n"
     }
     :import(file, flags) => {
-      input = io.reader_or_stdin(file.path())
+      input = if file.path() is some(path) { some(io.open(path)) } else { io.open_stdin() }
       importer.run(book.open(root), flags.name else file.text(), input, flags.rows)
     }
     :close(month, flags) => {
