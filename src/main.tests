@@ -325,6 +325,24 @@ test "two closers at once close one month, once" with scenarios {
   })
 }
 
+test "wherever a closer is paused, the next month's close succeeds or says not yet" with scenarios {
+  set_time_limit(120s)
+  with_book(() => {
+    import_rows("sale,S1,Ann,10,\n")
+    operation = each(1..=200)
+    (january, february) = sim.pause_at_file_operation(
+      operation,
+      5s,
+      () => try_close("2027-01"),
+      _ => if ok("status").contains("2027-02 open") { some(try_close("2027-02")) } else { none },
+    )
+
+    if operation == 200 { expect february is none }  // So no operation was left out.
+    expect january.exit_code == 0
+    if february is some(some(ran)) { expect ran.exit_code is 0 | 3 }
+  })
+}
+
 fn saved_reports(month: Str) -> List<Text?> {
   ["statements", "sales", "adjustments", "excluded"].map(
     name => read_file("b/{month}-closed/{name}.csv")
