@@ -639,6 +639,19 @@ test "whatever fails during a close, a statement that could be seen is sealed" w
   })
 }
 
+test "whatever interrupts a close, the next month's succeeds or says not yet" with scenarios {
+  set_time_limit(300s)
+  with_readme_book(() => {
+    _ = simulate(() => try_close("2027-02"))
+    if not ok("status").contains("2027-03 open") { return }
+    is_february_closed = read_file("b/2027-02-closed/statements.csv") is not none
+    expect try_close("2027-03").exit_code == if is_february_closed { 0 } else { 3 }
+
+    close("2027-02")
+    close("2027-03")
+  })
+}
+
 test "a close can be finished after a power cut has taken a dead importer's rows" with scenarios {
   set_time_limit(300s)
   with_book(() => {
