@@ -43,7 +43,8 @@ SPEC.md is silent on these. Each says what the program does until the owner deci
   is held for ever.
 - A month's plan is the one given to the close that seals it, even if that close is then interrupted
   before its reports appear. Closing it again with another plan is refused.
-- A close stops if an earlier month's closed folder is missing, or doesn't match its seal.
+- A close stops if an earlier month's closed folder is missing, or doesn't match its seal. If the
+  missing one is the last that was sealed, its close may be unfinished, so the exit code is 3.
 - Every command stops if the book holds a month from before the one that book.json names as its first.
 - A month that was closed before seals were kept outside its folder can't be made again. Its loss is
   only noticed once a later month has been closed. Likewise, the loss of a batch from before registers

@@ -88,8 +88,12 @@ pub fn Book.is_closed(self, month: YearMonth) -> Bool { io.exists(@closed_folder
 // Whether a month has no closed folder, though it or a later one has been sealed or closed.
 pub fn Book.is_lost(self, month: YearMonth) -> Bool {
   // The listing comes first, so that a month which is closed meanwhile isn't called lost.
-  io.list_names(@root).any(name => closed_month_in(name) is some(closed) and closed >= month)
-    and not @is_closed(month)
+  @latest_sealed() is some(sealed) and sealed >= month and not @is_closed(month)
+}
+
+// The latest month that has a seal or a closed folder.
+pub fn Book.latest_sealed(self) -> YearMonth? {
+  io.list_names(@root).filter_map(name => closed_month_in(name)).max()
 }
 
 fn closed_month_in(name: Str) -> YearMonth? {

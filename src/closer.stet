@@ -108,9 +108,18 @@ fn check_turn(book: Book, month: YearMonth) {
   // With no seal, nothing could show that a lost month comes out as it did before.
   if book.is_lost(month) and not book.is_sealed(month) { fail lost(book.closed_folder(month)) }
 
+  latest_sealed = book.latest_sealed()
   for earlier in book.months_before(month) {
     if book.is_closed(earlier) { continue }
-    if book.is_lost(earlier) { fail lost(book.closed_folder(earlier)) }
+    folder = book.closed_folder(earlier)
+    if latest_sealed is some(sealed) and sealed > earlier { fail lost(folder) }
+
+    // A month is sealed before its folder appears, so its close may only be unfinished.
+    if latest_sealed == earlier {
+      advice = "close {earlier} again, or restore {folder.display()}"
+      fail NotYet { reason: "{month} is cut off, but {earlier} has no reports: {advice}" }
+    }
+
     fail NotYet { reason: "{month} is cut off, but {earlier} has to be closed first" }
   }
 }

@@ -329,7 +329,7 @@ test "wherever a closer is paused, the next month's close succeeds or says not y
   set_time_limit(120s)
   with_book(() => {
     import_rows("sale,S1,Ann,10,\n")
-    operation = each(1..=200)
+    operation = each(1..=250)
     (january, february) = sim.pause_at_file_operation(
       operation,
       5s,
@@ -337,7 +337,7 @@ test "wherever a closer is paused, the next month's close succeeds or says not y
       _ => if ok("status").contains("2027-02 open") { some(try_close("2027-02")) } else { none },
     )
 
-    if operation == 200 { expect february is none }  // So no operation was left out.
+    if operation == 250 { expect february is none }  // So no operation was left out.
     expect january.exit_code == 0
     if february is some(some(ran)) { expect ran.exit_code is 0 | 3 }
   })
@@ -596,7 +596,14 @@ test "a lost month can only be made again as it was" with scenarios {
     expect ok("status").starts_with("2027-01 closed, but its reports are missing\n")
     expect run_command("b close 2027-01 --plan other.csv")
       == refusal("2027-01 was closed under another plan, and can't be changed")
-    expect try_close(next) == refusal("b/2027-01-closed is missing: restore it")
+    expect try_close(next)
+      == if is_latest {
+        advice = "close 2027-01 again, or restore b/2027-01-closed"
+        stderr = "commissions: 2027-02 is cut off, but 2027-01 has no reports: {advice}\n"
+        CommandResult { exit_code: 3, stderr }
+      } else {
+        refusal("b/2027-01-closed is missing: restore it")
+      }
 
     close("2027-01")
     expect original.size == 10
@@ -643,7 +650,9 @@ test "whatever interrupts a close, the next month's succeeds or says not yet" wi
   set_time_limit(300s)
   with_readme_book(() => {
     _ = simulate(() => try_close("2027-02"))
-    if not ok("status").contains("2027-03 open") { return }
+
+    // An import makes the cut last, where one that `status` shows may be undone by a power cut.
+    if not ok("import -", header).contains("of 2027-03") { return }
     is_february_closed = read_file("b/2027-02-closed/statements.csv") is not none
     expect try_close("2027-03").exit_code == if is_february_closed { 0 } else { 3 }
 
@@ -719,7 +728,8 @@ test "whichever file or folder is lost, a close stops or pays the same" with sce
       expect report("2027-02", "statements")
         == ["Ann,0,0.00,0.00,1000.00,62.50,-62.50", "Bo,1,100.00,5.00,0.00,0.00,5.00"]
     } else {
-      expect ran.exit_code == 1 and read_file("b/2027-02-closed/statements.csv") is none
+      expect ran.exit_code == if path == "b/2027-01-closed/" { 3 } else { 1 }
+      expect read_file("b/2027-02-closed/statements.csv") is none
     }
   })
 }
