@@ -49,7 +49,7 @@ pub fn credit(plan: Plan, month: YearMonth, sales: [Sale]) -> List<Credit> {
   credits
 }
 
-spec fn added_by(plan: Plan, earlier: [Sale], sale: Sale) -> Int {
+pub spec fn added_by(plan: Plan, earlier: [Sale], sale: Sale) -> Int {
   volume = sold_by(earlier, sale.rep)
   plan.owed_on(volume + sale.amount.units) - plan.owed_on(volume)
 }

@@ -2,7 +2,7 @@
 import json { Json }
 import time { YearMonth }
 import ./arrivals { Conflict }
-import ./earnings { Credit, earned_by, sold_by }
+import ./earnings { Credit, added_by, earned_by, sold_by }
 import ./entries { Refund, Sale }
 import ./history
 import ./plan as plans { Plan }
@@ -136,6 +136,12 @@ pub fn Ledger.settle(self, plan: Plan, month: YearMonth) -> Settlement {
   claim every rep: Text {
     earned_by(result.credits, rep)
       == plan.owed_on(sold_by(result.credits.map(each => each.sale), rep))
+  }
+
+  // Each sale earns what it adds to its rep's commission, and that's what its refunds share.
+  claim every i in 0..result.credits.size {
+    earlier = result.credits.map(each => each.sale)[..i]
+    result.credits[i].earned.units == added_by(plan, earlier, result.credits[i].sale)
   }
 
   // A refund is applied or held once, unless an earlier month has applied it.
