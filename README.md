@@ -88,19 +88,21 @@ still do with the next month added. They are in src/history.stet.
 - The cut doesn't ask for that lock. The closer asks for the same lock after the cut, and calculates
   only after it has got it exclusively.
 - A batch is marked complete only after its feed was read without a failure and its rows are synced.
+  An import succeeds only after that mark is in the register too.
 - The program never asks to remove or rename a file, apart from the drafts of the library's saves.
   The save of a closed month never asks to replace a folder, and `status` writes nothing.
 
 ## What's only tested
 The proofs stop at the records that are read from files and written to them. Nor do they say that a
 close succeeds. Generated books of four months are compared with a plain model to cover both.
-- Reading CSV and receipts, that what's saved reads back the same, and laying out the reports,
-  including a statement's net and the lists of duplicates and conflicts.
+- Reading imports, plans and receipts, that what's saved reads back the same, and laying out the
+  reports, including a statement's net and the lists of duplicates and conflicts.
 - That the tiers' formula pays each cent at its own tier's rate.
-- That the system calls add up to a clean cut, and that a month is sealed before its reports appear.
-  Simulations pause an importer and a closer at each file operation, and add kills, power cuts and
-  disk failures. The scripts in test/ race real processes.
-- Finding the open month and a month's last batch, and that a closed month's reports don't change.
+- That each lock is held until its work is done, that the system calls add up to a clean cut, and that
+  a month is sealed before its reports appear. Simulations pause an importer and a closer at each file
+  operation, and add kills, power cuts and disk failures. The scripts in test/ race real processes.
+- Finding the first month, the open month and a month's last batch, and that a closed month's reports
+  don't change.
 
 ## What's checked at run time
 A close stops if a batch, a completed batch's receipt or an earlier closed month is missing, if a
@@ -109,3 +111,6 @@ match its seal. Tests lose each file and folder of a book in turn. These checks 
 - A loss isn't noticed if every record of it goes too, as when a whole book is put back from an old
   copy.
 - An edited report is noticed only when its own month is closed again.
+
+An import is excluded if its file's size or time changes while it's being read. Nothing but `--rows`
+shows that a pipe or a file ended early between two lines.
