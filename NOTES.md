@@ -7,13 +7,26 @@ SPEC.md is silent on these. Each says what the program does until the owner deci
   on the part above.
 - **Should a refund lower the volume that set a rep's tier?** It doesn't, even in the month of the
   sale, since that would take back more than the refunded sale earned. So a sale that is later
-  refunded can still lift a rep's other sales into a higher tier.
+  refunded can still lift a rep's other sales into a higher tier. That includes a mistyped one: on
+  README.md's plan, 10,000 that is refunded and sent again as 1,000 pays 75.00, and not 50.00.
 - **Which of a rep's sales earn the higher rate?** The later ones, in the order that their imports
   began, and then by row. That decides what a refund takes back, but not the month's commission.
 - **What if refunds take back more than a rep earned this month?** The statement's net is negative.
   The debt isn't carried into the next statement.
 - **Should a lost batch stop the close, or be listed as excluded?** It stops the close, since a
   statement that left out completed sales could never be corrected. The cut still happens.
+- **Should every import have to say how many rows it has?** `--rows` is optional. Without it, an
+  export that dies between two lines counts as complete, and isn't listed as partial.
+- **Should a plan's last line need a line ending, as an import's does?** It doesn't, since plans are
+  often typed by hand. So a plan that's cut short, from `10000,7.5` to `10000,7`, closes its month.
+- **Should an amount with three decimal places be refused?** Zeros after the cents are accepted. So
+  `10.000` is read as 10.00, in an import or a plan, even if its writer meant ten thousand.
+- **Should a corrected refund replace one that's held for a mistyped sale?** It's skipped as a
+  conflict, and the first stays held. It has to be sent under a new id.
+- **Should `status` or a later close check closed reports?** They don't, and the reports can be
+  written to. So a statement that someone has edited goes unnoticed until its month is closed again.
+- **Should a book keep a record somewhere else?** It doesn't. If the last closed folder and its seal
+  are both lost, that month can be closed again under another plan.
 
 ## Rules that must always hold
 1. Every sale in a completed import counts in exactly one month, however often it is imported.
