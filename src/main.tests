@@ -210,6 +210,33 @@ test "a close with the wrong month or a bad plan cuts nothing off" with scenario
   })
 }
 
+const three_places = "has three digits after its point: for 10.000, write 10000 or 10.00"
+
+test "a plan with a threshold of 10.000 is refused before the cut" with scenarios {
+  with_book(() => {
+    import_rows("sale,S1,Ann,8000,\n")
+    write_file("plan.csv", "from,percent\n0,5\n10.000,7.5\n")
+    expect try_close("2027-01") == refusal("plan.csv: line 3: from {three_places}")
+    expect ok("status") == "2027-01 open, 1 complete import\n"
+
+    write_file("plan.csv", "from,percent\n0,5\n10000.0000,7.125\n")
+    close("2027-01")
+    expect report("2027-01", "statements") == ["Ann,1,8000.00,400.00,0.00,0.00,400.00"]
+  })
+}
+
+test "an import with an amount of 10.000 is excluded" with scenarios {
+  row = each("sale,S2,Ann,10.000,", "refund,R1,,10.000,S1")
+  with_book(() => {
+    expect run_command("b import -", "{header}sale,S1,Ann,20,\n{row}\n")
+      == refusal("batch 1 of 2027-01 is excluded: line 3: amount {three_places}")
+    import_rows("sale,S3,Bo,1250.0000,\n")
+    close("2027-01")
+    expect report("2027-01", "sales") == ["S3,Bo,1250.00,120.00"]
+    expect first_column("2027-01", "excluded") == ["1"]
+  })
+}
+
 fn first_column(month: Str, name: Str) -> List<Text> {
   report(month, name).map(row => Text(row.cut(',').0))
 }
