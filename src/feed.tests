@@ -1,3 +1,5 @@
+import ./spellings { Figure }
+
 const header = "kind,id,rep,amount,sale\n"
 
 fn read_all(input: [u8]) -> List<Entry> {
@@ -37,6 +39,17 @@ test "a bad row is refused with its line" {
   )
 
   expect read_all("{header}{row}") fails InvalidFeed { reason: "line 2: {reason}" }
+}
+
+test "however an amount is written, it's read as it was meant or refused" (figure: Figure) {
+  for spelling in figure.spellings() {
+    found = read_all("{header}sale,S1,Ann,\"{spelling.text}\",") catch InvalidFeed(_) {
+      expect not spelling.is_plain
+      continue
+    }
+
+    expect found is [:sale(sale)] and sale.amount.units == spelling.meant
+  }
 }
 
 test "a bad header is refused" {

@@ -1,3 +1,5 @@
+import ./spellings { Figure }
+
 const tiered = "from,percent\n0,5\n10000,7.5\n50000,10\n"
 
 test "each tier pays on its own part of the sales" {
@@ -40,4 +42,15 @@ test "a plan that makes no sense is refused" {
   rows = each("", "0,101", "0,-1", "-1,5", "0,5%", "0,5.00001", "5,1\n5,2", "5,1\n4,2")
   expect parse("from,percent\n{rows}") fails InvalidPlan { .. }
   expect parse("from,rate\n0,5\n") fails InvalidPlan { .. }
+}
+
+test "however a threshold is written, it's read as it was meant or refused" (figure: Figure) {
+  for spelling in figure.spellings() {
+    plan = parse("from,percent\n\"{spelling.text}\",5\n") catch InvalidPlan(_) {
+      expect not spelling.is_plain
+      continue
+    }
+
+    expect plan.tiers is [tier] and tier.from.units == spelling.meant
+  }
 }
