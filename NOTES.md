@@ -19,8 +19,6 @@ SPEC.md is silent on these. Each says what the program does until the owner deci
   export that dies between two lines counts as complete, and isn't listed as partial.
 - **Should a plan's last line need a line ending, as an import's does?** It doesn't, since plans are
   often typed by hand. So a plan that's cut short, from `10000,7.5` to `10000,7`, closes its month.
-- **Should an amount with three decimal places be refused?** Zeros after the cents are accepted. So
-  `10.000` is read as 10.00, in an import or a plan, even if its writer meant ten thousand.
 - **Should a corrected refund replace one that's held for a mistyped sale?** It's skipped as a
   conflict, and the first stays held. It has to be sent under a new id.
 - **Should `status` or a later close check closed reports?** They don't, and the reports can be
@@ -56,6 +54,7 @@ SPEC.md is silent on these. Each says what the program does until the owner deci
   is held for ever.
 - A month's plan is the one given to the close that seals it, even if that close is then interrupted
   before its reports appear. Closing it again with another plan is refused.
+- Plans are compared by their numbers. So to repeat a close whose plan had `10.000`, write `10.00`.
 - A close stops if an earlier month's closed folder is missing, or doesn't match its seal. If the
   missing one is the last that was sealed, its close may be unfinished, so the exit code is 3.
 - Every command stops if the book holds a month from before the one that book.json names as its first.

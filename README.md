@@ -29,6 +29,9 @@ commissions book status
   needs `rep`, and a refund needs `sale`. It counts whole or not at all, and is safe to send again.
   If its sender could die between two lines, pass `--rows N` so that a short one is excluded.
 - **A plan** gives the percent for the part of a rep's monthly sales above each `from`.
+- **An amount** in an import, or a plan's `from`, can't have exactly three digits after its point,
+  since `10.000` could be ten thousand or ten. Write `10000` or `10.00`. Such an import is excluded,
+  and such a plan is refused before the cut. `1250.0000` and a percent of `7.125` are fine.
 - **A close** waits as long as it takes, or for `--wait 10m`. `status` names the processes that it's
   waiting for. If a close is interrupted, the cut stands, and running it again finishes it.
 - **Exit codes** are 1 for a failure, 2 for a wrong command line, and 3 if the month was cut off but

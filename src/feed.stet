@@ -3,7 +3,7 @@ import csv
 import system
 import unicode
 import ./entries { Entry, Refund, Sale }
-import ./money { Amount, Money }
+import ./money { Amount }
 
 pub data InvalidFeed { reason: Text }
 
@@ -78,6 +78,8 @@ fn Row.cell(self, column: Str) -> Text {
 }
 
 fn Row.amount(self) -> Amount {
-  if money.read_decimal<Money>(@cell("amount")) is some(number) and number > 0 { return number }
+  cell = @cell("amount")
+  written = money.read_money(cell) catch e { fail invalid(@line, "amount {e}") }
+  if written is some(number) and number > 0 { return number }
   fail invalid(@line, "amount must be above zero and in whole cents, such as 1250.00")
 }

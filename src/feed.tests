@@ -29,7 +29,11 @@ test "a header alone is an import of nothing" { expect read_all(header).is_empty
 test "a bad row is refused with its line" {
   (row, reason) = each(
     ("sale,S1,Ann,0,", "amount must be above zero and in whole cents, such as 1250.00"),
-    ("sale,S1,Ann,1.005,", "amount must be above zero and in whole cents, such as 1250.00"),
+    ("sale,S1,Ann,1.0005,", "amount must be above zero and in whole cents, such as 1250.00"),
+    (
+      "sale,S1,Ann,1.005,",
+      "amount has three digits after its point: for 10.000, write 10000 or 10.00",
+    ),
     ("sale,S1,Ann,1,000,", "expected 5 cells, but found 6"),
     ("sale,S1, ,1,", "rep is empty"),
     ("sale,S\t1,Ann,1,", "id has a control character"),

@@ -83,13 +83,17 @@ pub fn parse(text: Str) -> Plan {
 fn read_tier(row: csv.Reader) -> Tier {
   (some(from_cell), some(percent_cell)) = (row.get("from"), row.get("percent"))
     else fail InvalidPlan { reason: "the columns from and percent are needed" }
-  from = read_threshold(from_cell.trim())
+  threshold = read_threshold(from_cell.trim()) catch e {
+    fail InvalidPlan { reason: "line {row.line}: from {e}" }
+  }
+
+  from = threshold
     else fail InvalidPlan { reason: "line {row.line}: from must be an amount, such as 1000.00" }
   percent = read_percent(percent_cell.trim())
     else fail InvalidPlan { reason: "line {row.line}: percent must be 0 to 100, to four places" }
   Tier { from, percent }
 }
 
-fn read_threshold(cell: Str) -> Threshold? { Threshold.of(try money.read_decimal<Money>(cell)) }
+fn read_threshold(cell: Str) -> Threshold? { Threshold.of(try money.read_money(cell)) }
 
 fn read_percent(cell: Str) -> Percent? { Percent.of(try money.read_decimal<FourPlaces>(cell)) }
