@@ -733,6 +733,29 @@ test "closing a month again notices an edit to any of its reports" with scenario
   })
 }
 
+fn contents_of(path: Str) -> Text { read_file(path) else panic("it was saved") }
+
+test "status and a later close name a report that was edited or removed" with scenarios {
+  with_readme_book(() => {
+    statements = "b/2027-01-closed/statements.csv"
+    write_file(statements, contents_of(statements).replace("0.00,650.00\n", "0.00,6500.00\n"))
+    remove_file("b/2027-01-closed/adjustments.csv")
+    expect ok("status").lines() == [
+      "2027-01 closed",
+      "  adjustments.csv is missing",
+      "  statements.csv has been changed",
+      "2027-02 open, 1 complete import",
+    ]
+
+    february = try_close("2027-02")
+    expect february.exit_code == 0
+    expect february.stderr.lines() == [
+      "commissions: 2027-01: adjustments.csv is missing",
+      "commissions: 2027-01: statements.csv has been changed",
+    ]
+  })
+}
+
 // Every file and folder in the book.
 fn book_paths() -> List<Text> {
   files =

@@ -60,6 +60,7 @@ wait $closer
 started=
 expect_file book/2027-01-closed/sales.csv sale,rep,amount,earned S1,Ann,80.00,4.00 S3,Ann,40.00,3.00
 grep -F ',doomed,1,the importer died,' book/2027-01-closed/excluded.csv
+test "$(stat -c %A book/2027-01-closed/*.csv book/2027-01-closed/*.txt | grep -c w)" -eq 0
 
 "$PROGRAM" book close 2027-02 --plan plan.csv
 expect_file book/2027-02-closed/sales.csv sale,rep,amount,earned S2,Bo,50.00,2.50
