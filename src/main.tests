@@ -1,6 +1,8 @@
 // These tests run the real main on a simulated machine.
+import file_details
 import sim
 import tasks
+import ./records
 import server/scenarios {
   power_loss, read_file_bytes, remove_file, main_host, CommandResult, HostProcess, read_file,
   start_command, wait, check_all_or_nothing, check_concurrent, run_command, write_file,
@@ -753,6 +755,107 @@ test "status and a later close name a report that was edited or removed" with sc
       "commissions: 2027-01: adjustments.csv is missing",
       "commissions: 2027-01: statements.csv has been changed",
     ]
+  })
+}
+
+// In order of name.
+const report_names: List<Text> = [
+  "adjustments.csv", "conflicts.csv", "excluded.csv", "held.csv", "sales.csv", "statements.csv",
+  "summary.txt",
+]
+
+type Edit = flip(at: u8, bit: Id) | cut(size: u8) | add(byte: u8) | remove | put_back | other_month
+type ReportAt = Int where 0 <= it < 14
+type Edits = List<(ReportAt, Edit)> where it.size <= 6
+
+test "whatever is done to the reports, just those that differ are named" (edits: Edits)
+    with scenarios {
+  set_time_limit(300s)
+  with_readme_book(() => {
+    close("2027-02")
+    import_rows("sale,S1,Ann,8000,\nsale,S3,Bo,100,\nrefund,R2,,1000,S2\n")
+    months = ["2027-01", "2027-02"]
+    paths = months.flat_map(month => report_names.map(name => "b/{month}-closed/{name}"))
+    saved = paths.map(path => contents_of(path).into_bytes())
+    for (at, change) in edits {
+      var contents = copy saved[at]
+      match change {
+        :flip(position, bit) => contents[Int(position) % saved[at].size] ^= u8(1 << bit)
+        :cut(size) => contents.truncate(size)
+        :add(byte) => contents.push(byte)
+        :other_month => contents = copy saved[(at + 7) % 14]
+        :remove | :put_back => {}
+      }
+
+      if change is :remove { remove_file(paths[at]) } else { write_file(paths[at], contents) }
+    }
+
+    var shown = "", warned = ""
+    for at, path in paths {
+      (month, name) = (months[at / 7], report_names[at % 7])
+      if at % 7 == 0 { shown.add("{month} closed\n") }
+      now = read_file_bytes(path)
+      if now == saved[at] { continue }
+      line = if now is none { "{name} is missing" } else { "{name} has been changed" }
+      shown.add("  {line}\n")
+      warned.add("commissions: {month}: {line}\n")
+    }
+
+    expect ok("status") == "{shown}2027-03 open, 1 complete import\n"
+    march = try_close("2027-03")
+    expect march.exit_code == 0 and march.stderr == warned
+    expect report("2027-03", "statements")
+      == ["Ann,0,0.00,0.00,1000.00,62.50,-62.50", "Bo,1,100.00,5.00,0.00,0.00,5.00"]
+  })
+}
+
+test "an edit can't be hidden by what's done to a seal" with scenarios {
+  (inside, outside) = ("b/2027-01-closed/seal.json", "b/2027-01-seal.json")
+  harm = each("removed", "emptied", "outside emptied", "rewritten", "checksums dropped")
+  with_readme_book(() => {
+    close("2027-02")
+    statements = "b/2027-01-closed/statements.csv"
+    (seal, was) = (contents_of(inside), records.checksum_of(contents_of(statements)))
+    write_file(statements, "edited")
+    match harm {
+      "removed" => remove_file(inside)
+      "emptied" => write_file(inside, "")
+      "outside emptied" => write_file(outside, "")
+      "rewritten" => write_file(inside, seal.replace(was, records.checksum_of("edited")))
+      else => {
+        write_file(inside, seal.cut_text(`,"report_checksums"`).0 + "}")
+        remove_file(outside)
+      }
+    }
+
+    remove_file("b/2027-02-closed/held.csv")
+    expect ok("status").lines() == [
+      "2027-01 closed",
+      "  the reports can't be checked",
+      "2027-02 closed",
+      "  held.csv is missing",
+      "2027-03 open, 0 complete imports",
+    ]
+  })
+}
+
+fn mode_of(path: Path) -> Int? {
+  main_host().run_function(() => file_details.metadata(path, follow: false)?.mode catch _ {
+    panic("the disk works")
+  })
+}
+
+test "whatever fails during a close, no report that can be seen can be written to" with scenarios {
+  set_time_limit(300s)
+  with_book(() => {
+    _ = simulate(() => try_close("2027-01"))
+    if each(false, true) { power_loss() }
+    for name in report_names {
+      expect mode_of("b/2027-01-closed/{name}") is none | some(0o444)
+    }
+
+    close("2027-01")
+    for name in report_names { expect mode_of("b/2027-01-closed/{name}") == 0o444 }
   })
 }
 
