@@ -21,8 +21,9 @@ SPEC.md is silent on these. Each says what the program does until the owner deci
   often typed by hand. So a plan that's cut short, from `10000,7.5` to `10000,7`, closes its month.
 - **Should a corrected refund replace one that's held for a mistyped sale?** It's skipped as a
   conflict, and the first stays held. It has to be sent under a new id.
-- **Should `status` or a later close check closed reports?** They don't, and the reports can be
-  written to. So a statement that someone has edited goes unnoticed until its month is closed again.
+- **What should `status` say of a month so old that its seal has no checksums of its reports?** It
+  says `the reports can't be checked`, since a plain `closed` now means that they were. A later close
+  says nothing of that month.
 - **Should a book keep a record somewhere else?** It doesn't. If the last closed folder and its seal
   are both lost, that month can be closed again under another plan.
 
@@ -34,6 +35,7 @@ SPEC.md is silent on these. Each says what the program does until the owner deci
    before the cut.
 5. A sale's refunds, all together, take back no more commission than the sale earned.
 6. A rep's commission is what the plan's tiers give for that month's sales, to the cent.
+7. `status` never shows a month as simply closed when a report differs from what its seal recorded.
 
 ## Other rules
 - A row's month is the one that was open when its import began. Dates play no part, and a month may
@@ -71,4 +73,6 @@ SPEC.md is silent on these. Each says what the program does until the owner deci
 - When a closed folder is made again, excluded.csv may say less about a partial import, whose rows a
   power cut can take. Every other report has to come out the same.
 - `status` says that a month's reports are missing from when it is sealed until they appear.
+- A report that is there but can't be read, as for lack of permission, gets the line
+  `sales.csv can't be read`. One that's replaced by a folder or a pipe "has been changed".
 - In reports, a name or an id that a spreadsheet would run as a formula gets a `'` in front.

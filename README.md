@@ -59,7 +59,23 @@ five million sales took 3 s to import, and 10 s and 2.6 GB to close.
   unless the results match the month's seal.
 - **book.json:** restore it, or run `init` with the book's first month. Any other month is refused.
 
-Closing a closed month again checks its reports, and names one that has been edited.
+## If a report is edited
+Under a closed month, `status` names each report that `has been changed` or `is missing`. If the
+month's seal can't be read or doesn't match, it says `the reports can't be checked`. A close that
+calculates a month names the changed and missing reports of earlier months on standard error, and
+goes on, since it doesn't use them. Closing the edited month itself again fails.
+
+To get the original reports back, restore the folder from a backup. Or move it out of the book, and
+close its month again with the same plan:
+
+```sh
+mv book/2027-01-closed edited-2027-01
+commissions book close 2027-01 --plan plan.csv
+```
+
+That needs the month's `-imports` and `-register` folders. It's refused unless the results match
+`book/2027-01-seal.json`, so don't try it if that file is missing. If it's refused, move the folder
+back, since later closes need it.
 
 ## What's proved
 **Across months.** A new book keeps these rules, and if all earlier months together keep them, they
@@ -113,7 +129,8 @@ completed batch or what a closed month passes on fails its checksum, or if a clo
 match its seal. Tests lose each file and folder of a book in turn. These checks have limits:
 - A loss isn't noticed if every record of it goes too, as when a whole book is put back from an old
   copy.
-- An edited report is noticed only when its own month is closed again.
+- An edit to a report isn't noticed if its checksum is rewritten too, in each seal that has it.
+  excluded.csv's is only in the seal inside the folder.
 
 An import is excluded if its file's size or time changes while it's being read. Nothing but `--rows`
 shows that a pipe or a file ended early between two lines.

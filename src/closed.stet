@@ -159,8 +159,38 @@ pub fn Closed.check_plan(self, plan: Plan) {
 pub fn Closed.check_reports(self) {
   for name, checksum in @seal.report_checksums {
     path: Path = "{@folder}/{name}"
-    if records.checksum_of(io.read(path)) != checksum { fail damaged(path) }
+    if records.checksum_of_file(path) != checksum { fail damaged(path) }
   }
+}
+
+// Returns a line about each report that isn't as it was saved, in order of name, or none if the
+// month's seal can't tell.
+pub fn altered_reports(book: Book, month: YearMonth) -> List<Text>? {
+  claim succeeds
+
+  saved = open(book, month) catch _ { return none }
+  checksums = saved.seal.report_checksums
+  if checksums.is_empty() { return none }
+  checksums.keys().sorted().filter_map(name => {
+    "{name} {try alteration("{saved.folder}/{name}", checksums[name])}"
+  })
+}
+
+fn alteration(path: Path, checksum: Str) -> Text? {
+  // A report passes only if it was read, and gave this checksum.
+  claim (result is none) == any records.checksum_of_file(read_from) returned found {
+    read_from == path and found == checksum
+  }
+
+  found = records.checksum_of_file(path) catch e {
+    return match e.reason {
+      :missing => "is missing"
+      :is_folder | :not_file => "has been changed"
+      else => "can't be read"
+    }
+  }
+
+  if found == checksum { none } else { "has been changed" }
 }
 
 pub fn Closed.summary(self) -> Text { io.read_text("{@folder}/{reports.summary_name}") }

@@ -1,6 +1,7 @@
 // Closes a month: cuts it off, waits for its importers, and then calculates. Each step can be
 // repeated, so a close that was interrupted is finished by running it again.
 import io
+import system
 import time { YearMonth }
 import ./book { Book }
 import ./closed { Closed, Postings }
@@ -98,6 +99,7 @@ fn calculate(book: Book, drained: Drained, plan: Plan) {
   Intake { sales, refunds, excluded } = take intake.read_month(book, month)
   var ledger = Ledger.new(sales, held + refunds)
   _ = recall_before(book, month, edit ledger)
+  warn_of_altered_reports(book, month)
 
   settled = ledger.settle(plan, month)
   closed.save(book, month, plan, settled, reports.render(month, settled, excluded))
@@ -121,6 +123,18 @@ fn check_turn(book: Book, month: YearMonth) {
     }
 
     fail NotYet { reason: "{month} is cut off, but {earlier} has to be closed first" }
+  }
+}
+
+// No calculation reads the reports, so this doesn't stop the close.
+fn warn_of_altered_reports(book: Book, month: YearMonth) {
+  claim succeeds
+
+  for earlier in book.months_before(month) {
+    altered = closed.altered_reports(book, earlier) else continue
+    for line in altered {
+      Log.line("commissions: {earlier}: {system.unquoted_line(line)}")
+    }
   }
 }
 

@@ -326,7 +326,7 @@ test "wherever an importer is when the cut comes, its sale counts once" with sce
 test "wherever a closer is paused, an importer doesn't wait for it" with scenarios {
   set_time_limit(120s)
   with_book(() => {
-    operation = each(1..=200)
+    operation = each(1..=300)
     (closed, imported) = sim.pause_at_file_operation(
       operation,
       5s,
@@ -339,7 +339,7 @@ test "wherever a closer is paused, an importer doesn't wait for it" with scenari
       },
     )
 
-    if operation == 200 { expect imported is none }  // So no operation was left out.
+    if operation == 300 { expect imported is none }  // So no operation was left out.
     expect closed.exit_code == 0
     if imported is some(ran) { expect_counted_as_told(ran) }
   })
@@ -358,7 +358,7 @@ test "wherever a closer is paused, the next month's close succeeds or says not y
   set_time_limit(120s)
   with_book(() => {
     import_rows("sale,S1,Ann,10,\n")
-    operation = each(1..=250)
+    operation = each(1..=300)
     (january, february) = sim.pause_at_file_operation(
       operation,
       5s,
@@ -366,7 +366,7 @@ test "wherever a closer is paused, the next month's close succeeds or says not y
       _ => if ok("status").contains("2027-02 open") { some(try_close("2027-02")) } else { none },
     )
 
-    if operation == 250 { expect february is none }  // So no operation was left out.
+    if operation == 300 { expect february is none }  // So no operation was left out.
     expect january.exit_code == 0
     if february is some(some(ran)) { expect ran.exit_code is 0 | 3 }
   })
@@ -806,6 +806,18 @@ test "whatever is done to the reports, just those that differ are named" (edits:
     expect march.exit_code == 0 and march.stderr == warned
     expect report("2027-03", "statements")
       == ["Ann,0,0.00,0.00,1000.00,62.50,-62.50", "Bo,1,100.00,5.00,0.00,0.00,5.00"]
+  })
+}
+
+test "a report that can't be read is named, and stops nothing" with scenarios {
+  with_readme_book(() => {
+    remove_file("b/2027-01-closed/held.csv")
+    write_file("b/2027-01-closed/held.csv/inner", "")
+    main_host().edit_disk((edit disk) => disk.denied.push("b/2027-01-closed/sales.csv"))
+    expect ok("status").lines()[..3]
+      == ["2027-01 closed", "  held.csv has been changed", "  sales.csv can't be read"]
+    february = try_close("2027-02")
+    expect february.exit_code == 0 and february.stderr.lines().size == 2
   })
 }
 

@@ -1,5 +1,6 @@
 // Files with a JSON record on each line. Their checksum is kept elsewhere, and written last.
 import codec
+import file_details
 import io
 import json { Json }
 import sha256 { Sha256 }
@@ -30,6 +31,13 @@ pub fn Encoder.take_lines(edit self) -> List<u8> { replace(edit @pending, []) }
 pub fn Encoder.checksum(self) -> Text { codec.hex(@hash.digest()) }
 
 pub fn checksum_of(contents: [u8]) -> Text { codec.hex(sha256.sha256(contents)) }
+
+// It fails on a named pipe, and doesn't wait for a writer.
+pub fn checksum_of_file(path: Path) -> Text {
+  var hash = Sha256.new()
+  file_details.open_regular_file(path).read_with(chunk => hash.add(chunk))
+  codec.hex(hash.digest())
+}
 
 // Reads a file that has to match its checksum. Damage may come to light only at the end, so act on
 // the records once `next` has returned none.

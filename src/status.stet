@@ -2,6 +2,7 @@
 import io
 import ./batches { Batch, Progress }
 import ./book { Book }
+import ./closed
 
 pub fn report(book: Book) -> Text {
   claim never uses files except [files.read, io.File.lock]
@@ -11,6 +12,8 @@ pub fn report(book: Book) -> Text {
   for month in book.first.through(open) {
     if book.is_closed(month) {
       report.add("{month} closed\n")
+      altered = closed.altered_reports(book, month) else ["the reports can't be checked"]
+      for line in altered { report.add("  {line}\n") }
       continue
     }
 
