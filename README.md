@@ -46,6 +46,9 @@ commissions book status
 | held.csv | refunds whose sale hasn't arrived, which wait for a later month |
 | conflicts.csv | rows that were skipped because they reuse an id with other details |
 
+The reports are saved without write permission, though their folder can still be moved. Those that an
+earlier version saved keep the permissions that they have.
+
 Keep every closed folder and its `MONTH-seal.json`, since later closes read them. A closed month's
 `-imports` and `-register` folders are only needed to make a lost closed folder again. On four cores,
 five million sales took 3 s to import, and 10 s and 2.6 GB to close.

@@ -79,6 +79,11 @@ pub fn Book.register_folder(self, month: YearMonth) -> Path { "{@root}/{month}-r
 
 pub fn Book.closed_folder(self, month: YearMonth) -> Path { "{@root}/{month}-closed" }
 
+// Where `file_trees.save_tree_with` builds the closed folder, before it appears.
+pub fn Book.draft_folder(self, month: YearMonth) -> Path {
+  "{@root}/.partial-tree-of-{month}-closed"
+}
+
 pub fn Book.seal_path(self, month: YearMonth) -> Path { "{@root}/{month}-seal.json" }
 
 pub fn Book.is_sealed(self, month: YearMonth) -> Bool { io.exists(@seal_path(month)) }

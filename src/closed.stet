@@ -3,6 +3,7 @@
 //
 // Its seal is also kept outside it, and is saved there before the folder appears. So if the folder
 // is lost, it can only be made again with the same results.
+import file_details
 import file_trees
 import io
 import json { Json }
@@ -56,6 +57,7 @@ pub fn save(book: Book, month: YearMonth, plan: Plan, settled: Settlement, sheet
   options = system.TreeOptions { max_total_bytes: system.no_limit, mode: 0o666 }
   file_trees.save_tree_with(book.closed_folder(month), options, (edit tree) => {
     for (name, text) in sheets { tree.add_file(name, fill: add => add(text)) }
+    write_protect(book.draft_folder(month))
 
     var postings = records.Encoder<Posting>.new(), held = records.Encoder<Refund>.new()
     tree.add_file("postings.jsonl", fill: add => { postings = write_postings(settled, add) })
@@ -71,6 +73,17 @@ pub fn save(book: Book, month: YearMonth, plan: Plan, settled: Settlement, sheet
     tree.add_file("seal.json", fill: add => add(json.encode(seal)))
     commit_to(book, month, seal.lasting_part())
   })
+}
+
+// The library only makes files that their owner can write to. That's undone while they're still in
+// its draft, so that a close which is killed leaves no writable report.
+fn write_protect(draft: Path) {
+  for entry in io.walk(draft, enter: _ => true) {
+    if entry.stat.kind is not :file { continue }
+    file = io.open(entry.path)
+    file_details.chmod(entry.path, file_details.metadata_of(file).mode & 0o444)
+    file.sync()
+  }
 }
 
 fn write_postings<E>(settled: Settlement, add: fn([u8]) fails E) -> records.Encoder<Posting> {

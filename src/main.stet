@@ -1,6 +1,7 @@
 import cli
 import csv
 import error
+import file_details
 import file_trees
 import io
 import system
@@ -28,6 +29,7 @@ claim never uses files except [
   io.File.add,
   io.save,
   io.save_new,
+  file_details.chmod,
   file_trees.save_tree_with,
   file_trees.TreeWriter.add_file,
 ]
@@ -35,6 +37,7 @@ claim never uses files except [
 claim never uses io.save except [batches.Writer.complete, batches.Writer.reject]
 claim never uses io.File.add except [batches.Writer.flush]
 claim never uses file_trees.save_tree_with except [closed.save]
+claim never uses file_details.chmod except [closed.save]
 claim never uses closed.save except [closer.calculate]
 
 // Closes a commission month while sales imports keep arriving.

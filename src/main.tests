@@ -871,6 +871,14 @@ test "whatever fails during a close, no report that can be seen can be written t
   })
 }
 
+test "a month closes on a disk that has no permissions" with scenarios {
+  with_book(() => {
+    main_host().edit_disk((edit disk) => disk.fixed_mode = 0o777)
+    close("2027-01")
+    expect ok("status") == "2027-01 closed\n2027-02 open, 0 complete imports\n"
+  })
+}
+
 // Every file and folder in the book.
 fn book_paths() -> List<Text> {
   files =

@@ -62,6 +62,22 @@ expect_file book/2027-01-closed/sales.csv sale,rep,amount,earned S1,Ann,80.00,4.
 grep -F ',doomed,1,the importer died,' book/2027-01-closed/excluded.csv
 test "$(stat -c %A book/2027-01-closed/*.csv book/2027-01-closed/*.txt | grep -c w)" -eq 0
 
-"$PROGRAM" book close 2027-02 --plan plan.csv
+# An edited report, or a pipe in a report's place, stops nothing, even if the warning is lost.
+cp -p book/2027-01-closed/statements.csv original
+chmod u+w book/2027-01-closed/statements.csv
+echo Cy,0,0.00,0.00,0.00,0.00,9.00 >> book/2027-01-closed/statements.csv
+rm -f book/2027-01-closed/held.csv
+mkfifo book/2027-01-closed/held.csv
+timeout 60 "$PROGRAM" book status > shown
+expect_file shown '2027-01 closed' '  held.csv has been changed' \
+  '  statements.csv has been changed' '2027-02 open, 1 complete import'
+
+timeout 60 "$PROGRAM" book close 2027-02 --plan plan.csv 2> /dev/full
 expect_file book/2027-02-closed/sales.csv sale,rep,amount,earned S2,Bo,50.00,2.50
 grep -Fx R1,S3,Ann,2027-01,3.00,20.00,20.00,1.50 book/2027-02-closed/adjustments.csv
+
+# README.md's way to get the reports back. They're as private as the umask asks.
+mv book/2027-01-closed edited
+(umask 027 && "$PROGRAM" book close 2027-01 --plan plan.csv)
+cmp original book/2027-01-closed/statements.csv
+test "$(stat -c %a book/2027-01-closed/statements.csv)" = 440
