@@ -186,6 +186,36 @@ test "three months, with repeated imports and refunds of earlier sales" with sce
   })
 }
 
+test "a corrected refund replaces one that's held for a mistyped sale" with scenarios {
+  with_book(() => {
+    write_file("plan.csv", "from,percent\n0,5\n10000,7.5\n")
+    import_rows("sale,S1,Ann,1000,\nrefund,R1,,1000,SI\n")
+    close("2027-01")
+    expect report("2027-01", "held") == ["R1,SI,1000.00"]
+
+    import_rows("refund,R1,,1000,S1\n")
+    import_rows("refund,R2,,250,S9\nrefund,R2,,250,S2\nrefund,R3,,10,S7\nrefund,R3,,10.0,S8\n")
+    import_rows("sale,S2,Bo,1250.0000,\n")
+    close("2027-02")
+    expect report("2027-02", "adjustments") == [
+      "R1,S1,Ann,2027-01,50.00,1000.00,1000.00,50.00",
+      "R2,S2,Bo,2027-02,62.50,250.00,250.00,12.50",
+    ]
+
+    expect report("2027-02", "held") == ["R3,S7,10.00"]
+    expect report("2027-02", "conflicts") == [
+      "refund,R1,1000.00 of S1,1000.00 of SI",
+      "refund,R2,250.00 of S2,250.00 of S9",
+      "refund,R3,10.00 of S7,10.00 of S8",
+    ]
+
+    import_rows("sale,S1,Ann,1000,\nrefund,R1,,1000,SI\nsale,SI,Cy,1000,\n")
+    close("2027-03")
+    expect report("2027-03", "statements") == ["Cy,1,1000.00,50.00,0.00,0.00,50.00"]
+    expect report("2027-03", "conflicts") == ["refund,R1,1000.00 of S1,1000.00 of SI"]
+  })
+}
+
 test "closing a month again changes nothing" with scenarios {
   with_book(() => {
     import_rows("sale,S1,Ann,80,\n")
