@@ -163,6 +163,13 @@ pub fn Ledger.settle(self, plan: Plan, month: YearMonth) -> Settlement {
     not (counted + result.credits).any(credit => credit.sale.id == each.sale)
   }
 
+  // No rep keeps the commission on a refunded sale because another row took the refund's id.
+  claim every refund in @refunds {
+    if (counted + result.credits).any(credit => credit.sale.id == refund.sale) {
+      (applied + result.adjustments).any(each => each.refund.id == refund.id)
+    }
+  }
+
   // No sale loses more than it earned, whether it's from an earlier month or from this one.
   claim every id, account in @accounts {
     taken_from(applied + result.adjustments, id) <= account.credit.earned.units

@@ -1086,15 +1086,24 @@ fn send(rows: [Row], ending: Ending) {
 
 // The rules in NOTES.md, for `with_book`'s plan. This shares no code with the program.
 data ModelSale { rep: Rep, cents: Int, earned: Int, refunded: Int = 0 }
-data ModelRefund { of: Id, cents: Int, is_applied: Bool = false }
+data ModelRefund { id: Id, of: Id, cents: Int }
 data ModelPay { sales: Int = 0, sold: Int = 0, refunded: Int = 0, taken_back: Int = 0 }
-data Model { sales: Map<Id, ModelSale> = Map(), refunds: Map<Id, ModelRefund> = Map() }
+
+data Model {
+  sales: Map<Id, ModelSale> = Map(),
+  applied: Map<Id, ModelRefund> = Map(),
+  held: List<ModelRefund> = [],
+}
+
+// The rows of a month's statements, the refunds that it applied, and its conflicts between refunds.
+data ModelMonth { statements: List<Text>, applied: List<Text>, conflicts: List<Text> }
+
+fn ModelRefund.described(self) -> Text { "{dollars(@cents)} of {@of}" }
 
 fn model_commission(sold: Int) -> Int { (sold * 5 + max(sold - 100_00, 0) * 5 + 50) / 100 }
 
-// Returns the rows of the month's statements.
-fn Model.close(edit self, rows: [Row]) -> List<Text> {
-  var pay = Map<Rep, ModelPay>()
+fn Model.close(edit self, rows: [Row]) -> ModelMonth {
+  var pay = Map<Rep, ModelPay>(), refunds = replace(edit @held, [])
   for row in rows {
     match row {
       :sale(id, rep, cents) => if not @sales.has(id) {
@@ -1104,28 +1113,43 @@ fn Model.close(edit self, rows: [Row]) -> List<Text> {
         own.sales += 1
         own.sold += cents
       }
-      :refund(id, of, cents) => if not @refunds.has(id) { @refunds[id] = ModelRefund { of, cents } }
+      :refund(id, of, cents) => refunds.push(ModelRefund { id, of, cents })
     }
   }
 
-  for _, edit refund in @refunds {
-    if refund.is_applied { continue }
-    edit sale = @sales.get(refund.of) else continue
+  var applied = List<Text>(), conflicts = List<Text>()
+  for at, refund in refunds {
+    stands_at = refunds.find_where(each => each.id == refund.id and @sales.has(each.of))
+      else refunds.find_where(each => each.id == refund.id)
+      else panic("it's one of them")
+    kept = @applied.get(refund.id) else refunds[stands_at]
+    if refund != kept {
+      conflicts.push("refund,{kept.id},{kept.described()},{refund.described()}")
+    }
+
+    if @applied.has(refund.id) or at != stands_at { continue }
+    edit sale = @sales.get(refund.of) else {
+      @held.push(refund)
+      continue
+    }
+
     edit own = pay.get_or_insert(sale.rep, ModelPay {})
     refunded = min(sale.refunded + refund.cents, sale.cents)
     own.refunded += refunded - sale.refunded
     own.taken_back += sale.earned * refunded / sale.cents - sale.earned * sale.refunded / sale.cents
     sale.refunded = refunded
-    refund.is_applied = true
+    @applied[refund.id] = refund
+    applied.push("{refund.id}")
   }
 
-  pay
+  statements = pay
     .map((rep, own) => {
       earned = model_commission(own.sold)
       amounts = [own.sold, earned, own.refunded, own.taken_back, earned - own.taken_back]
       "{rep.name},{own.sales},{amounts.map(cents => dollars(cents)).join(",")}"
     })
     .sorted()
+  ModelMonth { statements, applied, conflicts }
 }
 
 test "four months of any imports give the reports of a plain model" (months: [Imports; 4])
@@ -1142,10 +1166,15 @@ test "four months of any imports give the reports of a plain model" (months: [Im
 
       month = "2027-0{at + 1}"
       close(month)
-      expect report(month, "statements") == model.close(completed)
+      expect model.close(completed) == ModelMonth {
+        statements: report(month, "statements"),
+        applied: first_column(month, "adjustments"),
+        conflicts: report(month, "conflicts").filter(row => row.starts_with("refund,")),
+      }
+
       expect first_column(month, "excluded") == partial
-      expect first_column(month, "held")
-        == model.refunds.keys().filter(id => not model.refunds[id].is_applied).map(id => "{id}")
+      expect report(month, "held")
+        == model.held.map(each => "{each.id},{each.of},{dollars(each.cents)}")
     }
   })
 }
