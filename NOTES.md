@@ -19,8 +19,6 @@ SPEC.md is silent on these. Each says what the program does until the owner deci
   export that dies between two lines counts as complete, and isn't listed as partial.
 - **Should a plan's last line need a line ending, as an import's does?** It doesn't, since plans are
   often typed by hand. So a plan that's cut short, from `10000,7.5` to `10000,7`, closes its month.
-- **Should a corrected refund replace one that's held for a mistyped sale?** It's skipped as a
-  conflict, and the first stays held. It has to be sent under a new id.
 - **What should `status` say of a month so old that its seal has no checksums of its reports?** It
   says `the reports can't be checked`, since a plain `closed` now means that they were. A later close
   says nothing of that month.
@@ -36,12 +34,20 @@ SPEC.md is silent on these. Each says what the program does until the owner deci
 5. A sale's refunds, all together, take back no more commission than the sale earned.
 6. A rep's commission is what the plan's tiers give for that month's sales, to the cent.
 7. `status` never shows a month as simply closed when a report differs from what its seal recorded.
+8. A refund's id is applied once at most, however often its mistyped and corrected rows are sent, in
+   any order.
 
 ## Other rules
 - A row's month is the one that was open when its import began. Dates play no part, and a month may
   be closed on any day.
-- If an id arrives again with other details, the first stands: the earliest month, then the batch
-  that began first. To correct a sale, refund it and import it under a new id.
+- If a sale's id arrives again with other details, the first stands: the earliest month, then the
+  batch that began first. To correct a sale, refund it and import it under a new id.
+- For a refund id that no earlier month applied, the rows are taken in order of arrival, a held one
+  first. The first whose sale has counted, in this month or earlier, stands, and is applied in its own
+  place among the month's refunds. If there's none, the first stands and is held.
+- Every other row with that id is a duplicate if it matches the one that stands, and otherwise is
+  listed in conflicts.csv, in order of arrival. So is a held one that's replaced, which is held no
+  more. An applied refund is never replaced.
 - Sales and refunds have separate ids. Ids and reps are compared exactly, after trimming spaces.
 - One bad row excludes its whole import. So does a last line with no line ending, since its amount
   may have been cut short.
@@ -53,7 +59,7 @@ SPEC.md is silent on these. Each says what the program does until the owner deci
 - A refund is charged to its sale's rep, in proportion to the amount refunded, and rounded down. Any
   part beyond what is left of the sale takes back nothing.
 - A refund in the month of its sale is an adjustment like any other. One whose sale never arrives
-  is held for ever.
+  is held until a corrected row replaces it.
 - A month's plan is the one given to the close that seals it, even if that close is then interrupted
   before its reports appear. Closing it again with another plan is refused.
 - Plans are compared by their numbers. So to repeat a close whose plan had `10.000`, write `10.00`.

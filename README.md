@@ -28,6 +28,9 @@ commissions book status
 - **An import** is CSV with the columns `kind` (`sale` or `refund`), `id` and `amount`. A sale also
   needs `rep`, and a refund needs `sale`. It counts whole or not at all, and is safe to send again.
   If its sender could die between two lines, pass `--rows N` so that a short one is excluded.
+- **A refund** is held until its sale has counted. If that sale's id was mistyped, send the refund
+  again under its own id, naming the right sale. That replaces the held one, which is then listed in
+  conflicts.csv. A refund that has been applied is never replaced.
 - **A plan** gives the percent for the part of a rep's monthly sales above each `from`.
 - **An amount** in an import, or a plan's `from`, can't have exactly three digits after its point,
   since `10.000` could be ten thousand or ten. Write `10000` or `10.00`. Such an import is excluded,
@@ -59,7 +62,8 @@ five million sales took 3 s to import, and 10 s and 2.6 GB to close.
   batch 7, leave an empty `MONTH-imports/000007.jsonl`, and remove `000007.receipt` beside it and
   `MONTH-register/000007.completed`. It's then listed as excluded.
 - **A closed folder:** restore it, or close that month again with the same plan. That's refused
-  unless the results match the month's seal.
+  unless the results match the month's seal. They won't if an earlier version sealed the month, and
+  skipped a corrected refund that would now be applied. Only that version can make such a folder.
 - **book.json:** restore it, or run `init` with the book's first month. Any other month is refused.
 
 ## If a report is edited
@@ -91,7 +95,9 @@ still do with the next month added. They are in src/history.stet.
 **In each month.**
 - Each sale's id counts, unless an earlier month counted it. Each refund's id is applied or held,
   once, unless an earlier month applied it, and is held only if no month so far has its sale.
-- The first row to arrive with an id is the one that stands, and sales keep their order.
+- The first sale to arrive with an id is the one that stands, and sales keep their order.
+- Of the refunds with an id that no earlier month applied, the first whose sale has counted is
+  applied, and those that are applied keep their order. If there's none, the first is held.
 - A rep's commission is the tiers' formula on their counted sales, and each sale earns what it adds
   to that. No sale earns less than nothing or more than its amount.
 - The totals that are worked out for a rep are the sums of that rep's sales and adjustments.

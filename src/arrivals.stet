@@ -1,16 +1,17 @@
-// Tells new sales and refunds from those that have been imported before. The first to arrive with
-// an id is the one that counts.
+// Tells new sales and refunds from those that have been imported before. Of those that arrive
+// with an id, one stands: the first that is preferred, or else the first.
 
-// A later arrival that has the same id as `first`, but says something else.
-pub data Conflict<T> { first: T, ignored: T }
+// An arrival that has the same id as `kept`, but says something else.
+pub data Conflict<T> { kept: T, ignored: T }
 
 pub data Arrivals<T> { fresh: List<T>, duplicates: Int, conflicts: List<Conflict<T>> }
 
-// `known` has what earlier months counted, by id.
+// `known` has what earlier months counted, by id. None of that is ever replaced.
 pub fn sort_out<T: Equal + Copy>(
   known: Map<Text, T>,
   arrived: [T],
   id_of: fn(T) -> Text,
+  is_preferred: fn(T) -> Bool,
 ) -> Arrivals<T> {
   claim every id: Text {
     result.fresh.count(each => id_of(each) == id)
@@ -20,28 +21,45 @@ pub fn sort_out<T: Equal + Copy>(
   claim every item in result.fresh { arrived.has(item) }
   claim result.fresh.size + result.duplicates + result.conflicts.size == arrived.size
 
-  // Each is the first to arrive with its id, and they stay in the order that they arrived.
+  // If any with an id is preferred, so is the one that stands.
+  claim every item in arrived {
+    if is_preferred(item) and not known.has(id_of(item)) {
+      result.fresh.any(each => id_of(each) == id_of(item) and is_preferred(each))
+    }
+  }
+
+  // Each is the first of its kind with its id, and they stay in the order that they arrived.
   claim every item in result.fresh {
-    arrived.first_where(each => id_of(each) == id_of(item)) == item
+    if is_preferred(item) {
+      arrived.first_where(each => id_of(each) == id_of(item) and is_preferred(each)) == item
+    } else {
+      arrived.first_where(each => id_of(each) == id_of(item)) == item
+    }
   }
 
   claim every i in 1..result.fresh.size {
     (arrived.find(result.fresh[i - 1]) else 0) < (arrived.find(result.fresh[i]) else 0)
   }
 
-  var firsts = Map<Text, T>(), fresh = List<T>(), duplicates = 0, conflicts = List<Conflict<T>>()
+  preferred = first_preferred(arrived, id_of, is_preferred)
+  var standing = Map<Text, T>(), fresh = List<T>(), duplicates = 0, conflicts = List<Conflict<T>>()
   for at, item in arrived {
     invariant every id: Text {
-      firsts.has(id) == (not known.has(id) and arrived[..at].any(each => id_of(each) == id))
+      standing.has(id)
+        == (not known.has(id) and match preferred.get(id) {
+          some(chosen) => arrived[..at].has(chosen)
+          none => arrived[..at].any(each => id_of(each) == id)
+        })
     }
 
     invariant every id: Text {
-      fresh.count(each => id_of(each) == id) == if firsts.has(id) { 1 } else { 0 }
+      fresh.count(each => id_of(each) == id) == if standing.has(id) { 1 } else { 0 }
     }
 
     invariant every each in fresh { arrived.has(each) }
     invariant every kept in fresh {
-      arrived.first_where(each => id_of(each) == id_of(kept)) == kept
+      (preferred.get(id_of(kept)) else arrived.first_where(each => id_of(each) == id_of(kept)))
+        == kept
     }
 
     invariant every kept in fresh { arrived.find(kept) is some(position) and position < at }
@@ -51,15 +69,38 @@ pub fn sort_out<T: Equal + Copy>(
 
     invariant fresh.size + duplicates + conflicts.size == at
 
-    match known.get(id_of(item)) else firsts.get(id_of(item)) {
-      none => {
-        firsts[id_of(item)] = item
+    match known.get(id_of(item)) else standing.get(id_of(item)) {
+      some(kept) if kept == item => duplicates += 1
+      some(kept) => conflicts.push(Conflict { kept, ignored: item })
+      none => if preferred.get(id_of(item)) is some(kept) and kept != item {
+        conflicts.push(Conflict { kept, ignored: item })
+      } else {
+        standing[id_of(item)] = item
         fresh.push(item)
       }
-      some(first) if first == item => duplicates += 1
-      some(first) => conflicts.push(Conflict { first, ignored: item })
     }
   }
 
   Arrivals { fresh, duplicates, conflicts }
+}
+
+fn first_preferred<T: Equal + Copy>(
+  arrived: [T],
+  id_of: fn(T) -> Text,
+  is_preferred: fn(T) -> Bool,
+) -> Map<Text, T> {
+  claim every id: Text {
+    result.get(id) == arrived.first_where(each => id_of(each) == id and is_preferred(each))
+  }
+
+  var firsts = Map<Text, T>()
+  for at, item in arrived {
+    invariant every id: Text {
+      firsts.get(id) == arrived[..at].first_where(each => id_of(each) == id and is_preferred(each))
+    }
+
+    if is_preferred(item) and not firsts.has(id_of(item)) { firsts[id_of(item)] = item }
+  }
+
+  firsts
 }

@@ -8,6 +8,8 @@ import ./history
 import ./plan as plans { Plan }
 import ./refunds { Account, Adjustment, asked_of, taken_from }
 
+part proofs/ledger
+
 // What a closed month passes on to the months after it.
 pub type Posting = credit(Credit) | adjustment(Adjustment)
 pub Posting is Json { is_saved = true }
@@ -118,7 +120,7 @@ pub fn Ledger.settle(self, plan: Plan, month: YearMonth) -> Settlement {
       }
   }
 
-  // The first to arrive with an id is the one that stands, and sales keep their order.
+  // The first sale to arrive with an id is the one that stands, and sales keep their order.
   claim every each in result.credits {
     @sales.first_where(sale => sale.id == each.sale.id) == each.sale and each.month == month
   }
@@ -127,10 +129,20 @@ pub fn Ledger.settle(self, plan: Plan, month: YearMonth) -> Settlement {
     (@sales.find(result.credits[i - 1].sale) else 0) < (@sales.find(result.credits[i].sale) else 0)
   }
 
+  // Of the refunds with an id, the first whose sale has counted is applied, in its own place.
   claim every each in result.adjustments {
-    @refunds.first_where(refund => refund.id == each.refund.id) == each.refund
+    @refunds.first_where(refund => {
+      refund.id == each.refund.id
+        and (counted + result.credits).any(credit => credit.sale.id == refund.sale)
+    }) == each.refund
   }
 
+  claim every i in 1..result.adjustments.size {
+    (@refunds.find(result.adjustments[i - 1].refund) else 0)
+      < (@refunds.find(result.adjustments[i].refund) else 0)
+  }
+
+  // If there's none, the first is held.
   claim every each in result.held { @refunds.first_where(refund => refund.id == each.id) == each }
 
   claim every rep: Text {
@@ -179,8 +191,7 @@ pub fn Ledger.settle(self, plan: Plan, month: YearMonth) -> Settlement {
     taken_from(applied + result.adjustments, each.sale.id) <= each.earned.units
   }
 
-  new_sales = arrivals.sort_out(@earlier_sales, @sales, sale => sale.id)
-  new_refunds = arrivals.sort_out(@earlier_refunds, @refunds, refund => refund.id)
+  new_sales = arrivals.sort_out(@earlier_sales, @sales, sale => sale.id, _ => false)
   credits = earnings.credit(plan, month, new_sales.fresh)
 
   accounts = with_new_accounts(@accounts, credits)
@@ -198,10 +209,28 @@ pub fn Ledger.settle(self, plan: Plan, month: YearMonth) -> Settlement {
 
   prove history.are_up_to_date(accounts, counted + credits, applied)
 
+  // A row whose sale has counted may be the correction of one that was mistyped.
+  new_refunds = arrivals.sort_out(
+    @earlier_refunds,
+    @refunds,
+    refund => refund.id,
+    refund => accounts.has(refund.sale),
+  )
+
   spec opening = accounts
   outcome = refunds.apply_all(accounts, new_refunds.fresh)
   prove every each in outcome.held { @sale_ids.has(each.sale) and not opening.has(each.sale) }
+  prove every each in outcome.adjustments {
+    new_refunds.fresh.has(each.refund) and opening.has(each.refund.sale)
+  }
+
+  prove every id: Text {
+    outcome.adjustments.count(each => each.refund.id == id)
+      <= if applied.any(each => each.refund.id == id) { 0 } else { 1 }
+  }
+
   proof history.shares_add_up(opening, counted + credits, applied, outcome.adjustments)
+  prove every each in credits { history.loses_its_share(each, applied + outcome.adjustments) }
   prove if history.is_sound(counted, applied) {
     history.counts_no_id_twice(counted + credits, applied + outcome.adjustments)
   }
@@ -210,6 +239,30 @@ pub fn Ledger.settle(self, plan: Plan, month: YearMonth) -> Settlement {
     history.takes_back_fair_shares(counted + credits, applied + outcome.adjustments)
   } by {
     history.shares_stay_fair(opening, counted + credits, applied, outcome.adjustments)
+  }
+
+  prove every id, _ in opening { (counted + credits).any(credit => credit.sale.id == id) }
+  proof adjustments_keep_order(@refunds, new_refunds.fresh, opening, outcome.adjustments)
+  proof first_counted_stands(
+    @refunds,
+    new_refunds.fresh,
+    counted + credits,
+    opening,
+    outcome.adjustments,
+  )
+  prove every each in outcome.held { new_refunds.fresh.has(each) }
+  prove every each in new_refunds.fresh {
+    if opening.has(each.sale) { outcome.adjustments.any(made => made.refund == each) }
+  }
+
+  prove every refund in @refunds {
+    if (counted + credits).any(credit => credit.sale.id == refund.sale) { opening.has(refund.sale) }
+  }
+
+  prove every refund in @refunds {
+    if opening.has(refund.sale) and not @earlier_refunds.has(refund.id) {
+      outcome.adjustments.any(each => each.refund.id == refund.id)
+    }
   }
 
   Settlement {

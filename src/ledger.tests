@@ -48,6 +48,25 @@ test "a refund waits for its sale, and counts once" {
   expect taken_back([[early], [early], [sale("S1", 100)], [early]]) == [[], [], [1], []]
 }
 
+test "a refund's mistyped and corrected rows take back once, in any order and any months" {
+  (mistyped, corrected) = (refund("R1", "SI", 20), refund("R1", "S1", 20))
+  var months: List<List<Entry>> = [[sale("S1", 100)]]
+  for _ in 0..5 {
+    row = each(some(mistyped), some(corrected), none) else {
+      months.push([])
+      continue
+    }
+
+    months[months.size - 1].push(row)
+  }
+
+  months.push([corrected, mistyped])
+  months.push([sale("SI", 100), mistyped, corrected])
+  settled = settle_months(two_tiers(), months)
+  expect settled.flat_map(month => month.adjustments).map(each => each.refund.sale) == ["S1"]
+  expect settled[settled.size - 2].held.is_empty()
+}
+
 test "a history that counts a sale twice is refused" {
   credit = settle_months(two_tiers(), [[sale("S1", 1)]])[0].credits[0]
   var ledger = Ledger.new([credit.sale], [])

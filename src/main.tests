@@ -671,6 +671,29 @@ test "a lost month can only be made again as it was" with scenarios {
   })
 }
 
+// What the version that never replaced a refund sealed for the import in the test below.
+const seal_under_the_old_refund_rule =
+  `{"plan":{"tiers":[{"from":0.00,"percent":5.0000},{"from":100.00,"percent":10.0000}]},`
+    + `"postings_checksum":"8e9d157a7f9143f8b2a9bf5ff1440a6e81e4ec965f75fcc7201399df802596d3",`
+    + `"held_checksum":"9c74718444c6bafa404ea61901591bdae0303b9f4a577ba35a4addbe09688f28",`
+    + `"report_checksums":{`
+    + `"summary.txt":"560de5bb7774aec2b64394ab5fa8e108f7bcb88507c7b701757a2928b29e2c18",`
+    + `"statements.csv":"a69f9e8ff94656835d501746846d74a97dc39b5378d5b4d75c739ccd18bdc9a7",`
+    + `"sales.csv":"19b30275609aacd87f952a227b0ac11e85cd1aa7b05d552e5bd30a7269fbeaa9",`
+    + `"adjustments.csv":"c4b40cc31db848425154dac8ef4a9ee27db48c9a2913d5b9edb54ad786963120",`
+    + `"held.csv":"31f1860e1a29e2efbd7ada945cd26b13f22328c27950ba2b6cf41a850dd8155f",`
+    + `"conflicts.csv":"1b95315f4c89fd8fdefa79731d0fe580376e0c3977b7f74fd9efbeaab48ec9db"}}`
+
+test "a lost month that the old refund rule settled differently isn't made again" with scenarios {
+  with_book(() => {
+    import_rows("sale,S1,Ann,80,\nrefund,R1,,80,SI\nrefund,R1,,80,S1\n")
+    write_file("b/2027-01-seal.json", seal_under_the_old_refund_rule)
+    expect try_close("2027-01") == refusal("b/2027-01-closed is missing: restore it")
+    expect read_file("b/2027-01-closed/statements.csv") is none
+    expect read_file("b/2027-01-seal.json") == seal_under_the_old_refund_rule
+  })
+}
+
 test "a lost month isn't made again from other batches" with scenarios {
   with_readme_book(() => {
     _ = lose("b/2027-01-closed")

@@ -99,7 +99,7 @@ fn held_sheet(settled: Settlement) -> Text {
 fn conflict_sheet(settled: Settlement) -> Text {
   var sheet = new_sheet(["kind", "id", "kept", "skipped"])
   for conflict in settled.sale_conflicts {
-    (kept, skipped) = (conflict.first, conflict.ignored)
+    (kept, skipped) = (conflict.kept, conflict.ignored)
     sheet.write_row([
       "sale",
       kept.id,
@@ -109,7 +109,7 @@ fn conflict_sheet(settled: Settlement) -> Text {
   }
 
   for conflict in settled.refund_conflicts {
-    (kept, skipped) = (conflict.first, conflict.ignored)
+    (kept, skipped) = (conflict.kept, conflict.ignored)
     sheet.write_row([
       "refund",
       kept.id,

@@ -1,0 +1,63 @@
+part of ledger
+
+spec fn are_in_order(arrived: [Refund], some_of: [Refund]) -> Bool {
+  every i in 1..some_of.size {
+    (arrived.find(some_of[i - 1]) else 0) < (arrived.find(some_of[i]) else 0)
+  }
+}
+
+proof fn adjustments_keep_order(
+  arrived: [Refund],
+  fresh: [Refund],
+  accounts: Map<Text, Account>,
+  adjustments: [Adjustment],
+) {
+  require are_in_order(arrived, fresh)
+  require adjustments.map(each => each.refund) == fresh.filter(refund => accounts.has(refund.sale))
+  claim every i in 1..adjustments.size {
+    (arrived.find(adjustments[i - 1].refund) else 0) < (arrived.find(adjustments[i].refund) else 0)
+  }
+
+  filter_keeps_order(arrived, fresh, accounts)
+  prove are_in_order(arrived, adjustments.map(each => each.refund))
+}
+
+proof fn filter_keeps_order(arrived: [Refund], fresh: [Refund], accounts: Map<Text, Account>) {
+  require are_in_order(arrived, fresh)
+
+  spec kept = fresh.filter(refund => accounts.has(refund.sale))
+  claim are_in_order(arrived, kept)
+  claim if fresh.last() is some(last) {
+    every each in kept { (arrived.find(each) else 0) <= (arrived.find(last) else 0) }
+  }
+
+  if fresh.size > 0 {
+    filter_keeps_order(arrived, fresh[..fresh.size - 1], accounts)
+  }
+}
+
+// Among a month's refunds, having an account is the same as having a sale that has counted.
+proof fn first_counted_stands(
+  arrived: [Refund],
+  fresh: [Refund],
+  credits: [Credit],
+  accounts: Map<Text, Account>,
+  adjustments: [Adjustment],
+) {
+  require every refund in arrived {
+    accounts.has(refund.sale) == credits.any(credit => credit.sale.id == refund.sale)
+  }
+
+  require every each in adjustments { fresh.has(each.refund) and accounts.has(each.refund.sale) }
+  require every each in fresh {
+    if accounts.has(each.sale) {
+      arrived.first_where(refund => refund.id == each.id and accounts.has(refund.sale)) == each
+    }
+  }
+
+  claim every each in adjustments {
+    arrived.first_where(refund => {
+      refund.id == each.refund.id and credits.any(credit => credit.sale.id == refund.sale)
+    }) == each.refund
+  }
+}
