@@ -2,6 +2,7 @@
 import file_details
 import sim
 import tasks
+import ./older_book
 import ./records
 import server/scenarios {
   power_loss, read_file_bytes, remove_file, main_host, CommandResult, HostProcess, read_file,
@@ -1076,6 +1077,74 @@ test "a book from before registers and outside seals carries on" with scenarios 
     close("2027-01")
     close("2027-02")
     expect report("2027-02", "adjustments") == ["R1,S2,Ann,2027-01,250.00,1000.00,1000.00,62.50"]
+  })
+}
+
+fn with_older_book(scene: fn()) {
+  with_machine(() => {
+    for (path, contents) in older_book.files() { write_file(path, contents) }
+    write_file("plan.csv", "from,percent\n0,5\n10000,7.5\n")
+    scene()
+  })
+}
+
+test "an older book with an edited statement and a mistyped refund carries on" with scenarios {
+  with_older_book(() => {
+    january = "2027-01 closed\n  adjustments.csv is missing\n  statements.csv has been changed\n"
+    warnings = "commissions: 2027-01: adjustments.csv is missing\n"
+      + "commissions: 2027-01: statements.csv has been changed\n"
+    expect ok("status") == "{january}2027-02 open, 1 complete import\n"
+
+    expect run_command("b import -", "{header}sale,S3,Ann,20,\nsale,S4,Ann,10.000,\n")
+      == refusal("batch 2 of 2027-02 is excluded: line 3: amount {three_places}")
+    refunds = "refund,R2,,250,S9\nrefund,R2,,250,S2\nrefund,R3,,10,S7\nrefund,R3,,10.0,S8\n"
+    expect ok("import -", "{header}{refunds}sale,S2,Bo,1250.0000,\n")
+      == "batch 3 of 2027-02 is complete, with 5 rows\n"
+
+    write_file("dotted.csv", "from,percent\n0,5\n10.000,7.5\n")
+    expect run_command("b close 2027-02 --plan dotted.csv")
+      == refusal("dotted.csv: line 3: from {three_places}")
+    write_file("fine.csv", "from,percent\n0,5\n10000.0000,7.125\n")
+    february = run_command("b close 2027-02 --plan fine.csv")
+    expect february.exit_code == 0 and february.stderr == warnings
+    expect february.stdout.lines() == [
+      "2027-02 is closed",
+      "  sales counted: 1",
+      "  refunds applied: 2",
+      "  refunds held for a missing sale: 1",
+      "  duplicates skipped: 0",
+      "  conflicting rows skipped: 3",
+      "  partial imports excluded: 1",
+      "The reports are in b/2027-02-closed",
+    ]
+
+    expect ok("import -", "{header}sale,S1,Ann,1000,\nrefund,R1,,1000,SI\nsale,SI,Cy,1000,\n")
+      == "batch 1 of 2027-03 is complete, with 3 rows\n"
+    march = try_close("2027-03")
+    expect march.exit_code == 0 and march.stderr == warnings
+    expect march.stdout.lines() == [
+      "2027-03 is closed",
+      "  sales counted: 1",
+      "  refunds applied: 0",
+      "  refunds held for a missing sale: 1",
+      "  duplicates skipped: 1",
+      "  conflicting rows skipped: 1",
+      "  partial imports excluded: 0",
+      "The reports are in b/2027-03-closed",
+    ]
+
+    expect ok("status")
+      == "{january}2027-02 closed\n2027-03 closed\n2027-04 open, 0 complete imports\n"
+  })
+}
+
+test "an older book's edited reports can be made again as they were" with scenarios {
+  with_older_book(() => {
+    close("2027-02")
+    _ = lose("b/2027-01-closed")
+    close("2027-01")
+    expect report("2027-01", "statements") == ["Ann,1,1000.00,50.00,0.00,0.00,50.00"]
+    expect ok("status") == "2027-01 closed\n2027-02 closed\n2027-03 open, 0 complete imports\n"
   })
 }
 
