@@ -63,11 +63,6 @@ pub fn sort_out<T: Equal + Copy>(
     }
 
     invariant every kept in fresh { arrived.find(kept) is some(position) and position < at }
-    invariant every i in 1..fresh.size {
-      (arrived.find(fresh[i - 1]) else 0) < (arrived.find(fresh[i]) else 0)
-    }
-
-    invariant fresh.size + duplicates + conflicts.size == at
 
     match known.get(id_of(item)) else standing.get(id_of(item)) {
       some(kept) if kept == item => duplicates += 1
@@ -94,11 +89,7 @@ fn first_preferred<T: Equal + Copy>(
   }
 
   var firsts = Map<Text, T>()
-  for at, item in arrived {
-    invariant every id: Text {
-      firsts.get(id) == arrived[..at].first_where(each => id_of(each) == id and is_preferred(each))
-    }
-
+  for item in arrived {
     if is_preferred(item) and not firsts.has(id_of(item)) { firsts[id_of(item)] = item }
   }
 

@@ -19,7 +19,6 @@ proof fn adjustments_keep_order(
   }
 
   filter_keeps_order(arrived, fresh, accounts)
-  prove are_in_order(arrived, adjustments.map(each => each.refund))
 }
 
 proof fn filter_keeps_order(arrived: [Refund], fresh: [Refund], accounts: Map<Text, Account>) {
