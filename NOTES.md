@@ -1,29 +1,11 @@
 # Notes
 
 ## Open questions
-SPEC.md is silent on these. Each says what the program does until the owner decides.
+Each says what the program does until the owner decides.
 
-- **Does a higher tier pay on all of a rep's sales, or only on the part above its threshold?** Only
-  on the part above.
-- **Should a refund lower the volume that set a rep's tier?** It doesn't, even in the month of the
-  sale, since that would take back more than the refunded sale earned. So a sale that is later
-  refunded can still lift a rep's other sales into a higher tier. That includes a mistyped one: on
-  README.md's plan, 10,000 that is refunded and sent again as 1,000 pays 75.00, and not 50.00.
-- **Which of a rep's sales earn the higher rate?** The later ones, in the order that their imports
-  began, and then by row. That decides what a refund takes back, but not the month's commission.
-- **What if refunds take back more than a rep earned this month?** The statement's net is negative.
-  The debt isn't carried into the next statement.
-- **Should a lost batch stop the close, or be listed as excluded?** It stops the close, since a
-  statement that left out completed sales could never be corrected. The cut still happens.
-- **Should every import have to say how many rows it has?** `--rows` is optional. Without it, an
-  export that dies between two lines counts as complete, and isn't listed as partial.
-- **Should a plan's last line need a line ending, as an import's does?** It doesn't, since plans are
-  often typed by hand. So a plan that's cut short, from `10000,7.5` to `10000,7`, closes its month.
 - **What should `status` say of a month so old that its seal has no checksums of its reports?** It
   says `the reports can't be checked`, since a plain `closed` now means that they were. A later close
   says nothing of that month.
-- **Should a book keep a record somewhere else?** It doesn't. If the last closed folder and its seal
-  are both lost, that month can be closed again under another plan.
 
 ## Rules that must always hold
 1. Every sale in a completed import counts in exactly one month, however often it is imported.
@@ -51,10 +33,22 @@ SPEC.md is silent on these. Each says what the program does until the owner deci
 - Sales and refunds have separate ids. Ids and reps are compared exactly, after trimming spaces.
 - One bad row excludes its whole import. So does a last line with no line ending, since its amount
   may have been cut short.
+- `--rows` is optional. Without it, an export that dies between two lines counts as complete, and
+  isn't listed as partial.
+- A plan's last line needs no line ending, since plans are often typed by hand. So a plan that's cut
+  short, from `10000,7.5` to `10000,7`, closes its month.
 - An import is excluded if its file is written to while it's being read, even if that only adds rows.
   That's judged by the file's size and time. Renaming another file over it does no harm.
 - Column names may be in any order and case, and unknown columns are ignored.
 - There is one currency. Amounts are above zero and in whole cents, and rates are 0 to 100 percent.
+- A higher tier pays only on the part of a rep's sales above its threshold.
+- A rep's later sales are the ones that earn the higher rate, in the order that their imports began,
+  and then by row. That decides what a refund takes back, but not the month's commission.
+- A refund doesn't lower the volume that set a rep's tier, even in the month of the sale. So a sale
+  that is refunded can still lift a rep's other sales into a higher tier. That includes a mistyped
+  one: on README.md's plan, 10,000 that is refunded and sent again as 1,000 pays 75.00, and not 50.00.
+- If refunds take back more than a rep earned in a month, the statement's net is negative. The debt
+  isn't carried into the next statement.
 - A rep's commission is rounded once a month, with half a cent going up.
 - A refund is charged to its sale's rep, in proportion to the amount refunded, and rounded down. Any
   part beyond what is left of the sale takes back nothing.
@@ -75,7 +69,10 @@ SPEC.md is silent on these. Each says what the program does until the owner deci
   whole or not at all, and should be sent again.
 - A close stops at a completed batch that is damaged. Restore the batch, or give it up as README.md
   says for a lost one.
-- A close stops at a batch that is missing, since it may have been completed. Its number isn't reused.
+- A close stops at a batch that is missing, since it may have been completed. The cut still happens,
+  and the batch's number isn't reused.
+- A book keeps no record outside its own folder. If the last closed folder and its seal are both
+  lost, that month can be closed again under another plan.
 - When a closed folder is made again, excluded.csv may say less about a partial import, whose rows a
   power cut can take. Every other report has to come out the same.
 - `status` says that a month's reports are missing from when it is sealed until they appear.

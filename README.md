@@ -123,12 +123,14 @@ still do with the next month added. They are in src/history.stet.
 ## What's only tested
 The proofs stop at the records that are read from files and written to them. Nor do they say that a
 close succeeds. Generated books of four months are compared with a plain model to cover both.
-- Reading imports, plans and receipts, that what's saved reads back the same, and laying out the
-  reports, including a statement's net and the lists of duplicates and conflicts.
+- Reading imports, plans, their amounts and receipts, that what's saved reads back the same, and laying
+  out the reports, including a statement's net and the lists of duplicates and conflicts.
 - That the tiers' formula pays each cent at its own tier's rate.
 - That each lock is held until its work is done, that the system calls add up to a clean cut, and that
   a month is sealed before its reports appear. Simulations pause an importer and a closer at each file
   operation, and add kills, power cuts and disk failures. The scripts in test/ race real processes.
+- That `status` and a later close name just the reports that differ, and that reports are read-only
+  from the moment that they appear.
 - Finding the first month, the open month and a month's last batch, and that a closed month's reports
   don't change.
 
