@@ -6,6 +6,7 @@ spec fn are_in_order(arrived: [Refund], some_of: [Refund]) -> Bool {
   }
 }
 
+// Leaving out the refunds that are held keeps the others in their order of arrival.
 proof fn adjustments_keep_order(
   arrived: [Refund],
   fresh: [Refund],
