@@ -53,8 +53,8 @@ The reports are saved without write permission, though their folder can still be
 earlier version saved keep the permissions that they have.
 
 Keep every closed folder and its `MONTH-seal.json`, since later closes read them. A closed month's
-`-imports` and `-register` folders are only needed to make a lost closed folder again. On four cores,
-five million sales took 3 s to import, and 10 s and 2.6 GB to close.
+`-imports` and `-register` folders are only needed to make a lost or edited closed folder again. On
+four cores, five million sales took 3 s to import, and 10 s and 2.6 GB to close.
 
 ## If files are lost
 `status` shows a missing batch or closed folder, and a close that needs it stops.
