@@ -3,21 +3,25 @@
 ## Open questions
 Each says what the program does until the owner decides.
 
-- **What should `status` say of a month so old that its seal has no checksums of its reports?** It
-  says `the reports can't be checked`, since a plain `closed` now means that they were. A later close
-  says nothing of that month.
+- **What becomes of a debt if an earlier version closes a month after one that has payouts?** That
+  month has no payouts and adds no debt. What was owed before it is still owed after it, since a debt
+  is never lost. So don't also recover it by hand.
 
 ## Rules that must always hold
 1. Every sale in a completed import counts in exactly one month, however often it is imported.
 2. Nothing from a partial import counts, and the close lists every partial import.
-3. A closed statement never changes.
+3. A closed month's statements and payouts never change.
 4. An importer never waits for the closer, and the closer waits only for importers that began
    before the cut.
-5. A sale's refunds, all together, take back no more commission than the sale earned.
-6. A rep's commission is what the plan's tiers give for that month's sales, to the cent.
+5. A sale's refunds, all together, take back no more commission than the sale earned, however the
+   terms change later.
+6. A rep's commission is what their tiers for that month give for that month's sales, to the cent.
 7. `status` never shows a month as simply closed when a report differs from what its seal recorded.
 8. A refund's id is applied once at most, however often its mistyped and corrected rows are sent, in
    any order.
+9. Over the months that have payouts, a rep's total pay equals their total net plus what they now
+   owe, to the cent. A debt is never negative, lost or recovered twice, even if a close is interrupted
+   or a month is made again.
 
 ## Other rules
 - A row's month is the one that was open when its import began. Dates play no part, and a month may
@@ -41,6 +45,10 @@ Each says what the program does until the owner decides.
   That's judged by the file's size and time. Renaming another file over it does no harm.
 - Column names may be in any order and case, and unknown columns are ignored.
 - There is one currency. Amounts are above zero and in whole cents, and rates are 0 to 100 percent.
+- A plan's reps are read as an import's are, so one with a control character is refused. A name that
+  matches no sale isn't an error, so a mistyped rep is paid their draw.
+- A draw of zero is the same as an empty cell. It needs no rep, and doesn't clash with a draw on
+  another of the rep's rows.
 - A higher tier pays only on the part of a rep's sales above its threshold.
 - A rep's later sales are the ones that earn the higher rate, in the order that their imports began,
   and then by row. That decides what a refund takes back, but not the month's commission.
@@ -48,7 +56,7 @@ Each says what the program does until the owner decides.
   that is refunded can still lift a rep's other sales into a higher tier. That includes a mistyped
   one: on README.md's plan, 10,000 that is refunded and sent again as 1,000 pays 75.00, and not 50.00.
 - If refunds take back more than a rep earned in a month, the statement's net is negative. The debt
-  isn't carried into the next statement.
+  is carried in the payouts, and not into the next statement.
 - A rep's commission is rounded once a month, with half a cent going up.
 - A refund is charged to its sale's rep, in proportion to the amount refunded, and rounded down. Any
   part beyond what is left of the sale takes back nothing.
@@ -57,6 +65,9 @@ Each says what the program does until the owner decides.
 - A month's plan is the one given to the close that seals it, even if that close is then interrupted
   before its reports appear. Closing it again with another plan is refused.
 - Plans are compared by their numbers. So to repeat a close whose plan had `10.000`, write `10.00`.
+  A row that gives a rep neither tiers nor a draw makes no difference. Giving a rep a copy of the
+  general tiers makes another plan.
+- Earlier versions ignored a plan's `rep` and `draw` columns. To repeat such a close, leave them out.
 - A close stops if an earlier month's closed folder is missing, or doesn't match its seal. If the
   missing one is the last that was sealed, its close may be unfinished, so the exit code is 3.
 - Every command stops if the book holds a month from before the one that book.json names as its first.
@@ -75,7 +86,15 @@ Each says what the program does until the owner decides.
   lost, that month can be closed again under another plan.
 - When a closed folder is made again, excluded.csv may say less about a partial import, whose rows a
   power cut can take. Every other report has to come out the same.
-- `status` says that a month's reports are missing from when it is sealed until they appear.
+- `status` says that a month's reports are missing from when it is sealed until they appear, and
+  `payouts` takes the month for lost.
+- Of a month so old that its seal has no checksums of its reports, `status` says
+  `the reports can't be checked`. A later close says nothing of that month.
+- `payouts --month` needs only that month. Without it, every sealed month is needed, whatever `--rep`
+  is, unless its seal shows that it has no payouts.
+- To `payouts`, a month is damaged if its seals can't be read or don't match, or if a `.jsonl` file in
+  its closed folder is missing or changed. Its reports play no part.
+- `--rep` takes the name as it was imported, without any `'` that a report puts in front.
 - A report that is there but can't be read, as for lack of permission, gets the line
   `sales.csv can't be read`. One that's replaced by a folder or a pipe "has been changed".
 - In reports, a name or an id that a spreadsheet would run as a formula gets a `'` in front.
