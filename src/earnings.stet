@@ -19,13 +19,16 @@ pub Credit is Json
 pub fn credit(plan: Plan, month: YearMonth, sales: [Sale]) -> List<Credit> {
   claim result.size == sales.size
   claim every i in 0..sales.size { result[i].sale == sales[i] and result[i].month == month }
-  claim every rep: Text { earned_by(result, rep) == plan.owed_on(sold_by(sales, rep)) }
+  claim every rep: Text {
+    earned_by(result, rep) == plan.owed_on(rep, sold_by(sales, rep))
+  }
+
   claim every i in 0..sales.size {
     result[i].earned.units == added_by(plan, sales[..i], sales[i])
   }
 
   var volumes = Map<Text, Total>(), credits = List<Credit>()
-  proof plans.selling_more(plan, 0, 0)
+  prove every rep: Text { plan.owed_on(rep, 0) == 0 } by { plans.selling_more(plan, rep, 0, 0) }
   for at, sale in sales {
     invariant credits.size == at
     invariant every i in 0..at { credits[i].sale == sales[i] and credits[i].month == month }
@@ -35,13 +38,13 @@ pub fn credit(plan: Plan, month: YearMonth, sales: [Sale]) -> List<Credit> {
 
     invariant every rep: Text { (volumes.get(rep) else 0) == sold_by(sales[..at], rep) }
     invariant every rep: Text {
-      earned_by(credits, rep) == plan.owed_on(volumes.get(rep) else 0)
+      earned_by(credits, rep) == plan.owed_on(rep, volumes.get(rep) else 0)
     }
 
     before = volumes.get(sale.rep) else 0
     after = before + sale.amount.units
-    proof plans.selling_more(plan, before, sale.amount.units)
-    earned = Money.units(Int(plan.commission(after) - plan.commission(before)))
+    proof plans.selling_more(plan, sale.rep, before, sale.amount.units)
+    earned = Money.units(Int(plan.commission(sale.rep, after) - plan.commission(sale.rep, before)))
     credits.push(Credit { sale, month, earned })
     volumes[sale.rep] = after
   }
@@ -51,7 +54,7 @@ pub fn credit(plan: Plan, month: YearMonth, sales: [Sale]) -> List<Credit> {
 
 pub spec fn added_by(plan: Plan, earlier: [Sale], sale: Sale) -> Int {
   volume = sold_by(earlier, sale.rep)
-  plan.owed_on(volume + sale.amount.units) - plan.owed_on(volume)
+  plan.owed_on(sale.rep, volume + sale.amount.units) - plan.owed_on(sale.rep, volume)
 }
 
 pub spec fn sold_by(sales: [Sale], rep: Text) -> Int {

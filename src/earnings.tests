@@ -18,3 +18,9 @@ test "the largest amounts don't overflow" {
   largest = Money.units(Int.max_value())
   expect earned("0,100", [("Ann", largest), ("Ann", largest)]) == [largest, largest]
 }
+
+test "each sale earns at its own rep's rates" {
+  plan = plans.parse("rep,from,percent\n,0,5\nBo,0,6\nBo,100,10")
+  sales = ["Ann", "Bo", "Ann", "Bo"].map(rep => Sale { id: "S", rep, amount: 100 })
+  expect credit(plan, january, sales).map(each => each.earned) == [5, 6, 5, 10]
+}

@@ -8,3 +8,8 @@ pub data Refund { id: Text, sale: Text, amount: Amount }
 Refund is Json { is_saved = true }
 
 pub type Entry = sale(Sale) | refund(Refund)
+
+// No id or rep may have one.
+pub fn has_control_character(name: Str) -> Bool {
+  name.bytes.any(byte => byte < ' ' or byte == 0x7f)
+}

@@ -2,7 +2,7 @@
 import csv
 import system
 import unicode
-import ./entries { Entry, Refund, Sale }
+import ./entries { Entry, Refund, Sale, has_control_character }
 import ./money { Amount }
 
 pub data InvalidFeed { reason: Text }
@@ -70,9 +70,7 @@ fn Row.cell(self, column: Str) -> Text {
   at = @columns.find(column) else fail invalid(@line, "the column {column} is missing")
   cell = @cells[at]
   if cell.is_empty() { fail invalid(@line, "{column} is empty") }
-  if cell.bytes.any(byte => byte < ' ' or byte == 0x7f) {
-    fail invalid(@line, "{column} has a control character")
-  }
+  if has_control_character(cell) { fail invalid(@line, "{column} has a control character") }
 
   cell
 }

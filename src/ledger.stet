@@ -147,7 +147,7 @@ pub fn Ledger.settle(self, plan: Plan, month: YearMonth) -> Settlement {
 
   claim every rep: Text {
     earned_by(result.credits, rep)
-      == plan.owed_on(sold_by(result.credits.map(each => each.sale), rep))
+      == plan.owed_on(rep, sold_by(result.credits.map(each => each.sale), rep))
   }
 
   // Each sale earns what it adds to its rep's commission, and that's what its refunds share.

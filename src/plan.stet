@@ -1,5 +1,8 @@
 // A commission plan: the rate that each part of a rep's monthly sales earns.
 import csv
+import json { Json }
+import unicode
+import ./entries { has_control_character }
 import ./money { Money, Total }
 
 pub type FourPlaces = Decimal(4)
@@ -9,7 +12,13 @@ pub type Threshold = Money where it >= 0
 // The rate applies to the sales above `from`, up to where the next tier begins.
 pub data Tier { from: Threshold, percent: Percent }
 
-pub data Plan { tiers: List<Tier> }
+pub data Plan {
+  tiers: List<Tier>,  // for each rep who has none of their own
+  own_tiers: Map<Text, List<Tier>> = Map(),
+}
+
+// A plan that names no rep is saved as earlier versions saved it.
+Plan is Json { omits_defaults = true }
 
 pub data InvalidPlan { reason: Text }
 
@@ -23,18 +32,19 @@ spec fn unrounded(tiers: [Tier], volume: Int) -> Int {
   above * top.percent.units + unrounded(tiers[..tiers.size - 1], volume - above)
 }
 
-pub spec fn Plan.owed_on(self, volume: Int) -> Int {
-  (unrounded(@tiers, volume) + million / 2) / million
+pub spec fn Plan.owed_on(self, rep: Text, volume: Int) -> Int {
+  (unrounded(@own_tiers.get(rep) else @tiers, volume) + million / 2) / million
 }
 
-// The commission on a month's sales, rounded once, with half a cent going to the rep.
-pub fn Plan.commission(self, volume: Total) -> Total {
+// The commission on a rep's sales in a month, rounded once, with half a cent going to the rep.
+pub fn Plan.commission(self, rep: Text, volume: Total) -> Total {
   require volume >= 0
-  claim result == @owed_on(volume)
+  claim result == @owed_on(rep, volume)
 
+  tiers = @own_tiers.get(rep) else @tiers
   var left = volume, millionths: i128 = 0
-  for at, tier in reverse @tiers {
-    invariant millionths + unrounded(@tiers[..at], left) == unrounded(@tiers, volume)
+  for at, tier in reverse tiers {
+    invariant millionths + unrounded(tiers[..at], left) == unrounded(tiers, volume)
 
     above = max(left - tier.from.units, 0)
     millionths += above * tier.percent.units
@@ -45,12 +55,12 @@ pub fn Plan.commission(self, volume: Total) -> Total {
 }
 
 // Selling more never lowers a commission, and never raises it by more than was sold.
-pub proof fn selling_more(plan: Plan, volume: Int, more: Int) {
+pub proof fn selling_more(plan: Plan, rep: Text, volume: Int, more: Int) {
   require volume >= 0, more >= 0
-  claim plan.owed_on(0) == 0
-  claim 0 <= plan.owed_on(volume + more) - plan.owed_on(volume) <= more
+  claim plan.owed_on(rep, 0) == 0
+  claim 0 <= plan.owed_on(rep, volume + more) - plan.owed_on(rep, volume) <= more
 
-  unrounded_grows(plan.tiers, volume, volume + more)
+  unrounded_grows(plan.own_tiers.get(rep) else plan.tiers, volume, volume + more)
 }
 
 proof fn unrounded_grows(tiers: [Tier], low: Int, high: Int) {
@@ -63,35 +73,49 @@ proof fn unrounded_grows(tiers: [Tier], low: Int, high: Int) {
   }
 }
 
-// Reads CSV with the columns `from` and `percent`.
+// Reads CSV with the columns `from` and `percent`, and perhaps `rep`.
 pub fn parse(text: Str) -> Plan {
-  var rows = csv.named_reader(text, ','), tiers = List<Tier>()
+  var rows = csv.named_reader(text, ','), plan = Plan { tiers: [] }
   rows.rename_columns(name => name.trim().lower_ascii())
-  while rows.next() {
-    tier = read_tier(rows)
-    if tiers.last() is some(below) and tier.from <= below.from {
-      fail InvalidPlan { reason: "line {rows.line}: from must be higher than in the tier before" }
-    }
+  while rows.next() { plan.add_tier(read_rep(rows), rows) }
 
-    tiers.push(tier)
+  if plan.tiers.is_empty() {
+    which = if rows.names.has("rep") { "general tiers, in rows with no rep" } else { "tiers" }
+    fail InvalidPlan { reason: "there are no {which}" }
   }
 
-  if tiers.is_empty() { fail InvalidPlan { reason: "there are no tiers" } }
-  Plan { tiers }
+  plan
 }
 
-fn read_tier(row: csv.Reader) -> Tier {
+fn Plan.add_tier(edit self, rep: Text?, row: csv.Reader) {
   (some(from_cell), some(percent_cell)) = (row.get("from"), row.get("percent"))
     else fail InvalidPlan { reason: "the columns from and percent are needed" }
-  threshold = read_threshold(from_cell.trim()) catch e {
-    fail InvalidPlan { reason: "line {row.line}: from {e}" }
+  if rep is not none and from_cell.is_blank() and percent_cell.is_blank() { return }
+
+  from = read_amount(row, "from", from_cell)
+  percent = read_percent(percent_cell.trim())
+    else fail invalid(row, "percent must be 0 to 100, to four places")
+  edit tiers = if rep is some(name) { @own_tiers.get_or_insert(name, []) } else { @tiers }
+  if tiers.last() is some(below) and from <= below.from {
+    fail invalid(row, "from must be higher than in the tier before")
   }
 
-  from = threshold
-    else fail InvalidPlan { reason: "line {row.line}: from must be an amount, such as 1000.00" }
-  percent = read_percent(percent_cell.trim())
-    else fail InvalidPlan { reason: "line {row.line}: percent must be 0 to 100, to four places" }
-  Tier { from, percent }
+  tiers.push(Tier { from, percent })
+}
+
+fn invalid(row: csv.Reader, reason: Str) -> InvalidPlan {
+  InvalidPlan { reason: "line {row.line}: {reason}" }
+}
+
+fn read_rep(row: csv.Reader) -> Text? {
+  rep = unicode.trim(try row.get("rep"))
+  if has_control_character(rep) { fail invalid(row, "rep has a control character") }
+  if rep.is_empty() { none } else { rep }
+}
+
+fn read_amount(row: csv.Reader, column: Str, cell: Str) -> Threshold {
+  amount = read_threshold(cell.trim()) catch e { fail invalid(row, "{column} {e}") }
+  amount else fail invalid(row, "{column} must be an amount, such as 1000.00")
 }
 
 fn read_threshold(cell: Str) -> Threshold? { Threshold.of(try money.read_money(cell)) }

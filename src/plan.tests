@@ -4,21 +4,21 @@ const tiered = "from,percent\n0,5\n10000,7.5\n50000,10\n"
 
 test "each tier pays on its own part of the sales" {
   plan = parse(tiered)
-  expect plan.commission(0) == 0
-  expect plan.commission(10_000_00) == 500_00
-  expect plan.commission(12_000_00) == 650_00
-  expect plan.commission(60_000_00) == 4_500_00
+  expect plan.commission("Ann", 0) == 0
+  expect plan.commission("Ann", 10_000_00) == 500_00
+  expect plan.commission("Ann", 12_000_00) == 650_00
+  expect plan.commission("Ann", 60_000_00) == 4_500_00
 }
 
 test "sales below the first tier earn nothing" {
   plan = parse("from,percent\n100,10\n")
-  expect plan.commission(100_00) == 0
-  expect plan.commission(150_00) == 5_00
+  expect plan.commission("Ann", 100_00) == 0
+  expect plan.commission("Ann", 150_00) == 5_00
 }
 
 test "half a cent goes to the rep" {
-  expect parse(tiered).commission(9) == 0
-  expect parse(tiered).commission(10) == 1
+  expect parse(tiered).commission("Ann", 9) == 0
+  expect parse(tiered).commission("Ann", 10) == 1
 }
 
 test "a commission is the sum of what each cent earns" (steps: List<(u8, Percent)>, volume: u8) {
@@ -35,7 +35,7 @@ test "a commission is the sum of what each cent earns" (steps: List<(u8, Percent
     }
   }
 
-  expect Plan { tiers }.commission(volume) == (millionths + 500_000) / 1_000_000
+  expect Plan { tiers }.commission("Ann", volume) == (millionths + 500_000) / 1_000_000
 }
 
 test "a plan that makes no sense is refused" {
@@ -53,4 +53,37 @@ test "however a threshold is written, it's read as it was meant or refused" (fig
 
     expect plan.tiers is [tier] and tier.from.units == spelling.meant
   }
+}
+
+fn with_reps(rows: Str) -> Plan { parse("rep,from,percent\n{rows}") }
+
+test "a rep's own tiers wholly replace the general ones, for that rep alone" {
+  plan = with_reps(",0,5\n\u{a0}Bo ,50,6\n ,100,50\nBo,200,10\nCy, , \n")
+  expect plan.commission("Bo", 300_00) == 19_00
+  expect plan.commission(each("Ann", "bo", "Cy"), 300_00) == 105_00
+}
+
+test "a bad row of a rep's is refused by its line" {
+  (row, reason) = each(
+    ("Bo,50,7", "from must be higher than in the tier before"),
+    (",0,7", "from must be higher than in the tier before"),
+    ("Bo,,7", "from must be an amount, such as 1000.00"),
+    (",,", "from must be an amount, such as 1000.00"),
+    ("Bo,60,", "percent must be 0 to 100, to four places"),
+    ("B\to,60,7", "rep has a control character"),
+  )
+
+  expect with_reps("Bo,50,6\n,0,5\n{row}") fails InvalidPlan { reason: "line 4: {reason}" }
+}
+
+test "a plan needs general tiers" {
+  expect with_reps(each("Bo,0,6", "Bo,,")) fails InvalidPlan {
+    reason: "there are no general tiers, in rows with no rep",
+  }
+}
+
+test "plans differ by each rep's tiers, and not by the order of reps" {
+  plan = with_reps(",0,5\nAnn,0,6\nBo,0,7")
+  expect plan == with_reps("Bo,0,7.0\nCy,,\nAnn,0,6\n,0,5")
+  expect plan != with_reps(each(",0,5\nAnn,0,7\nBo,0,6", ",0,5\nAnn,0,6"))
 }
