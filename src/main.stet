@@ -59,7 +59,7 @@ data Import {
 }
 
 data Close {
-  plan: cli.File,   // a CSV file of tiers, with the columns from and percent, and perhaps rep
+  plan: cli.File,   // a CSV file with the columns from and percent, and perhaps rep and draw
   wait: Duration?,  // give up waiting for importers after this long, with exit code 3
 }
 

@@ -1,9 +1,9 @@
-// A commission plan: the rate that each part of a rep's monthly sales earns.
+// A commission plan: the rate that each part of a rep's monthly sales earns, and their draw.
 import csv
 import json { Json }
 import unicode
 import ./entries { has_control_character }
-import ./money { Money, Total }
+import ./money { Amount, Money, Total }
 
 pub type FourPlaces = Decimal(4)
 pub type Percent = FourPlaces where 0 <= it <= 100
@@ -15,6 +15,7 @@ pub data Tier { from: Threshold, percent: Percent }
 pub data Plan {
   tiers: List<Tier>,  // for each rep who has none of their own
   own_tiers: Map<Text, List<Tier>> = Map(),
+  draws: Map<Text, Amount> = Map(),  // the least that each of these reps is paid
 }
 
 // A plan that names no rep is saved as earlier versions saved it.
@@ -73,11 +74,15 @@ proof fn unrounded_grows(tiers: [Tier], low: Int, high: Int) {
   }
 }
 
-// Reads CSV with the columns `from` and `percent`, and perhaps `rep`.
+// Reads CSV with the columns `from` and `percent`, and perhaps `rep` and `draw`.
 pub fn parse(text: Str) -> Plan {
   var rows = csv.named_reader(text, ','), plan = Plan { tiers: [] }
   rows.rename_columns(name => name.trim().lower_ascii())
-  while rows.next() { plan.add_tier(read_rep(rows), rows) }
+  while rows.next() {
+    rep = read_rep(rows)
+    plan.add_tier(rep, rows)
+    plan.add_draw(rep, rows)
+  }
 
   if plan.tiers.is_empty() {
     which = if rows.names.has("rep") { "general tiers, in rows with no rep" } else { "tiers" }
@@ -101,6 +106,18 @@ fn Plan.add_tier(edit self, rep: Text?, row: csv.Reader) {
   }
 
   tiers.push(Tier { from, percent })
+}
+
+fn Plan.add_draw(edit self, rep: Text?, row: csv.Reader) {
+  cell = row.get("draw") else return
+  if cell.is_blank() { return }
+  draw = read_amount(row, "draw", cell)
+  if draw == 0 { return }
+
+  name = rep else fail invalid(row, "a draw needs a rep")
+  if @draws.get_or_insert(name, draw) != draw {
+    fail invalid(row, "this rep already has a different draw")
+  }
 }
 
 fn invalid(row: csv.Reader, reason: Str) -> InvalidPlan {

@@ -87,3 +87,28 @@ test "plans differ by each rep's tiers, and not by the order of reps" {
   expect plan == with_reps("Bo,0,7.0\nCy,,\nAnn,0,6\n,0,5")
   expect plan != with_reps(each(",0,5\nAnn,0,7\nBo,0,6", ",0,5\nAnn,0,6"))
 }
+
+fn with_draws(rows: Str) -> Plan { parse("rep,from,percent,draw\n,0,5,0\n{rows}") }
+
+test "a draw may be repeated, and empty or zero means none" {
+  other = each("400.00", " ", "0")
+  rows = each("Cy,0,6,400\nCy,9,7,{other}", "Cy,,,{other}\nCy,,, 400")
+  expect with_draws("Bo,,,0.00\n{rows}").draws.map((rep, draw) => "{rep} {draw}") == ["Cy 400.00"]
+}
+
+test "a bad draw is refused by its line" {
+  (row, reason) = each(
+    (",9,6,400", "a draw needs a rep"),
+    (" Cy,,,400.01", "this rep already has a different draw"),
+    ("Bo,,,-1", "draw must be an amount, such as 1000.00"),
+    ("Bo,,,1.000", "draw has three digits after its point: for 10.000, write 10000 or 10.00"),
+  )
+
+  expect with_draws("Cy,,,400\n{row}") fails InvalidPlan { reason: "line 4: {reason}" }
+}
+
+test "plans differ by each rep's draw, and not by the order of reps" {
+  plan = with_draws("Bo,,,100\nCy,,,400")
+  expect plan == with_draws("Cy,,,400.0\nDi,,,0\nBo,,,100")
+  expect plan != with_draws(each("Bo,,,400\nCy,,,100", "Bo,,,100"))
+}
