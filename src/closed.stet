@@ -13,6 +13,7 @@ import ./book { Book }
 import ./entries { Refund }
 import ./failures { Refused, damaged, lost }
 import ./ledger { Inconsistent, Ledger, Posting, Settlement, adjustments_in, credits_in }
+import ./payouts { Payout }
 import ./plan { Plan }
 import ./records
 import ./reports
@@ -22,6 +23,7 @@ pub data Seal {
   postings_checksum: Text,
   held_checksum: Text,
   report_checksums: Map<Text, Text> = Map(),  // Earlier versions saved none.
+  payouts_checksum: Text? = none,             // Nor this.
 }
 
 Seal is Json { is_saved = true }
@@ -34,7 +36,19 @@ fn Seal.lasting_part(self) -> Seal {
   lasting
 }
 
-pub fn save(book: Book, month: YearMonth, plan: Plan, settled: Settlement, sheets: [(Text, Text)]) {
+// It takes both signs, so that damage to one can't cancel the month's debts.
+fn Seal.predates_payouts(self) -> Bool {
+  @payouts_checksum is none and not @report_checksums.has(reports.payouts_name)
+}
+
+pub fn save(
+  book: Book,
+  month: YearMonth,
+  plan: Plan,
+  settled: Settlement,
+  paid: List<Payout>?,
+  sheets: [(Text, Text)],
+) {
   claim before file_trees.save_tree_with(_, options, _) { not options.replace_target }
 
   // What's sealed for later months is all that was settled.
@@ -61,13 +75,21 @@ pub fn save(book: Book, month: YearMonth, plan: Plan, settled: Settlement, sheet
 
     var postings = records.Encoder<Posting>.new(), held = records.Encoder<Refund>.new()
     tree.add_file("postings.jsonl", fill: add => { postings = write_postings(settled, add) })
-    tree.add_file("held.jsonl", fill: add => { held = write_held(settled.held, add) })
+    tree.add_file("held.jsonl", fill: add => { held = write_all(settled.held, add) })
+
+    var payouts_checksum: Text? = none
+    if paid is some(rows) {
+      tree.add_file("payouts.jsonl", fill: add => {
+        payouts_checksum = write_all(rows, add).checksum()
+      })
+    }
 
     seal = Seal {
       plan,
       postings_checksum: postings.checksum(),
       held_checksum: held.checksum(),
       report_checksums: Map.of(sheets, ((name, text)) => (name, records.checksum_of(text))),
+      payouts_checksum,
     }
 
     tree.add_file("seal.json", fill: add => add(json.encode(seal)))
@@ -111,11 +133,11 @@ fn write_postings<E>(settled: Settlement, add: fn([u8]) fails E) -> records.Enco
   encoder
 }
 
-fn write_held<E>(held: [Refund], add: fn([u8]) fails E) -> records.Encoder<Refund> {
-  claim if succeeds { result.so_far == held }
+fn write_all<T: Json + Owned, E>(all: [T], add: fn([u8]) fails E) -> records.Encoder<T> {
+  claim if succeeds { result.so_far == all }
 
-  var encoder = records.Encoder<Refund>.new()
-  for refund in held { encoder.add(refund) }
+  var encoder = records.Encoder<T>.new()
+  for record in all { encoder.add(record) }
   add(encoder.take_lines())
   encoder
 }
@@ -144,6 +166,11 @@ fn kept_seal(book: Book, month: YearMonth) -> Seal? {
   records.read_one<Seal>(book.seal_path(month)) catch io.Error { reason: :missing, .. } {
     return none
   }
+}
+
+// Whether the seal outside the month's folder shows that it was sealed without payouts.
+pub fn predates_payouts(book: Book, month: YearMonth) -> Bool {
+  kept_seal(book, month) is some(kept) and kept.predates_payouts()
 }
 
 fn under_another_plan(month: YearMonth) -> Refused {
@@ -241,14 +268,25 @@ pub fn Closed.held_refunds(self) -> List<Refund> {
     }
   }
 
-  var reader = records.open<Refund>(@held_path(), @seal.held_checksum), held = List<Refund>()
-  while reader.next() is some(refund) {
-    invariant held == reader.so_far
+  read_all<Refund>(@held_path(), @seal.held_checksum)
+}
 
-    held.push(refund)
+// Returns none for a month that an earlier version sealed.
+pub fn Closed.payouts(self) -> List<Payout>? {
+  if @seal.predates_payouts() { return none }
+  checksum = @seal.payouts_checksum else fail damaged("{@folder}/seal.json")
+  read_all<Payout>("{@folder}/payouts.jsonl", checksum)
+}
+
+fn read_all<T: Json + Owned>(path: Path, checksum: Str) -> List<T> {
+  var reader = records.open<T>(path, checksum), all = List<T>()
+  while reader.next() is some(record) {
+    invariant all == reader.so_far
+
+    all.push(record)
   }
 
-  held
+  all
 }
 
 fn Closed.postings_path(self) -> Path { "{@folder}/postings.jsonl" }

@@ -9,9 +9,11 @@ import ./cutoff { Cut, Drained }
 import ./entries { Refund }
 import ./failures { NotYet, lost }
 import ./intake { Intake }
-import ./ledger { Ledger, Posting }
+import ./ledger { Ledger, Posting, Settlement }
+import ./payouts { Payout }
 import ./plan { Plan }
 import ./reports
+import ./statements
 
 // Returns what to tell the user.
 pub fn run(book: Book, month: YearMonth, plan: Plan, wait: Duration) -> Text {
@@ -67,14 +69,15 @@ fn calculate(book: Book, drained: Drained, plan: Plan) {
   }
 
   // What it settles is what's saved.
-  claim before closed.save(into, month, under, settled, sheets) {
+  claim before closed.save(into, month, under, settled, paid, sheets) {
     into == book
       and month == drained.month
       and under == plan
       and Ledger.settle(plan: plan, month: month) returned settled
-      and any reports.render(titled, shown, excluded) returned made {
+      and any reports.render(titled, shown, listed, excluded) returned made {
         titled == month
           and shown == settled
+          and listed == paid
           and made == sheets
           and any intake.read_month(_, _) returned arrived { excluded == arrived.excluded }
       }
@@ -83,7 +86,7 @@ fn calculate(book: Book, drained: Drained, plan: Plan) {
   claim if succeeds { closed.save returned _ }
 
   // The book is synced after the earlier months were found closed.
-  claim before closed.save(_, _, _, _, _) {
+  claim before closed.save(_, _, _, _, _, _) {
     check_turn(book, drained.month) returned _
       and after check_turn(_, _) returned _ { Book.sync(book) returned _ }
   }
@@ -102,7 +105,25 @@ fn calculate(book: Book, drained: Drained, plan: Plan) {
   warn_of_altered_reports(book, month)
 
   settled = ledger.settle(plan, month)
-  closed.save(book, month, plan, settled, reports.render(month, settled, excluded))
+  paid = payouts_for(book, month, plan, settled)
+  closed.save(book, month, plan, settled, paid, reports.render(month, settled, paid, excluded))
+}
+
+// Returns none for a month that an earlier version sealed, which has to be made again as it was.
+fn payouts_for(book: Book, month: YearMonth, plan: Plan, settled: Settlement) -> List<Payout>? {
+  if closed.predates_payouts(book, month) { return none }
+  by_rep = statements.by_rep(settled.credits, settled.adjustments)
+  payouts.work_out(plan, by_rep, payouts_before(book, month))
+}
+
+// Returns those of the latest earlier month that has payouts. That's the month before, unless an
+// earlier version closed it.
+fn payouts_before(book: Book, month: YearMonth) -> List<Payout> {
+  for earlier in reverse book.months_before(month) {
+    if closed.open(book, earlier).payouts() is some(paid) { return paid }
+  }
+
+  []
 }
 
 // Fails unless this month is the next to be calculated.

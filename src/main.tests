@@ -357,7 +357,7 @@ test "wherever an importer is when the cut comes, its sale counts once" with sce
 test "wherever a closer is paused, an importer doesn't wait for it" with scenarios {
   set_time_limit(120s)
   with_book(() => {
-    operation = each(1..=300)
+    operation = each(1..=360)
     (closed, imported) = sim.pause_at_file_operation(
       operation,
       5s,
@@ -370,7 +370,7 @@ test "wherever a closer is paused, an importer doesn't wait for it" with scenari
       },
     )
 
-    if operation == 300 { expect imported is none }  // So no operation was left out.
+    if operation == 360 { expect imported is none }  // So no operation was left out.
     expect closed.exit_code == 0
     if imported is some(ran) { expect_counted_as_told(ran) }
   })
@@ -389,7 +389,7 @@ test "wherever a closer is paused, the next month's close succeeds or says not y
   set_time_limit(120s)
   with_book(() => {
     import_rows("sale,S1,Ann,10,\n")
-    operation = each(1..=300)
+    operation = each(1..=360)
     (january, february) = sim.pause_at_file_operation(
       operation,
       5s,
@@ -397,14 +397,14 @@ test "wherever a closer is paused, the next month's close succeeds or says not y
       _ => if ok("status").contains("2027-02 open") { some(try_close("2027-02")) } else { none },
     )
 
-    if operation == 300 { expect february is none }  // So no operation was left out.
+    if operation == 360 { expect february is none }  // So no operation was left out.
     expect january.exit_code == 0
     if february is some(some(ran)) { expect ran.exit_code is 0 | 3 }
   })
 }
 
 fn saved_reports(month: Str) -> List<Text?> {
-  ["statements", "sales", "adjustments", "excluded"].map(
+  ["statements", "sales", "adjustments", "excluded", "payouts"].map(
     name => read_file("b/{month}-closed/{name}.csv")
   )
 }
@@ -476,6 +476,7 @@ test "damage stops a close, and doesn't change what anyone is paid" with scenari
     ("b/2027-01-closed/postings.jsonl", "S1", "S7"),
     ("b/2027-01-closed/seal.json", "held", "hold"),
     ("b/2027-01-closed/held.jsonl", "30.00", "10.00"),
+    ("b/2027-01-closed/payouts.jsonl", `"owed_after":"0"`, `"owed_after":"9"`),
   )
 
   with_book(() => {
@@ -666,7 +667,7 @@ test "a lost month can only be made again as it was" with scenarios {
       }
 
     close("2027-01")
-    expect original.size == 10
+    expect original.size == 12
     for (path, contents) in original { expect read_file_bytes(path) == contents }
     close(next)
   })
@@ -780,6 +781,7 @@ test "closing a month again notices an edit to any of its reports" with scenario
     "held.csv",
     "conflicts.csv",
     "excluded.csv",
+    "payouts.csv",
   )
   with_readme_book(() => {
     path = "b/2027-01-closed/{name}"
@@ -814,12 +816,12 @@ test "status and a later close name a report that was edited or removed" with sc
 
 // In order of name.
 const report_names: List<Text> = [
-  "adjustments.csv", "conflicts.csv", "excluded.csv", "held.csv", "sales.csv", "statements.csv",
-  "summary.txt",
+  "adjustments.csv", "conflicts.csv", "excluded.csv", "held.csv", "payouts.csv", "sales.csv",
+  "statements.csv", "summary.txt",
 ]
 
 type Edit = flip(at: u8, bit: Id) | cut(size: u8) | add(byte: u8) | remove | put_back | other_month
-type ReportAt = Int where 0 <= it < 14
+type ReportAt = Int where 0 <= it < 16
 type Edits = List<(ReportAt, Edit)> where it.size <= 6
 
 test "whatever is done to the reports, just those that differ are named" (edits: Edits)
@@ -837,7 +839,7 @@ test "whatever is done to the reports, just those that differ are named" (edits:
         :flip(position, bit) => contents[Int(position) % saved[at].size] ^= u8(1 << bit)
         :cut(size) => contents.truncate(size)
         :add(byte) => contents.push(byte)
-        :other_month => contents = copy saved[(at + 7) % 14]
+        :other_month => contents = copy saved[(at + 8) % 16]
         :remove | :put_back => {}
       }
 
@@ -846,8 +848,8 @@ test "whatever is done to the reports, just those that differ are named" (edits:
 
     var shown = "", warned = ""
     for at, path in paths {
-      (month, name) = (months[at / 7], report_names[at % 7])
-      if at % 7 == 0 { shown.add("{month} closed\n") }
+      (month, name) = (months[at / 8], report_names[at % 8])
+      if at % 8 == 0 { shown.add("{month} closed\n") }
       now = read_file_bytes(path)
       if now == saved[at] { continue }
       line = if now is none { "{name} is missing" } else { "{name} has been changed" }
@@ -1071,7 +1073,8 @@ test "a book from before registers and outside seals carries on" with scenarios 
     }
 
     seal = read_file("b/2027-01-closed/seal.json") else panic("it was saved")
-    (older, some(_)) = seal.cut_text(`,"report_checksums"`) else panic("it's the last field")
+    (older, some(_)) =
+      seal.cut_text(`,"report_checksums"`) else panic("the newer fields begin there")
     write_file("b/2027-01-closed/seal.json", "{older}}")
 
     close("2027-01")
@@ -1144,7 +1147,80 @@ test "an older book's edited reports can be made again as they were" with scenar
     _ = lose("b/2027-01-closed")
     close("2027-01")
     expect report("2027-01", "statements") == ["Ann,1,1000.00,50.00,0.00,0.00,50.00"]
+    expect back_up("b/2027-01-closed/payouts").is_empty()
+    for (path, contents) in older_book.files() {
+      if not path.ends_with("statements.csv") { expect read_file(path) == contents }
+    }
+
     expect ok("status") == "2027-01 closed\n2027-02 closed\n2027-03 open, 0 complete imports\n"
+  })
+}
+
+const drawing_plan = "rep,from,percent,draw\n,0,5,\nCy,,,400\n"
+
+// Cy's payouts in January, February and March, if the last has no sales.
+const cy_rows: List<Text> = [
+  "2027-01,Cy,150.00,0.00,0.00,400.00,400.00,250.00",
+  "2027-02,Cy,500.00,0.00,250.00,400.00,400.00,150.00",
+  "2027-03,Cy,0.00,0.00,150.00,400.00,400.00,550.00",
+]
+
+// Closes January with Cy in debt, and imports a sale into February that will repay some of it.
+fn with_debt(scene: fn()) {
+  with_book(() => {
+    write_file("plan.csv", drawing_plan)
+    import_rows("sale,S1,Cy,3000,\n")
+    close("2027-01")
+    import_rows("sale,S2,Cy,10000,\n")
+    scene()
+  })
+}
+
+test "editing payouts.csv doesn't change a later month" with scenarios {
+  with_debt(() => {
+    path = "b/2027-01-closed/payouts.csv"
+    write_file(path, contents_of(path).replace("250.00", "0.00"))
+    close("2027-02")
+    expect report("2027-02", "payouts") == [cy_rows[1]]
+  })
+}
+
+test "a seal that loses its payouts' checksum doesn't cancel a debt" with scenarios {
+  with_debt(() => {
+    seal = "b/2027-01-closed/seal.json"
+    write_file(seal, contents_of(seal).replace("payouts_checksum", "payouts_checksun"))
+    remove_file("b/2027-01-seal.json")
+    expect try_close("2027-02") == refusal("{seal} is damaged")
+  })
+}
+
+test "whatever interrupts a close, and whichever month is made again, a debt is recovered once"
+    with scenarios {
+  set_time_limit(300s)
+  with_debt(() => {
+    _ = simulate(() => try_close("2027-02"))
+    power_loss()
+    close("2027-02")
+    close("2027-03")
+    for at, month in ["2027-01", "2027-02", "2027-03"] {
+      expect report(month, "payouts") == [cy_rows[at]]
+      _ = lose("b/{month}-closed")
+      close(month)
+      expect report(month, "payouts") == [cy_rows[at]]
+    }
+  })
+}
+
+test "a debt outlasts a month that an earlier version closed" with scenarios {
+  with_debt(() => {
+    close("2027-02")
+    for seal in ["b/2027-02-seal.json", "b/2027-02-closed/seal.json"] {
+      write_file(seal, contents_of(seal).cut_text(`,"payouts.csv"`).0 + "}}")
+    }
+
+    _ = lose("b/2027-02-closed/payouts")
+    close("2027-03")
+    expect report("2027-03", "payouts") == ["2027-03,Cy,0.00,0.00,250.00,400.00,400.00,650.00"]
   })
 }
 

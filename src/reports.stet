@@ -4,14 +4,21 @@ import time { YearMonth }
 import ./intake { Excluded }
 import ./ledger { Settlement }
 import ./money { total_text }
+import ./payouts { Payout }
 import ./statements
 
 pub const summary_name = "summary.txt"
 pub const excluded_name = "excluded.csv"
+pub const payouts_name = "payouts.csv"
 
 // Returns each file's name and text.
-pub fn render(month: YearMonth, settled: Settlement, excluded: [Excluded]) -> List<(Text, Text)> {
-  [
+pub fn render(
+  month: YearMonth,
+  settled: Settlement,
+  paid: List<Payout>?,
+  excluded: [Excluded],
+) -> List<(Text, Text)> {
+  var sheets: List<(Text, Text)> = [
     (summary_name, summary(month, settled, excluded)),
     ("statements.csv", statement_sheet(settled)),
     ("sales.csv", sale_sheet(settled)),
@@ -20,6 +27,9 @@ pub fn render(month: YearMonth, settled: Settlement, excluded: [Excluded]) -> Li
     ("conflicts.csv", conflict_sheet(settled)),
     (excluded_name, excluded_sheet(excluded)),
   ]
+
+  if paid is some(rows) { sheets.push((payouts_name, payout_sheet([(month, rows)]))) }
+  sheets
 }
 
 fn summary(month: YearMonth, settled: Settlement, excluded: [Excluded]) -> Text {
@@ -56,6 +66,28 @@ fn statement_sheet(settled: Settlement) -> Text {
       total_text(own.taken_back),
       total_text(own.net()),
     ])
+  }
+
+  sheet.take_text()
+}
+
+pub fn payout_sheet(months: [(YearMonth, List<Payout>)]) -> Text {
+  var sheet = new_sheet([
+    "month", "rep", "commission", "taken_back", "owed_before", "draw", "pay", "owed_after",
+  ])
+  for (month, paid) in months {
+    for payout in paid {
+      sheet.write_row([
+        "{month}",
+        payout.rep,
+        total_text(payout.commission),
+        total_text(payout.taken_back),
+        total_text(payout.owed_before),
+        total_text(payout.draw),
+        total_text(payout.pay),
+        total_text(payout.owed_after),
+      ])
+    }
   }
 
   sheet.take_text()

@@ -6,8 +6,10 @@ import ./plan
 const january = YearMonth { year: 2027, month: 1 }
 
 fn files(sales: List<Sale>, refunds: List<Refund>, excluded: [Excluded]) -> Map<Text, Text> {
-  settled = Ledger.new(sales, refunds).settle(plan.parse("from,percent\n0,10"), january)
-  Map.of_pairs(render(january, settled, excluded))
+  terms = plan.parse("from,percent\n0,10")
+  settled = Ledger.new(sales, refunds).settle(terms, january)
+  paid = payouts.work_out(terms, statements.by_rep(settled.credits, settled.adjustments), [])
+  Map.of_pairs(render(january, settled, paid, excluded))
 }
 
 test "every report of a month that has some of everything" {
@@ -39,6 +41,12 @@ test "every report of a month that has some of everything" {
     "Bo,1,100.00,10.00,100.00,10.00,0.00",
   ]
 
+  expect made["payouts.csv"].lines() == [
+    "month,rep,commission,taken_back,owed_before,draw,pay,owed_after",
+    "2027-01,Ann,2.05,0.00,0.00,0.00,2.05,0.00",
+    "2027-01,Bo,10.00,10.00,0.00,0.00,0.00,0.00",
+  ]
+
   expect made["sales.csv"] == "sale,rep,amount,earned\nS1,Bo,100.00,10.00\nS2,Ann,20.50,2.05\n"
   expect made["adjustments.csv"].lines() == [
     "refund,sale,rep,sale_month,sale_earned,amount,applied,taken_back",
@@ -62,4 +70,5 @@ test "every report of a month that has some of everything" {
 test "a rep's name can't run as a formula" {
   made = files([Sale { id: "S1", rep: "=1+1", amount: 1 }], [], [])
   expect csv.rows(made["statements.csv"], ',')[1][0] == "'=1+1"
+  expect csv.rows(made["payouts.csv"], ',')[1][1] == "'=1+1"
 }
