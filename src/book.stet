@@ -101,6 +101,11 @@ pub fn Book.latest_sealed(self) -> YearMonth? {
   io.list_names(@root).filter_map(name => closed_month_in(name)).max()
 }
 
+// Months are sealed in order, so this includes any that has since been lost.
+pub fn Book.sealed_months(self) -> List<YearMonth> {
+  @first.through(@latest_sealed() else return [])
+}
+
 fn closed_month_in(name: Str) -> YearMonth? {
   YearMonth.parse(try (name.strip_suffix("-closed") else name.strip_suffix("-seal.json")))
 }

@@ -197,10 +197,11 @@ pub fn Closed.check_plan(self, plan: Plan) {
 }
 
 pub fn Closed.check_reports(self) {
-  for name, checksum in @seal.report_checksums {
-    path: Path = "{@folder}/{name}"
-    if records.checksum_of_file(path) != checksum { fail damaged(path) }
-  }
+  for name, checksum in @seal.report_checksums { check_file("{@folder}/{name}", checksum) }
+}
+
+fn check_file(path: Path, checksum: Str) {
+  if records.checksum_of_file(path) != checksum { fail damaged(path) }
 }
 
 // Returns a line about each report that isn't as it was saved, in order of name, or none if the
@@ -276,6 +277,22 @@ pub fn Closed.payouts(self) -> List<Payout>? {
   if @seal.predates_payouts() { return none }
   checksum = @seal.payouts_checksum else fail damaged("{@folder}/seal.json")
   read_all<Payout>("{@folder}/payouts.jsonl", checksum)
+}
+
+// Returns none for a month that an earlier version sealed. Fails if any other is lost, or if what
+// it passes on to later months is damaged.
+pub fn sealed_payouts(book: Book, month: YearMonth) -> List<Payout>? {
+  saved = open(book, month) catch e {
+    // The outside seal is believed by itself, unless the one inside contradicts it.
+    if e is not Refused(_) and predates_payouts(book, month) { return none }
+    if not book.is_closed(month) { fail lost(book.closed_folder(month)) }
+    fail e
+  }
+
+  paid = try saved.payouts()
+  check_file(saved.postings_path(), saved.seal.postings_checksum)
+  check_file(saved.held_path(), saved.seal.held_checksum)
+  paid
 }
 
 fn read_all<T: Json + Owned>(path: Path, checksum: Str) -> List<T> {

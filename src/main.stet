@@ -6,12 +6,14 @@ import file_trees
 import io
 import system
 import time { YearMonth }
+import unicode
 import ./batches
 import ./book
 import ./closed
 import ./closer
 import ./failures { Damaged, NotYet, Refused }
 import ./importer
+import ./payroll
 import ./plan { InvalidPlan, Plan }
 import ./status
 
@@ -52,6 +54,7 @@ type Command =
   | import(file: cli.FileOrDash, Import)
   | close(month: YearMonth, Close)  // open the next month, and calculate this one
   | status                          // show each month, and the imports that aren't complete
+  | payouts(Payouts)                // print what each rep is paid for each closed month, as CSV
 
 data Import {
   name: Text?,  // what reports call this import (by default, its file)
@@ -63,9 +66,15 @@ data Close {
   wait: Duration?,  // give up waiting for importers after this long, with exit code 3
 }
 
+data Payouts {
+  month: YearMonth?,  // print only this month's rows
+  rep: Text?,         // print only this rep's rows
+}
+
 Options is cli.Cli { book as "BOOK", command as "COMMAND" }
 Import is cli.Cli { name as "--name NAME", rows as "--rows N" }
 Close is cli.Cli { plan as "--plan FILE" }
+Payouts is cli.Cli { month as "--month MONTH", rep as "--rep REP" }
 
 fn read_plan(path: Path) -> Plan {
   text = io.read_text(path)
@@ -97,6 +106,8 @@ fn run(options: Options) -> Text {
       closer.run(book.open(root), month, tiers, flags.wait else forever)
     }
     :status => status.report(book.open(root))
+    :payouts(flags) =>
+      payroll.report(book.open(root), flags.month, flags.rep.map(rep => unicode.trim(rep)))
   }
 }
 

@@ -1224,6 +1224,111 @@ test "a debt outlasts a month that an earlier version closed" with scenarios {
   })
 }
 
+// Returns the rows that `payouts` prints under its header.
+fn printed_payouts(flags: Str = "") -> List<Text> {
+  lines = ok("payouts {flags}").lines().map(line => Text(line))
+  expect lines[0] == "month,rep,commission,taken_back,owed_before,draw,pay,owed_after"
+  lines[1..]
+}
+
+test "payouts prints only closed months, and each option narrows the rows" with scenarios {
+  with_book(() => {
+    expect printed_payouts().is_empty()
+    close("2027-01")
+    for month in ["2027-02", "2027-03"] {
+      import_rows("sale,A{month},Ann,20,\nsale,B{month},=Bo,40,\n")
+      close(month)
+    }
+
+    ann = ["2027-02", "2027-03"].map(month => "{month},Ann,1.00,0.00,0.00,0.00,1.00,0.00")
+    expect printed_payouts().size == 4
+    expect printed_payouts("--rep ' Ann '") == ann
+    expect printed_payouts("--rep Ann --month 2027-03") == ann[1..]
+    expect printed_payouts("--rep =Bo").size == 2
+    expect printed_payouts("--rep ann").is_empty() and printed_payouts("--month 2027-01").is_empty()
+    expect ok("payouts --month 2027-02") == contents_of("b/2027-02-closed/payouts.csv")
+
+    _ = start_import("stuck", "")
+    expect run_command("b close 2027-04 --plan plan.csv --wait 1s").exit_code == 3
+    expect printed_payouts().size == 4
+    for month in ["2026-12", "2027-04", "2027-05", "2027-06"] {
+      expect run_command("b payouts --month {month}") == refusal("{month} isn't closed")
+    }
+  })
+}
+
+test "whichever file is lost or edited, payouts and debts are as sealed, or the month is named"
+    with scenarios {
+  set_time_limit(120s)
+  name = each(report_names + ["payouts.jsonl", "postings.jsonl", "held.jsonl", "seal.json"])
+  is_removed = each(true, false)
+  with_debt(() => {
+    path = "b/2027-01-closed/{name}"
+    if is_removed { remove_file(path) } else { write_file(path, contents_of(path) + "edited\n") }
+    if report_names.has(name) {
+      close("2027-02")
+      expect printed_payouts() == cy_rows[..2]
+    } else {
+      stopped = refusal(path + if is_removed { ": no such file or folder" } else { " is damaged" })
+      expect run_command("b payouts") == stopped and try_close("2027-02") == stopped
+    }
+  })
+}
+
+test "payouts prints nothing if a month that it needs is lost" with scenarios {
+  (gone, other) = each(("2027-01", "2027-02"), ("2027-02", "2027-01"))
+  with_debt(() => {
+    close("2027-02")
+    _ = lose("b/{gone}-closed")
+    for flags in ["", "--rep Di", "--month {gone}"] {
+      expect run_command("b payouts {flags}") == refusal("b/{gone}-closed is missing: restore it")
+    }
+
+    expect printed_payouts("--month {other}") == report(other, "payouts")
+  })
+}
+
+test "payouts skips a month that an earlier version sealed, even if it's lost" with scenarios {
+  gone = each("", "/seal.json", "/postings.jsonl", "/no such file")
+  with_older_book(() => {
+    close("2027-02")
+    _ = lose("b/2027-01-closed{gone}")
+    expect printed_payouts() == ["2027-02,Ann,0.00,50.00,0.00,0.00,0.00,50.00"]
+    expect run_command("b payouts --month 2027-01")
+      == refusal("2027-01 has no payouts, since an earlier version closed it")
+  })
+}
+
+test "an earlier version's seal can't hide a folder's payouts" with scenarios {
+  with_debt(() => {
+    write_file("b/2027-01-seal.json", seal_under_the_old_refund_rule)
+    expect run_command("b payouts") == refusal("b/2027-01-closed doesn't match b/2027-01-seal.json")
+  })
+}
+
+test "wherever payouts is paused, a close and an import get by, and whole months are printed"
+    with scenarios {
+  set_time_limit(120s)
+  operation = each(1..=60)
+  with_debt(() => {
+    (rows, waited) = sim.pause_at_file_operation(
+      operation,
+      5s,
+      () => printed_payouts(),
+      _ => {
+        began = Clock.monotonic()
+        close("2027-02")
+        import_rows("sale,S3,Cy,10,\n")
+        Clock.monotonic() - began
+      },
+    )
+
+    if operation == 60 { expect waited is none }  // So no operation was left out.
+    if waited is some(taken) { expect taken < 1s }
+    expect rows == cy_rows[..1] or rows == cy_rows[..2]
+  })
+}
+
 // There are few ids, so that they're often repeated and refunded.
 type Id = Int where 0 <= it <= 3
 type Cents = Int where 1 <= it <= 150_00
