@@ -2,6 +2,7 @@
 import file_details
 import sim
 import tasks
+import ./book_before_payouts
 import ./older_book
 import ./records
 import server/scenarios {
@@ -1326,6 +1327,67 @@ test "wherever payouts is paused, a close and an import get by, and whole months
     if operation == 60 { expect waited is none }  // So no operation was left out.
     if waited is some(taken) { expect taken < 1s }
     expect rows == cy_rows[..1] or rows == cy_rows[..2]
+  })
+}
+
+// What a close prints if it applies one refund, and leaves nothing out.
+fn plain_summary(month: Str, sales: Int) -> Text {
+  """
+    {month} is closed
+      sales counted: {sales}
+      refunds applied: 1
+      refunds held for a missing sale: 0
+      duplicates skipped: 0
+      conflicting rows skipped: 0
+      partial imports excluded: 0
+    The reports are in b/{month}-closed
+
+    """
+}
+
+test "a book from before payouts carries on with each rep's own terms" with scenarios {
+  with_machine(() => {
+    for (path, contents) in book_before_payouts.files() { write_file(path, contents) }
+    main_host()
+      .run_function(() => io.make_folders("b/2027-02-imports") catch _ { panic("the disk works") })
+    write_file("plan.csv", "from,percent\n0,5\n10000,7.5\n")
+    expect ok("close 2027-01 --plan plan.csv") == plain_summary("2027-01", 1)
+    expect ok("status") == "2026-12 closed\n2027-01 closed\n2027-02 open, 0 complete imports\n"
+
+    terms =
+      "rep,from,percent,draw\n,0,5,\nBo,0,6,\n,10000,7.5,\nBo,5000,10,0\nCy,,,400\nDi,0,8,250\n"
+    write_file("terms.csv", terms)
+    write_file("two-draws.csv", "{terms}Di,20000,9,300\n")
+    write_file("raised.csv", terms.replace("400", "450"))
+    import_rows("sale,S2,Ann,12000,\nsale,S3,Bo,8000,\nrefund,R1,,6000,S1\nsale,S4,Cy,3000,\n")
+    expect run_command("b close 2027-02 --plan two-draws.csv")
+      == refusal("two-draws.csv: line 8: this rep already has a different draw")
+    expect ok("status").ends_with("2027-02 open, 1 complete import\n")
+    expect ok("close 2027-02 --plan terms.csv") == plain_summary("2027-02", 3)
+    expect run_command("b close 2027-02 --plan raised.csv")
+      == refusal("2027-02 was closed under another plan, and can't be changed")
+
+    import_rows("refund,R2,,12000,S2\nsale,S5,Ann,1000,\nsale,S6,Cy,10000,\nsale,S7,Di,10000,\n")
+    expect ok("close 2027-03 --plan terms.csv") == plain_summary("2027-03", 3)
+
+    write_file("april.csv", "rep,from,percent\nBo,0,4\nBo,5000,10\n,0,5\n,10000,7.5\n")
+    import_rows("sale,S8,Ann,4000,\nrefund,R3,,2000,S3\nsale,S9,Bo,5000.10,\n")
+    expect ok("close 2027-04 --plan april.csv") == plain_summary("2027-04", 2)
+    expect printed_payouts() == [
+      "2027-02,Ann,650.00,0.00,0.00,0.00,650.00,0.00",
+      "2027-02,Bo,600.00,325.00,0.00,0.00,275.00,0.00",
+      "2027-02,Cy,150.00,0.00,0.00,400.00,400.00,250.00",
+      "2027-02,Di,0.00,0.00,0.00,250.00,250.00,250.00",
+      "2027-03,Ann,50.00,650.00,0.00,0.00,0.00,600.00",
+      "2027-03,Cy,500.00,0.00,250.00,400.00,400.00,150.00",
+      "2027-03,Di,800.00,0.00,250.00,250.00,550.00,0.00",
+      "2027-04,Ann,200.00,0.00,600.00,0.00,0.00,400.00",
+      "2027-04,Bo,200.01,150.00,0.00,0.00,50.01,0.00",
+      "2027-04,Cy,0.00,0.00,150.00,0.00,0.00,150.00",
+    ]
+
+    expect printed_payouts("--month 2027-03 --rep Cy")
+      == ["2027-03,Cy,500.00,0.00,250.00,400.00,400.00,150.00"]
   })
 }
 
