@@ -1276,6 +1276,20 @@ test "whichever file is lost or edited, payouts and debts are as sealed, or the 
   })
 }
 
+test "the largest draws and sales don't overflow a debt" with scenarios {
+  largest = "92233720368547758.07"
+  twice = "184467440737095516.14"
+  with_book(() => {
+    write_file("plan.csv", "rep,from,percent,draw\n,0,100,\nCy,,,{largest}\n")
+    close("2027-01")
+    close("2027-02")
+    for id in 1..=3 { import_rows("sale,S{id},Cy,{largest},\n") }
+    close("2027-03")
+    expect printed_payouts("--month 2027-03")
+      == ["2027-03,Cy,276701161105643274.21,0.00,{twice},{largest},{largest},0.00"]
+  })
+}
+
 test "payouts prints nothing if a month that it needs is lost" with scenarios {
   (gone, other) = each(("2027-01", "2027-02"), ("2027-02", "2027-01"))
   with_debt(() => {
@@ -1419,7 +1433,23 @@ fn send(rows: [Row], ending: Ending) {
   }
 }
 
-// The rules in NOTES.md, for `with_book`'s plan. This shares no code with the program.
+// A rep's own tiers, if any, are a single rate on the sales above 20.00.
+data Terms { percent: WholePercent?, draw: Draw? }
+type WholePercent = Int where 0 <= it <= 100
+type Draw = Int where 0 <= it <= 20_00
+type Team = [Terms; 2]
+
+fn plan_for(team: Team) -> Text {
+  rows = Rep.all.map(rep => {
+    terms = team[Int(rep)]
+    tier = terms.percent.map(percent => "20,{percent}") else ","
+    "{rep.name},{tier},{terms.draw.map(cents => dollars(cents)) else ""}\n"
+  })
+
+  "rep,from,percent,draw\n,0,5,\n{rows.join("")},100,10,\n"
+}
+
+// The rules in README.md and NOTES.md, for those plans. This shares no code with the program.
 data ModelSale { rep: Rep, cents: Int, earned: Int, refunded: Int = 0 }
 data ModelRefund { id: Id, of: Id, cents: Int }
 data ModelPay { sales: Int = 0, sold: Int = 0, refunded: Int = 0, taken_back: Int = 0 }
@@ -1428,22 +1458,43 @@ data Model {
   sales: Map<Id, ModelSale> = Map(),
   applied: Map<Id, ModelRefund> = Map(),
   held: List<ModelRefund> = [],
+  overpaid: [Int; 2] = [0, 0],  // each rep's pay so far, less their net so far
 }
 
-// The rows of a month's statements, the refunds that it applied, and its conflicts between refunds.
-data ModelMonth { statements: List<Text>, applied: List<Text>, conflicts: List<Text> }
+// A month's statements and payouts, the refunds that it applied, and its conflicts between refunds.
+data ModelMonth {
+  statements: List<Text>,
+  payouts: List<Text>,
+  applied: List<Text>,
+  conflicts: List<Text>,
+}
 
 fn ModelRefund.described(self) -> Text { "{dollars(@cents)} of {@of}" }
 
-fn model_commission(sold: Int) -> Int { (sold * 5 + max(sold - 100_00, 0) * 5 + 50) / 100 }
+fn Terms.commission(self, sold: Int) -> Int {
+  if @percent is some(percent) { return (max(sold - 20_00, 0) * percent + 50) / 100 }
+  (sold * 5 + max(sold - 100_00, 0) * 5 + 50) / 100
+}
 
-fn Model.close(edit self, rows: [Row]) -> ModelMonth {
+// Returns the rep's row of payouts.csv, without its month.
+fn Model.pay_out(edit self, rep: Rep, terms: Terms, own: ModelPay?) -> Text? {
+  (owed, draw) = (@overpaid[Int(rep)], terms.draw else 0)
+  if own is none and owed == 0 and draw == 0 { return none }
+  (earned, lost) = (terms.commission(own?.sold else 0), own?.taken_back else 0)
+  paid = if earned - lost - owed > draw { earned - lost - owed } else { draw }
+  @overpaid[Int(rep)] += paid - (earned - lost)
+  amounts = [earned, lost, owed, draw, paid, @overpaid[Int(rep)]]
+  "{rep.name},{amounts.map(cents => dollars(cents)).join(",")}"
+}
+
+fn Model.close(edit self, rows: [Row], team: Team) -> ModelMonth {
   var pay = Map<Rep, ModelPay>(), refunds = replace(edit @held, [])
   for row in rows {
     match row {
       :sale(id, rep, cents) => if not @sales.has(id) {
         edit own = pay.get_or_insert(rep, ModelPay {})
-        earned = model_commission(own.sold + cents) - model_commission(own.sold)
+        terms = team[Int(rep)]
+        earned = terms.commission(own.sold + cents) - terms.commission(own.sold)
         @sales[id] = ModelSale { rep, cents, earned }
         own.sales += 1
         own.sold += cents
@@ -1479,20 +1530,22 @@ fn Model.close(edit self, rows: [Row]) -> ModelMonth {
 
   statements = pay
     .map((rep, own) => {
-      earned = model_commission(own.sold)
+      earned = team[Int(rep)].commission(own.sold)
       amounts = [own.sold, earned, own.refunded, own.taken_back, earned - own.taken_back]
       "{rep.name},{own.sales},{amounts.map(cents => dollars(cents)).join(",")}"
     })
     .sorted()
-  ModelMonth { statements, applied, conflicts }
+  payouts = Rep.all.filter_map(rep => @pay_out(rep, team[Int(rep)], pay.get(rep)))
+  ModelMonth { statements, payouts, applied, conflicts }
 }
 
-test "four months of any imports give the reports of a plain model" (months: [Imports; 4])
-    with scenarios {
+test "four months of any imports and terms give the reports of a plain model" (
+  months: [(Imports, Team); 4],
+) with scenarios {
   set_time_limit(300s)
   with_book(() => {
-    var model = Model {}
-    for at, imports in months {
+    var model = Model {}, payouts = List<Text>()
+    for at, (imports, team) in months {
       var completed = List<Row>(), partial = List<Text>()
       for index, (rows, ending) in imports {
         send(rows, ending)
@@ -1500,9 +1553,12 @@ test "four months of any imports give the reports of a plain model" (months: [Im
       }
 
       month = "2027-0{at + 1}"
+      write_file("plan.csv", plan_for(team))
       close(month)
-      expect model.close(completed) == ModelMonth {
+      payouts.extend(report(month, "payouts"))
+      expect model.close(completed, team) == ModelMonth {
         statements: report(month, "statements"),
+        payouts: report(month, "payouts").map(row => Text(row.trim_prefix("{month},"))),
         applied: first_column(month, "adjustments"),
         conflicts: report(month, "conflicts").filter(row => row.starts_with("refund,")),
       }
@@ -1511,5 +1567,7 @@ test "four months of any imports give the reports of a plain model" (months: [Im
       expect report(month, "held")
         == model.held.map(each => "{each.id},{each.of},{dollars(each.cents)}")
     }
+
+    expect printed_payouts() == payouts
   })
 }

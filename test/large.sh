@@ -38,3 +38,14 @@ commissions 500000 1000000 > expected
 column book/2027-02-closed/statements.csv 1,4 | diff expected -
 column book/2027-01-closed/sales.csv 1,4 | sed -n 1,100000p > expected
 column book/2027-02-closed/adjustments.csv 2,8 | cmp expected -
+
+# 100,000 more reps each have a rate of their own and a draw of 60.00, and sell 100.00. In April they
+# have left the plan, and still owe what they drew beyond their commission.
+each_rep() { awk "BEGIN { for (i = 0; i < 100000; i++) printf $1 }"; }
+{ printf 'rep,from,percent,draw\n,0,5,\n'; each_rep '"new%05d,0,%d,60\n", i, i % 50'; } > terms.csv
+{ echo kind,id,rep,amount; each_rep '"sale,N%d,new%05d,100\n", i, i'; } | "$PROGRAM" book import -
+"$PROGRAM" book close 2027-03 --plan terms.csv
+"$PROGRAM" book close 2027-04 --plan plan.csv
+"$PROGRAM" book payouts --month 2027-04 > printed
+each_rep '"new%05d,0.00,%d.00\n", i, 60 - i % 50' > expected
+column printed 2,7,8 | cmp expected -
