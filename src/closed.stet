@@ -66,6 +66,16 @@ pub fn save(
       }
   }
 
+  claim before commit_to(_, _, seal) {
+    if paid is some(rows) {
+      any records.Encoder<Payout>.checksum(written) returned checksum {
+        seal.payouts_checksum == checksum and written.so_far == rows
+      }
+    } else {
+      seal.payouts_checksum is none
+    }
+  }
+
   claim if succeeds { commit_to returned _ }
 
   options = system.TreeOptions { max_total_bytes: system.no_limit, mode: 0o666 }
@@ -170,6 +180,12 @@ fn kept_seal(book: Book, month: YearMonth) -> Seal? {
 
 // Whether the seal outside the month's folder shows that it was sealed without payouts.
 pub fn predates_payouts(book: Book, month: YearMonth) -> Bool {
+  claim if succeeds and result {
+    any kept_seal(from, asked) returned found {
+      from == book and asked == month and found is some(seal) and seal.payouts_checksum is none
+    }
+  }
+
   kept_seal(book, month) is some(kept) and kept.predates_payouts()
 }
 
@@ -274,9 +290,21 @@ pub fn Closed.held_refunds(self) -> List<Refund> {
 
 // Returns none for a month that an earlier version sealed.
 pub fn Closed.payouts(self) -> List<Payout>? {
+  claim if succeeds {
+    if result is some(paid) {
+      any records.Reader<Payout>.next(reader) returned none {
+        reader.path == @payouts_path()
+          and @seal.payouts_checksum == reader.checksum
+          and reader.so_far == paid
+      }
+    } else {
+      @seal.payouts_checksum is none
+    }
+  }
+
   if @seal.predates_payouts() { return none }
   checksum = @seal.payouts_checksum else fail damaged("{@folder}/seal.json")
-  read_all<Payout>("{@folder}/payouts.jsonl", checksum)
+  read_all<Payout>(@payouts_path(), checksum)
 }
 
 // Returns none for a month that an earlier version sealed. Fails if any other is lost, or if what
@@ -308,3 +336,4 @@ fn read_all<T: Json + Owned>(path: Path, checksum: Str) -> List<T> {
 
 fn Closed.postings_path(self) -> Path { "{@folder}/postings.jsonl" }
 fn Closed.held_path(self) -> Path { "{@folder}/held.jsonl" }
+fn Closed.payouts_path(self) -> Path { "{@folder}/payouts.jsonl" }

@@ -74,6 +74,7 @@ fn calculate(book: Book, drained: Drained, plan: Plan) {
       and month == drained.month
       and under == plan
       and Ledger.settle(plan: plan, month: month) returned settled
+      and payouts_for(book, month, plan, settled) returned paid
       and any reports.render(titled, shown, listed, excluded) returned made {
         titled == month
           and shown == settled
@@ -111,6 +112,20 @@ fn calculate(book: Book, drained: Drained, plan: Plan) {
 
 // Returns none for a month that an earlier version sealed, which has to be made again as it was.
 fn payouts_for(book: Book, month: YearMonth, plan: Plan, settled: Settlement) -> List<Payout>? {
+  claim before payouts.work_out(terms, by_rep, previous) {
+    terms == plan
+      and statements.by_rep(settled.credits, settled.adjustments) returned by_rep
+      and payouts_before(book, month) returned previous
+  }
+
+  claim if succeeds {
+    if result is some(paid) {
+      payouts.work_out returned paid
+    } else {
+      closed.predates_payouts(book, month) returned true
+    }
+  }
+
   if closed.predates_payouts(book, month) { return none }
   by_rep = statements.by_rep(settled.credits, settled.adjustments)
   payouts.work_out(plan, by_rep, payouts_before(book, month))
@@ -119,11 +134,33 @@ fn payouts_for(book: Book, month: YearMonth, plan: Plan, settled: Settlement) ->
 // Returns those of the latest earlier month that has payouts. That's the month before, unless an
 // earlier version closed it.
 fn payouts_before(book: Book, month: YearMonth) -> List<Payout> {
-  for earlier in reverse book.months_before(month) {
+  claim if succeeds {
+    all = book.months_before(month)
+    (result.is_empty() and have_no_payouts(book, all)) or any at in 0..all.size {
+      has_payouts(book, all[at], result) and have_no_payouts(book, all[at + 1..])
+    }
+  }
+
+  months = book.months_before(month)
+  for at, earlier in reverse months {
+    invariant have_no_payouts(book, months[at..])
+
     if closed.open(book, earlier).payouts() is some(paid) { return paid }
   }
 
   []
+}
+
+spec fn has_payouts(book: Book, month: YearMonth, paid: [Payout]) -> Bool {
+  any Closed.payouts(from) returned found {
+    from.folder == book.closed_folder(month) and found is some(rows) and rows == paid
+  }
+}
+
+spec fn have_no_payouts(book: Book, months: [YearMonth]) -> Bool {
+  every month in months {
+    any Closed.payouts(from) returned none { from.folder == book.closed_folder(month) }
+  }
 }
 
 // Fails unless this month is the next to be calculated.

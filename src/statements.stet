@@ -16,9 +16,11 @@ pub fn Statement.net(self) -> Total { @commission - @taken_back }
 // Returns a statement for each rep who has a sale or an adjustment.
 pub fn by_rep(credits: [Credit], adjustments: [Adjustment]) -> Map<Text, Statement> {
   claim every rep: Text { statement_of(result, rep).adds_up(rep, credits, adjustments) }
+  claim every rep: Text { result.has(rep) == is_named_in(rep, credits, adjustments) }
 
   var statements = Map<Text, Statement>()
   for at, credit in credits {
+    invariant every rep: Text { statements.has(rep) == is_named_in(rep, credits[..at], []) }
     invariant every rep: Text {
       statement_of(statements, rep).adds_up(rep, credits[..at], [])
     }
@@ -31,6 +33,10 @@ pub fn by_rep(credits: [Credit], adjustments: [Adjustment]) -> Map<Text, Stateme
 
   for at, adjustment in adjustments {
     invariant every rep: Text {
+      statements.has(rep) == is_named_in(rep, credits, adjustments[..at])
+    }
+
+    invariant every rep: Text {
       statement_of(statements, rep).adds_up(rep, credits, adjustments[..at])
     }
 
@@ -42,7 +48,11 @@ pub fn by_rep(credits: [Credit], adjustments: [Adjustment]) -> Map<Text, Stateme
   statements
 }
 
-spec fn statement_of(statements: Map<Text, Statement>, rep: Text) -> Statement {
+spec fn is_named_in(rep: Text, credits: [Credit], adjustments: [Adjustment]) -> Bool {
+  credits.any(each => each.sale.rep == rep) or adjustments.any(each => each.credit.sale.rep == rep)
+}
+
+pub spec fn statement_of(statements: Map<Text, Statement>, rep: Text) -> Statement {
   statements.get(rep) else Statement {}
 }
 
