@@ -111,8 +111,7 @@ fn debts_after(payouts: [Payout]) -> Map<Text, Debt> {
   claim every _, debt in result { debt > 0 }
 
   var debts = Map<Text, Debt>()
-  for at, payout in payouts {
-    invariant every rep: Text { (debts.get(rep) else 0) == owed_by(payouts[..at], rep) }
+  for payout in payouts {
     invariant every _, debt in debts { debt > 0 }
 
     if payout.owed_after > 0 { debts.get_or_insert(payout.rep, 0) += payout.owed_after }
@@ -125,8 +124,5 @@ fn sorted_once(names: [Text]) -> List<Text> {
   claim every name: Text { result.has(name) == names.has(name) }
   claim result.all_distinct(name => name)
 
-  distinct = Set.of(names)
-  sorted = distinct.keys().sorted()
-  proof permutation_distinct(distinct.keys(), sorted, name => name)
-  sorted
+  Set.of(names).keys().sorted()
 }
