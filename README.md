@@ -5,7 +5,7 @@ data in a folder, the *book*, on a local disk.
 
 Each importer pins the open month with a shared `flock` and writes its own batch. The closer opens
 the next month at once, waits for the old month's importers to finish or die, and then calculates
-tiered commissions from the batches that were completed.
+tiered commissions from the batches that were completed, and what to pay each rep.
 
 ## Running it
 Build it with `stet build`, which writes tmp/main, and put that on your PATH as `commissions`.
@@ -31,10 +31,11 @@ commissions book status
 - **A refund** is held until its sale has counted. If that sale's id was mistyped, send the refund
   again under its own id, naming the right sale. That replaces the held one, which is then listed in
   conflicts.csv. A refund that has been applied is never replaced.
-- **A plan** gives the percent for the part of a rep's monthly sales above each `from`.
-- **An amount** in an import, or a plan's `from`, can't have exactly three digits after its point,
-  since `10.000` could be ten thousand or ten. Write `10000` or `10.00`. Such an import is excluded,
-  and such a plan is refused before the cut. `1250.0000` and a percent of `7.125` are fine.
+- **A plan** gives the percent for the part of a rep's monthly sales above each `from`. It may also
+  give reps their own terms, as below.
+- **An amount** in an import, or a plan's `from` or `draw`, can't have exactly three digits after its
+  point, since `10.000` could be ten thousand or ten. Write `10000` or `10.00`. Such an import is
+  excluded, and such a plan is refused before the cut. `1250.0000` and a percent of `7.125` are fine.
 - **A close** waits as long as it takes, or for `--wait 10m`. `status` names the processes that it's
   waiting for. If a close is interrupted, the cut stands, and running it again finishes it.
 - **Exit codes** are 1 for a failure, 2 for a wrong command line, and 3 if the month was cut off but
@@ -42,7 +43,8 @@ commissions book status
 
 | In `book/MONTH-closed/` | |
 |-|-|
-| statements.csv | each rep's sales, commission, refunds and net pay |
+| statements.csv | each rep's sales, commission, refunds and net |
+| payouts.csv | what to pay each rep who has a statement, a draw or a debt, and what they owe |
 | sales.csv | each sale that counted, and what it earned |
 | adjustments.csv | each refund, and the commission that it took back |
 | excluded.csv | the partial imports, and why |
@@ -55,6 +57,43 @@ earlier version saved keep the permissions that they have.
 Keep every closed folder and its `MONTH-seal.json`, since later closes read them. A closed month's
 `-imports` and `-register` folders are only needed to make a lost or edited closed folder again. On
 four cores, five million sales took 3 s to import, and 10 s and 2.6 GB to close.
+
+## Terms and payouts
+A plan may also have the columns `rep` and `draw`. A draw is a minimum pay that later commission
+repays. Here Bo has a rate of his own, and Cy has the general tiers and a draw of 400:
+
+```sh
+printf 'rep,from,percent,draw\n,0,5,\n,10000,7.5,\nBo,0,6,\nCy,,,400\n' > terms.csv
+
+printf 'kind,id,rep,amount\nsale,S3,Cy,3000\n' | commissions book import -
+commissions book close 2027-03 --plan terms.csv
+printf 'kind,id,rep,amount\nsale,S4,Cy,10000\n' | commissions book import -
+commissions book close 2027-04 --plan terms.csv
+printf 'kind,id,rep,amount\nsale,S5,Cy,12000\n' | commissions book import -
+commissions book close 2027-05 --plan terms.csv
+commissions book payouts --rep Cy
+```
+```
+month,rep,commission,taken_back,owed_before,draw,pay,owed_after
+2027-03,Cy,150.00,0.00,0.00,400.00,400.00,250.00
+2027-04,Cy,500.00,0.00,250.00,400.00,400.00,150.00
+2027-05,Cy,650.00,0.00,150.00,400.00,500.00,0.00
+```
+
+- **Tiers** in rows with no rep are the general ones, and there must be some. A rep's own wholly
+  replace them. Rows may be interleaved, but thresholds must rise within each set. A row that names a
+  rep may leave both `from` and `percent` empty.
+- **A draw** needs a rep, and empty or zero means none. It may be repeated on that rep's rows, but two
+  different draws are an error.
+- **Terms** apply only to the month that's closed with them.
+- **Pay** is the rep's net (`commission` less `taken_back`) less `owed_before`, or their draw if that's
+  more. It's never negative. `owed_after` is `owed_before` plus `pay`, less the net. A debt stays until
+  it's repaid, even if the rep stops selling or leaves the plan.
+- **`payouts`** prints every closed month's rows, oldest first, or just those of a `--month`, a `--rep`
+  or both. They're as they were sealed, whatever has become of payouts.csv. It prints nothing and exits
+  with 1 if a month that it needs is lost or damaged, or if `--month` isn't closed or has no payouts.
+- **A month that an earlier version sealed** has no payouts, and passes on no debt of its own. `payouts`
+  skips it, and if it's lost, it's made again without payouts.csv. Its sales can still be refunded.
 
 ## If files are lost
 `status` shows a missing batch or closed folder, and a close that needs it stops.
@@ -98,9 +137,17 @@ still do with the next month added. They are in src/history.stet.
 - The first sale to arrive with an id is the one that stands, and sales keep their order.
 - Of the refunds with an id that no earlier month applied, the first whose sale has counted is
   applied, and those that are applied keep their order. If there's none, the first is held.
-- A rep's commission is the tiers' formula on their counted sales, and each sale earns what it adds
-  to that. No sale earns less than nothing or more than its amount.
+- A rep's commission is the tiers' formula on their counted sales, with their own tiers if the plan
+  has any, and otherwise the general ones. Each sale earns what it adds to that. No sale earns less
+  than nothing or more than its amount.
 - The totals that are worked out for a rep are the sums of that rep's sales and adjustments.
+
+**Payouts.** These are in src/payouts.stet.
+- A rep's total pay equals their total net plus what they now owe. That's so in a new book, and stays
+  so when a month's payouts are worked out from the latest ones.
+- Each rep with a statement, a draw or a debt has one payout, and nobody else has any. Its figures are
+  those of their statement, their draw and their debt, and its pay follows the rule above.
+- Pay and debts are never negative, and a rep who still owes is paid just their draw.
 
 **What a close reads and saves.**
 - It takes the refunds that the month before held, and then every batch from 1 to the last, in
@@ -109,6 +156,9 @@ still do with the next month added. They are in src/history.stet.
 - It settles those against all that is read from every earlier month, and nothing else.
 - That result is what goes to the reports. All of its sales, adjustments and held refunds go into the
   checksums of the month's seal, and the save fails if it finds the month sealed differently.
+- It works out payouts from that result, the month's plan, and what's read from payouts.jsonl in the
+  latest earlier month that has payouts. They go to the reports and into the seal. It leaves them out
+  only if it finds the month already sealed without any.
 
 **The order of system calls.**
 - An importer asks for the month's lock as shared and without waiting, and sees that the month is
@@ -118,13 +168,16 @@ still do with the next month added. They are in src/history.stet.
 - A batch is marked complete only after its feed was read without a failure and its rows are synced.
   An import succeeds only after that mark is in the register too.
 - The program never asks to remove or rename a file, apart from the drafts of the library's saves.
-  The save of a closed month never asks to replace a folder, and `status` writes nothing.
+  The save of a closed month never asks to replace a folder, and `status` writes nothing. `payouts`
+  only reads, and takes no lock.
 
 ## What's only tested
 The proofs stop at the records that are read from files and written to them. Nor do they say that a
 close succeeds. Generated books of four months are compared with a plain model to cover both.
 - Reading imports, plans, their amounts and receipts, that what's saved reads back the same, and laying
   out the reports, including a statement's net and the lists of duplicates and conflicts.
+- The order of payouts, which months and rows `payouts` prints, and that debts come out the same when
+  a close is interrupted or a month is made again.
 - That the tiers' formula pays each cent at its own tier's rate.
 - That each lock is held until its work is done, that the system calls add up to a clean cut, and that
   a month is sealed before its reports appear. Simulations pause an importer and a closer at each file
