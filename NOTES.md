@@ -3,9 +3,15 @@
 ## Open questions
 Each says what the program does until the owner decides.
 
-- **What becomes of a debt if an earlier version closes a month after one that has payouts?** That
-  month has no payouts and adds no debt. What was owed before it is still owed after it, since a debt
-  is never lost. So don't also recover it by hand.
+- **What if a `take_back` would make a sale's refunds take back more than it earned?** Rule 5 wins.
+  Each refund, with a figure or without, takes back at most what's left of its sale's commission. Say
+  a sale of 4,000 earned 250.00. A figure of 300 takes back 250.00. After 1,000 is refunded with a
+  figure of 200, the other 3,000 takes back 50.00, and not 187.50. The refund is applied with no
+  warning, and adjustments.csv shows what it really took back.
+- **May a refund with a `take_back` of 0 move a later refund's rounding?** It may, since it uses up its
+  amount of the sale as any refund does. Say a sale of 3.00 earned 0.20. Refunding 2.00 takes back
+  0.13, but 0.14 if the other 1.00 was refunded first, even with a figure of 0. The 0.06 that was
+  waived isn't taken back.
 
 ## Rules that must always hold
 1. Every sale in a completed import counts in exactly one month, however often it is imported.
@@ -14,7 +20,7 @@ Each says what the program does until the owner decides.
 4. An importer never waits for the closer, and the closer waits only for importers that began
    before the cut.
 5. A sale's refunds, all together, take back no more commission than the sale earned, however the
-   terms change later.
+   terms change later, and whatever their `take_back` figures say.
 6. A rep's commission is what their tiers for that month give for that month's sales, to the cent.
 7. `status` never shows a month as simply closed when a report differs from what its seal recorded.
 8. A refund's id is applied once at most, however often its mistyped and corrected rows are sent, in
@@ -22,6 +28,9 @@ Each says what the program does until the owner decides.
 9. Over the months that have payouts, a rep's total pay equals their total net plus what they now
    owe, to the cent. A debt is never negative, lost or recovered twice, even if a close is interrupted
    or a month is made again.
+10. A refund whose `take_back` is 0 never costs its rep anything, then or through a later refund.
+11. A book with no `take_back` figures gives the same reports as it did before there were any, also
+    when one of its months is made again.
 
 ## Other rules
 - A row's month is the one that was open when its import began. Dates play no part, and a month may
@@ -57,9 +66,17 @@ Each says what the program does until the owner decides.
   one: on README.md's plan, 10,000 that is refunded and sent again as 1,000 pays 75.00, and not 50.00.
 - If refunds take back more than a rep earned in a month, the statement's net is negative. The debt
   is carried in the payouts, and not into the next statement.
+- If an earlier version closes a month after one that has payouts, that month has no payouts and adds
+  no debt. What was owed before it is still owed after it, so don't also recover that by hand.
 - A rep's commission is rounded once a month, with half a cent going up.
-- A refund is charged to its sale's rep, in proportion to the amount refunded, and rounded down. Any
-  part beyond what is left of the sale takes back nothing.
+- A refund is charged to its sale's rep. Its share is in proportion to the amount refunded, with the
+  sale's running total rounded down. Any part beyond what is left of the sale adds nothing to it.
+- A `take_back` figure is taken back even if nothing was left of the sale to refund, so long as enough
+  is left of its commission.
+- Figures are compared as numbers, and as they were sent. So `0` and `0.00` match, and two that differ
+  conflict even if both are more than the sale earned.
+- Earlier versions ignored an import's `take_back` column. A refund that one of them imported has no
+  figure, so the same row conflicts with it if it's sent again now.
 - A refund in the month of its sale is an adjustment like any other. One whose sale never arrives
   is held until a corrected row replaces it.
 - A month's plan is the one given to the close that seals it, even if that close is then interrupted
