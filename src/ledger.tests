@@ -48,6 +48,17 @@ test "a refund waits for its sale, and counts once" {
   expect taken_back([[early], [early], [sale("S1", 100)], [early]]) == [[], [], [1], []]
 }
 
+test "a figure lasts while its refund is held, and later months know what it took back" {
+  agreed = Entry.refund(Refund { id: "R1", sale: "S1", amount: 20, take_back: 3 })
+  expect taken_back([
+    [agreed],
+    [],
+    [sale("S1", 100), refund("R1", "S1", 20)],
+    [agreed, refund("R2", "S1", 20)],
+    [refund("R3", "S1", 60)],
+  ]) == [[], [], [3], [1], [1]]
+}
+
 test "a refund's mistyped and corrected rows take back once, in any order and any months" {
   (mistyped, corrected) = (refund("R1", "SI", 20), refund("R1", "S1", 20))
   var months: List<List<Entry>> = [[sale("S1", 100)]]

@@ -10,11 +10,7 @@ pub type Account {
   pub readonly taken_back: Money = 0,
 }
   claim 0 <= @refunded <= @credit.sale.amount
-
-  // The share is of the running total, so rounding doesn't add up over several refunds.
-  claim @taken_back.units == @credit.earned.units * @refunded.units / @credit.sale.amount.units
   claim 0 <= @taken_back <= @credit.earned
-  claim if @refunded == @credit.sale.amount { @taken_back == @credit.earned }
 
 // `applied` is less than the refund's amount if less than that was left of the sale.
 pub data Adjustment { refund: Refund, credit: Credit, applied: Money, taken_back: Money }
@@ -30,13 +26,21 @@ pub fn Account.apply(edit self, refund: Refund) -> Adjustment {
   claim @refunded == old @refunded + result.applied
   claim @taken_back == old @taken_back + result.taken_back and result.taken_back >= 0
 
-  sold = @credit.sale.amount
-  applied = min(refund.amount, sold - @refunded)
-  refunded = @refunded + applied
-  share = Money.units(Int(i128(@credit.earned.units) * refunded.units / sold.units))
-  adjustment = Adjustment { refund, credit: @credit, applied, taken_back: share - @taken_back }
-  (@refunded, @taken_back) = (refunded, share)
-  adjustment
+  applied = min(refund.amount, @credit.sale.amount - @refunded)
+
+  // The share is of the running total, so rounding doesn't add up over several refunds.
+  share = earned_on(@credit, @refunded + applied) - earned_on(@credit, @refunded)
+
+  // Whatever was agreed for this refund or an earlier one, a sale loses no more than it earned.
+  taken_back = min(refund.take_back else share, @credit.earned - @taken_back)
+  @refunded += applied
+  @taken_back += taken_back
+  Adjustment { refund, credit: @credit, applied, taken_back }
+}
+
+// The commission on a part of a sale, rounded down.
+fn earned_on(credit: Credit, part: Money) -> Money {
+  Money.units(Int(i128(credit.earned.units) * part.units / credit.sale.amount.units))
 }
 
 // `accounts` has the sales by id.
