@@ -2,8 +2,8 @@
 import csv
 import system
 import unicode
-import ./entries { Entry, Refund, Sale, has_control_character }
-import ./money { Amount }
+import ./entries { Entry, Refund, Sale, TakeBack, has_control_character }
+import ./money { Amount, Money }
 
 pub data InvalidFeed { reason: Text }
 
@@ -43,7 +43,7 @@ fn read_header(line: Int, cells: [Text]) -> List<Text> {
     if not columns.has(name) { fail invalid(line, "the column {name} is missing") }
   }
 
-  for name in ["kind", "id", "amount", "rep", "sale"] {
+  for name in ["kind", "id", "amount", "rep", "sale", "take_back"] {
     if columns.count(column => column == name) > 1 {
       fail invalid(line, "the column {name} appears twice")
     }
@@ -61,7 +61,12 @@ fn Row.entry(self) -> Entry {
 
   match @cell("kind").lower_ascii() {
     "sale" => :sale(Sale { id: @cell("id"), rep: @cell("rep"), amount: @amount() })
-    "refund" => :refund(Refund { id: @cell("id"), sale: @cell("sale"), amount: @amount() })
+    "refund" => :refund(Refund {
+      id: @cell("id"),
+      sale: @cell("sale"),
+      amount: @amount(),
+      take_back: @take_back(),
+    })
     else => fail invalid(@line, "kind must be sale or refund")
   }
 }
@@ -75,9 +80,19 @@ fn Row.cell(self, column: Str) -> Text {
   cell
 }
 
+fn Row.money_in(self, column: Str) -> Money? {
+  cell = @cell(column)
+  money.read_money(cell) catch e { fail invalid(@line, "{column} {e}") }
+}
+
 fn Row.amount(self) -> Amount {
-  cell = @cell("amount")
-  written = money.read_money(cell) catch e { fail invalid(@line, "amount {e}") }
-  if written is some(number) and number > 0 { return number }
+  if @money_in("amount") is some(number) and number > 0 { return number }
   fail invalid(@line, "amount must be above zero and in whole cents, such as 1250.00")
+}
+
+fn Row.take_back(self) -> TakeBack? {
+  at = try @columns.find("take_back")
+  if @cells[at].is_empty() { return none }
+  if @money_in("take_back") is some(number) and number >= 0 { return number }
+  fail invalid(@line, "take_back must be zero or more and in whole cents, such as 12.50")
 }

@@ -56,6 +56,35 @@ test "however an amount is written, it's read as it was meant or refused" (figur
   }
 }
 
+const figure_header = "kind,id,rep,sale,amount,Take_Back\n"
+
+test "a refund's figure may be zero, or left empty" {
+  cases: List<(Text, TakeBack?)> = [("", none), (" ", none), ("0", 0), (" 12.5000 ", 12.5)]
+  for (cell, take_back) in cases {
+    expect read_all("{figure_header}refund,R1,,S1,1,{cell}")
+      == [:refund(Refund { id: "R1", sale: "S1", amount: 1, take_back })]
+  }
+}
+
+test "a bad figure is refused on a refund's row, and ignored on a sale's" {
+  not_money = "must be zero or more and in whole cents, such as 12.50"
+  (cell, reason) = each(
+    ("-5", not_money),
+    ("n/a", not_money),
+    ("0.0001", not_money),
+    ("92233720368547758.08", not_money),
+    ("0.000", "has three digits after its point: for 10.000, write 10000 or 10.00"),
+    ("1\t0", "has a control character"),
+  )
+
+  expect read_all("{figure_header}refund,R1,,S1,1,{cell}") fails InvalidFeed {
+    reason: "line 2: take_back {reason}",
+  }
+
+  expect read_all("{figure_header}sale,S1,Ann,,1,{cell}")
+    == [:sale(Sale { id: "S1", rep: "Ann", amount: 1 })]
+}
+
 test "a bad header is refused" {
   expect read_all("") fails InvalidFeed { reason: "the input is empty" }
   expect read_all("id,rep,amount") fails InvalidFeed {
@@ -64,6 +93,10 @@ test "a bad header is refused" {
 
   expect read_all("kind,id,amount,Amount") fails InvalidFeed {
     reason: "line 1: the column amount appears twice",
+  }
+
+  expect read_all("kind,id,amount,take_back,Take_Back") fails InvalidFeed {
+    reason: "line 1: the column take_back appears twice",
   }
 }
 

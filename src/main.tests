@@ -1405,6 +1405,67 @@ test "a book from before payouts carries on with each rep's own terms" with scen
   })
 }
 
+const figure_header = "kind,id,rep,sale,amount,take_back\n"
+
+test "refunds take back their figures, which are among their details" with scenarios {
+  with_book(() => {
+    write_file("plan.csv", "from,percent\n0,5\n10000,7.5\n")
+    january = "sale,S1,Ann,,8000,\nsale,S2,Ann,,4000,n/a\nsale,S3,Bo,,2000,\n"
+      + "refund,R1,,S2,1000,0\nrefund,R2,,S3,500,40\nrefund,R3,,S4,600,12.50\n"
+    expect ok("import -", figure_header + january)
+      == "batch 1 of 2027-01 is complete, with 6 rows\n"
+    negative = "take_back must be zero or more and in whole cents, such as 12.50"
+    expect run_command("b import -", "{figure_header}refund,R8,,S1,100,5\nrefund,R9,,S1,100,-5\n")
+      == refusal("batch 2 of 2027-01 is excluded: line 3: {negative}")
+    expect ok("close 2027-01 --plan plan.csv").lines() == [
+      "2027-01 is closed",
+      "  sales counted: 3",
+      "  refunds applied: 2",
+      "  refunds held for a missing sale: 1",
+      "  duplicates skipped: 0",
+      "  conflicting rows skipped: 0",
+      "  partial imports excluded: 1",
+      "The reports are in b/2027-01-closed",
+    ]
+
+    expect report("2027-01", "held") == ["R3,S4,600.00"]
+    expect report("2027-01", "statements")
+      == ["Ann,2,12000.00,650.00,1000.00,0.00,650.00", "Bo,1,2000.00,100.00,500.00,40.00,60.00"]
+
+    february = "sale,S4,Cy,,3000,\nrefund,R1,,S2,1000,0.00\nrefund,R2,,S3,500,\n"
+      + "refund,R4,,S2,3000,\nrefund,R5,,S1,8000,100\n"
+    expect ok("import -", figure_header + february)
+      == "batch 1 of 2027-02 is complete, with 5 rows\n"
+    expect run_command("b import -", "kind,id,sale,amount,Take_Back\nrefund,R9,S4,100,1.000\n")
+      == refusal("batch 2 of 2027-02 is excluded: line 2: take_back {three_places}")
+    expect ok("close 2027-02 --plan plan.csv").lines() == [
+      "2027-02 is closed",
+      "  sales counted: 1",
+      "  refunds applied: 3",
+      "  refunds held for a missing sale: 0",
+      "  duplicates skipped: 1",
+      "  conflicting rows skipped: 1",
+      "  partial imports excluded: 1",
+      "The reports are in b/2027-02-closed",
+    ]
+
+    expect report("2027-02", "adjustments") == [
+      "R3,S4,Cy,2027-02,150.00,600.00,600.00,12.50",
+      "R4,S2,Ann,2027-01,250.00,3000.00,3000.00,187.50",
+      "R5,S1,Ann,2027-01,400.00,8000.00,8000.00,100.00",
+    ]
+
+    expect report("2027-02", "conflicts")
+      == ["refund,R2,500.00 of S3 taking back 40.00,500.00 of S3"]
+    expect printed_payouts() == [
+      "2027-01,Ann,650.00,0.00,0.00,0.00,650.00,0.00",
+      "2027-01,Bo,100.00,40.00,0.00,0.00,60.00,0.00",
+      "2027-02,Ann,0.00,287.50,0.00,0.00,0.00,287.50",
+      "2027-02,Cy,150.00,12.50,0.00,0.00,137.50,0.00",
+    ]
+  })
+}
+
 // There are few ids, so that they're often repeated and refunded.
 type Id = Int where 0 <= it <= 3
 type Cents = Int where 1 <= it <= 150_00

@@ -1,6 +1,7 @@
 // The files that people read in a closed month's folder.
 import csv
 import time { YearMonth }
+import ./entries { Refund }
 import ./intake { Excluded }
 import ./ledger { Settlement }
 import ./money { total_text }
@@ -142,15 +143,15 @@ fn conflict_sheet(settled: Settlement) -> Text {
 
   for conflict in settled.refund_conflicts {
     (kept, skipped) = (conflict.kept, conflict.ignored)
-    sheet.write_row([
-      "refund",
-      kept.id,
-      "{kept.amount} of {kept.sale}",
-      "{skipped.amount} of {skipped.sale}",
-    ])
+    sheet.write_row(["refund", kept.id, refund_details(kept), refund_details(skipped)])
   }
 
   sheet.take_text()
+}
+
+fn refund_details(refund: Refund) -> Text {
+  figure = refund.take_back.map(agreed => " taking back {agreed}") else ""
+  "{refund.amount} of {refund.sale}{figure}"
 }
 
 fn excluded_sheet(excluded: [Excluded]) -> Text {
