@@ -31,9 +31,9 @@ fn ok(arguments: Str, input: Str = "") -> Text {
 }
 
 // Starts an import that has sent these rows, and whose input stays open.
-fn start_import(name: Str, rows: Str) -> HostProcess {
+fn start_import(name: Str, rows: Str, columns: Str = header) -> HostProcess {
   process = start_command("b import - --name {name}")
-  process.type_text(header + rows)
+  process.type_text(columns + rows)
   wait(1s)
   process
 }
@@ -1466,11 +1466,49 @@ test "refunds take back their figures, which are among their details" with scena
   })
 }
 
+test "figures take back no more than a sale earned, also when a month is made again"
+    with scenarios {
+  with_book(() => {
+    write_file("plan.csv", "from,percent\n0,6.25\n")
+    months: List<(Text, Text)> = [
+      ("2027-01", "sale,S1,Ann,,4000,\nrefund,R1,,S1,1000,200\nrefund,R2,,S2,1,300\n"),
+      ("2027-02", "sale,S2,Bo,,4000,\nrefund,R3,,S1,3000,\n"),
+      ("2027-03", "refund,R2,,S2,1,300\nrefund,R2,,S2,1,250\nrefund,R3,,S1,3000,0\n"),
+    ]
+
+    for (month, rows) in months {
+      _ = ok("import -", figure_header + rows)
+      close(month)
+    }
+
+    for (month, _) in months {
+      original = lose("b/{month}-closed")
+      close(month)
+      for (path, contents) in original { expect read_file_bytes(path) == contents }
+    }
+
+    expect report("2027-02", "adjustments") == [
+      "R2,S2,Bo,2027-02,250.00,1.00,1.00,250.00",
+      "R3,S1,Ann,2027-01,250.00,3000.00,3000.00,50.00",
+    ]
+
+    expect report("2027-03", "conflicts") == [
+      "refund,R2,1.00 of S2 taking back 300.00,1.00 of S2 taking back 250.00",
+      "refund,R3,3000.00 of S1,3000.00 of S1 taking back 0.00",
+    ]
+  })
+}
+
 // There are few ids, so that they're often repeated and refunded.
 type Id = Int where 0 <= it <= 3
 type Cents = Int where 1 <= it <= 150_00
 type Rep = ann | bo
-type Row = sale(id: Id, rep: Rep, cents: Cents) | refund(id: Id, of: Id, cents: Cents)
+type Figure = Int where 0 <= it <= 10_00
+
+type Row =
+  | sale(id: Id, rep: Rep, cents: Cents)
+  | refund(id: Id, of: Id, cents: Cents, figure: Figure?)
+
 type Rows = List<Row> where 1 <= it.size <= 4
 type Ending = completed | rejected | killed
 type Imports = List<(Rows, Ending)> where it.size <= 4
@@ -1482,15 +1520,17 @@ fn dollars(cents: Int) -> Text {
 fn send(rows: [Row], ending: Ending) {
   lines = rows
     .map(row => match row {
-      :sale(id, rep, cents) => "sale,{id},{rep.name},{dollars(cents)},\n"
-      :refund(id, of, cents) => "refund,{id},,{dollars(cents)},{of}\n"
+      :sale(id, rep, cents) => "sale,{id},{rep.name},{dollars(cents)},,\n"
+      :refund(id, of, cents, figure) =>
+        "refund,{id},,{dollars(cents)},{of},{figure.map(agreed => dollars(agreed)) else ""}\n"
     })
     .join("")
 
+  columns = "kind,id,rep,amount,sale,take_back\n"
   match ending {
-    :completed => import_rows(lines)
-    :rejected => expect run_command("b import -", "{header}{lines}bad\n").exit_code == 1
-    :killed => start_import("killed", lines).signal(:kill)
+    :completed => _ = ok("import -", columns + lines)
+    :rejected => expect run_command("b import -", "{columns}{lines}bad\n").exit_code == 1
+    :killed => start_import("killed", lines, columns).signal(:kill)
   }
 }
 
@@ -1511,8 +1551,8 @@ fn plan_for(team: Team) -> Text {
 }
 
 // The rules in README.md and NOTES.md, for those plans. This shares no code with the program.
-data ModelSale { rep: Rep, cents: Int, earned: Int, refunded: Int = 0 }
-data ModelRefund { id: Id, of: Id, cents: Int }
+data ModelSale { rep: Rep, cents: Int, earned: Int, refunded: Int = 0, lost: Int = 0 }
+data ModelRefund { id: Id, of: Id, cents: Int, figure: Figure? }
 data ModelPay { sales: Int = 0, sold: Int = 0, refunded: Int = 0, taken_back: Int = 0 }
 
 data Model {
@@ -1530,7 +1570,12 @@ data ModelMonth {
   conflicts: List<Text>,
 }
 
-fn ModelRefund.described(self) -> Text { "{dollars(@cents)} of {@of}" }
+fn ModelRefund.described(self) -> Text {
+  match @figure {
+    some(agreed) => "{dollars(@cents)} of {@of} taking back {dollars(agreed)}"
+    none => "{dollars(@cents)} of {@of}"
+  }
+}
 
 fn Terms.commission(self, sold: Int) -> Int {
   if @percent is some(percent) { return (max(sold - 20_00, 0) * percent + 50) / 100 }
@@ -1560,7 +1605,7 @@ fn Model.close(edit self, rows: [Row], team: Team) -> ModelMonth {
         own.sales += 1
         own.sold += cents
       }
-      :refund(id, of, cents) => refunds.push(ModelRefund { id, of, cents })
+      :refund(id, of, cents, figure) => refunds.push(ModelRefund { id, of, cents, figure })
     }
   }
 
@@ -1583,7 +1628,10 @@ fn Model.close(edit self, rows: [Row], team: Team) -> ModelMonth {
     edit own = pay.get_or_insert(sale.rep, ModelPay {})
     refunded = min(sale.refunded + refund.cents, sale.cents)
     own.refunded += refunded - sale.refunded
-    own.taken_back += sale.earned * refunded / sale.cents - sale.earned * sale.refunded / sale.cents
+    share = sale.earned * refunded / sale.cents - sale.earned * sale.refunded / sale.cents
+    lost = min(sale.lost + (refund.figure else share), sale.earned)
+    own.taken_back += lost - sale.lost
+    sale.lost = lost
     sale.refunded = refunded
     @applied[refund.id] = refund
     applied.push("{refund.id}")

@@ -49,3 +49,10 @@ each_rep() { awk "BEGIN { for (i = 0; i < 100000; i++) printf $1 }"; }
 "$PROGRAM" book payouts --month 2027-04 > printed
 each_rep '"new%05d,0.00,%d.00\n", i, 60 - i % 50' > expected
 column printed 2,7,8 | cmp expected -
+
+# In May each of their sales is refunded with a figure of 20.00, which is more than some earned.
+{ echo kind,id,sale,amount,take_back; each_rep '"refund,F%d,N%d,1,20\n", i, i'; } > figures.csv
+"$PROGRAM" book import figures.csv
+"$PROGRAM" book close 2027-05 --plan plan.csv
+each_rep '"new%05d,%d.00\n", i, (i % 50 < 20 ? i % 50 : 20)' > expected
+column book/2027-05-closed/payouts.csv 2,4 | cmp expected -
