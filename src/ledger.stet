@@ -241,6 +241,8 @@ pub fn Ledger.settle(self, plan: Plan, month: YearMonth) -> Settlement {
     history.shares_stay_fair(opening, counted + credits, applied, outcome.adjustments)
   }
 
+  proof history.dues_carry_on(opening, counted + credits, applied, outcome.adjustments)
+
   // These steps show which row stands for each refund id, and in what order.
   prove every id, _ in opening { (counted + credits).any(credit => credit.sale.id == id) }
   proof adjustments_keep_order(@refunds, new_refunds.fresh, opening, outcome.adjustments)

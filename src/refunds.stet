@@ -20,11 +20,17 @@ pub data Outcome { adjustments: List<Adjustment>, held: List<Refund> }
 
 pub fn Account.new(credit: Credit) -> Account { Account { credit } }
 
+pub spec fn Account.has_lost_its_share(self) -> Bool {
+  @taken_back.units == share_of(@credit, @refunded.units)
+}
+
 pub fn Account.apply(edit self, refund: Refund) -> Adjustment {
   claim @credit == old @credit and result.credit == @credit and result.refund == refund
   claim result.applied == min(refund.amount, @credit.sale.amount - old @refunded)
   claim @refunded == old @refunded + result.applied
   claim @taken_back == old @taken_back + result.taken_back and result.taken_back >= 0
+  claim result.takes_its_due((old @refunded).units, (old @taken_back).units)
+  claim if (old self).has_lost_its_share() and refund.take_back is none { @has_lost_its_share() }
 
   applied = min(refund.amount, @credit.sale.amount - @refunded)
 
@@ -64,9 +70,13 @@ pub fn apply_all(take accounts: Map<Text, Account>, refunds: [Refund]) -> Outcom
   }
 
   claim every id, account in old accounts {
-    account.taken_back.units + taken_from(result.adjustments, id)
-      == share_of(account.credit, account.refunded.units + asked_of(result.adjustments, id))
+    if account.has_lost_its_share() and not has_figure(result.adjustments, id) {
+      account.taken_back.units + taken_from(result.adjustments, id)
+        == share_of(account.credit, account.refunded.units + asked_of(result.adjustments, id))
+    }
   }
+
+  claim follow_from(old accounts, result.adjustments)
 
   spec before = accounts
   var adjustments = List<Adjustment>(), held = List<Refund>()
@@ -92,6 +102,14 @@ pub fn apply_all(take accounts: Map<Text, Account>, refunds: [Refund]) -> Outcom
         == min(was.refunded.units + asked_of(adjustments, id), was.credit.sale.amount.units)
     }
 
+    invariant every id, was in before {
+      if was.has_lost_its_share() and not has_figure(adjustments, id) {
+        accounts[id].has_lost_its_share()
+      }
+    }
+
+    invariant follow_from(before, adjustments)
+
     if edit accounts.get(refund.sale) is some(account) {
       adjustments.push(account.apply(refund))
     } else {
@@ -110,7 +128,32 @@ pub spec fn asked_of(adjustments: [Adjustment], sale: Text) -> Int {
   adjustments.sum(each => if each.refund.sale == sale { each.refund.amount.units } else { 0 })
 }
 
-// What refunds of `asked` cents, all together, take back from a sale.
+pub spec fn has_figure(adjustments: [Adjustment], sale: Text) -> Bool {
+  adjustments.any(each => each.refund.sale == sale and each.refund.take_back is not none)
+}
+
+// Each takes its due, after what its account began with and the adjustments before it.
+pub spec fn follow_from(accounts: Map<Text, Account>, adjustments: [Adjustment]) -> Bool {
+  every at, each in adjustments {
+    accounts.get(each.refund.sale) is some(account)
+      and each.takes_its_due(
+        account.refunded.units + asked_of(adjustments[..at], each.refund.sale),
+        account.taken_back.units + taken_from(adjustments[..at], each.refund.sale),
+      )
+  }
+}
+
+// The sale's earlier refunds were for `asked` cents, and took back `taken`.
+pub spec fn Adjustment.takes_its_due(self, asked: Int, taken: Int) -> Bool {
+  due = match @refund.take_back {
+    some(figure) => figure.units
+    none => share_of(@credit, asked + @refund.amount.units) - share_of(@credit, asked)
+  }
+
+  taken + @taken_back.units == min(taken + due, @credit.earned.units)
+}
+
+// What refunds of `asked` cents, all together, take back from a sale if none has a figure.
 pub spec fn share_of(credit: Credit, asked: Int) -> Int {
   sold = credit.sale.amount.units
   credit.earned.units * min(asked, sold) / sold
