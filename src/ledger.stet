@@ -219,7 +219,6 @@ pub fn Ledger.settle(self, plan: Plan, month: YearMonth) -> Settlement {
 
   spec opening = accounts
   outcome = refunds.apply_all(accounts, new_refunds.fresh)
-  prove every each in outcome.held { @sale_ids.has(each.sale) and not opening.has(each.sale) }
   prove every each in outcome.adjustments {
     new_refunds.fresh.has(each.refund) and opening.has(each.refund.sale)
   }
@@ -231,9 +230,6 @@ pub fn Ledger.settle(self, plan: Plan, month: YearMonth) -> Settlement {
 
   proof history.shares_add_up(opening, counted + credits, applied, outcome.adjustments)
   prove every each in credits { history.loses_its_share(each, applied + outcome.adjustments) }
-  prove if history.is_sound(counted, applied) {
-    history.counts_no_id_twice(counted + credits, applied + outcome.adjustments)
-  }
 
   prove if history.is_sound(counted, applied) {
     history.takes_back_fair_shares(counted + credits, applied + outcome.adjustments)

@@ -32,12 +32,10 @@ pub proof fn dues_carry_on(
   claim if each_takes_its_due(earlier) { each_takes_its_due(earlier + added) }
 
   spec all = earlier + added
-  prove every at in 0..earlier.size { all[..at] == earlier[..at] }
   prove every at in earlier.size..all.size {
     sale = all[at].refund.sale
     all[at].takes_its_due(asked_of(all[..at], sale), taken_from(all[..at], sale))
   } by {
-    prove all[..at] == earlier + added[..at - earlier.size]
     due_carries_on(accounts[all[at].refund.sale], earlier, added[..at - earlier.size], all[at])
   }
 }

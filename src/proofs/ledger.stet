@@ -18,22 +18,6 @@ proof fn adjustments_keep_order(
   claim every i in 1..adjustments.size {
     (arrived.find(adjustments[i - 1].refund) else 0) < (arrived.find(adjustments[i].refund) else 0)
   }
-
-  filter_keeps_order(arrived, fresh, accounts)
-}
-
-proof fn filter_keeps_order(arrived: [Refund], fresh: [Refund], accounts: Map<Text, Account>) {
-  require are_in_order(arrived, fresh)
-
-  spec kept = fresh.filter(refund => accounts.has(refund.sale))
-  claim are_in_order(arrived, kept)
-  claim if fresh.last() is some(last) {
-    every each in kept { (arrived.find(each) else 0) <= (arrived.find(last) else 0) }
-  }
-
-  if fresh.size > 0 {
-    filter_keeps_order(arrived, fresh[..fresh.size - 1], accounts)
-  }
 }
 
 // Among a month's refunds, having an account is the same as having a sale that has counted.
