@@ -30,10 +30,11 @@ commissions book status
   If its sender could die between two lines, pass `--rows N` so that a short one is excluded.
 - **A refund** is held until its sale has counted. If that sale's id was mistyped, send the refund
   again under its own id, naming the right sale. That replaces the held one, which is then listed in
-  conflicts.csv. A refund that has been applied is never replaced.
+  conflicts.csv. A refund that has been applied is never replaced. It takes back its share of what its
+  sale earned, unless it has a `take_back`, as below.
 - **A plan** gives the percent for the part of a rep's monthly sales above each `from`. It may also
   give reps their own terms, as below.
-- **An amount** in an import, or a plan's `from` or `draw`, can't have exactly three digits after its
+- **An amount** or `take_back`, or a plan's `from` or `draw`, can't have exactly three digits after its
   point, since `10.000` could be ten thousand or ten. Write `10000` or `10.00`. Such an import is
   excluded, and such a plan is refused before the cut. `1250.0000` and a percent of `7.125` are fine.
 - **A close** waits as long as it takes, or for `--wait 10m`. `status` names the processes that it's
@@ -95,6 +96,32 @@ month,rep,commission,taken_back,owed_before,draw,pay,owed_after
 - **A month that an earlier version sealed** has no payouts, and passes on no debt of its own. `payouts`
   skips it, and if it's lost, it's made again without payouts.csv. Its sales can still be refunded.
 
+## Agreeing what a refund takes back
+An import may also have the column `take_back`. On a refund's row, that figure is the commission to
+take back, in place of the refund's share. Here the warehouse was at fault, so R2 costs Ann nothing:
+
+```sh
+printf 'kind,id,sale,amount,take_back\nrefund,R2,S1,2000,0\nrefund,R3,S1,6000,\n' > returns.csv
+commissions book import returns.csv
+commissions book close 2027-06 --plan terms.csv
+cat book/2027-06-closed/adjustments.csv
+```
+```
+refund,sale,rep,sale_month,sale_earned,amount,applied,taken_back
+R2,S1,Ann,2027-01,400.00,2000.00,2000.00,0.00
+R3,S1,Ann,2027-01,400.00,6000.00,6000.00,300.00
+```
+
+- **A figure** is read like `amount`, but may be zero. An empty cell means none, and on a sale's row
+  it's ignored. The refund still counts as refunded, and uses up its amount of the sale.
+- **A refund with no figure** takes back what it would if none of that sale's refunds had one.
+- **A sale never loses more than it earned.** Any refund, with a figure or without, takes back at most
+  what earlier ones have left of that. Had R2's figure been 350, R3 would take back only 50.00.
+- **The figure is one of a refund's details,** and a held refund keeps it. The same id with another
+  figure, or with one added or left out, is a conflicting row. conflicts.csv would write R2 as
+  `2000.00 of S1 taking back 0.00`. When you correct a held refund's sale, give its figure again.
+- **Earlier versions** can't read a figure in a book, and say that its file is damaged.
+
 ## If files are lost
 `status` shows a missing batch or closed folder, and a close that needs it stops.
 - **A batch, or its receipt:** restore it. Or give the batch up, and import it again. To give up
@@ -128,8 +155,13 @@ back, since later closes need it.
 still do with the next month added. They are in src/history.stet.
 - No sale's id counts twice, and no refund's id is applied twice.
 - A refund is charged to the sale that it names, and so to that sale's rep.
-- A sale's refunds, all together, take back no more than it earned. They take back exactly its
-  refunded share, rounded down, which is all that it earned if it's refunded in full.
+- A sale's refunds, all together, take back no more than it earned, whatever their figures. If none has
+  one, they take back exactly its refunded share, rounded down, which is all that it earned if it's
+  refunded in full.
+- Each refund takes back its figure, or else the share that it would have if there were no figures. If
+  less than that is left of what the sale earned, it takes back what's left.
+- So a refund whose figure is 0 takes back nothing, and no later refund makes up for it. One with no
+  figure takes back no more than its own amount earned, rounded up to the cent.
 
 **In each month.**
 - Each sale's id counts, unless an earlier month counted it. Each refund's id is applied or held,
@@ -174,8 +206,9 @@ still do with the next month added. They are in src/history.stet.
 ## What's only tested
 The proofs stop at the records that are read from files and written to them. Nor do they say that a
 close succeeds. Generated books of four months are compared with a plain model to cover both.
-- Reading imports, plans, their amounts and receipts, that what's saved reads back the same, and laying
-  out the reports, including a statement's net and the lists of duplicates and conflicts.
+- Reading imports, plans, their amounts, figures and receipts, that what's saved reads back the same,
+  and laying out the reports, including a statement's net and the lists of duplicates and conflicts.
+- That a month which an earlier version sealed is made again byte for byte.
 - The order of payouts, which months and rows `payouts` prints, and that debts come out the same when
   a close is interrupted or a month is made again.
 - That the tiers' formula pays each cent at its own tier's rate.
