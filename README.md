@@ -151,27 +151,30 @@ That needs the month's `-imports` and `-register` folders. It's refused unless t
 back, since later closes need it.
 
 ## What's proved
-**Across months.** A new book keeps these rules, and if all earlier months together keep them, they
-still do with the next month added. They are in src/history.stet.
+The proofs are about what's worked out from a book's records. That an import's rows all reach its
+batch, and that records and reports are saved whole and read back the same, is only tested.
+
+**Across months.** These rules hold in a new book, and each close keeps them. They are in
+src/history.stet.
 - No sale's id counts twice, and no refund's id is applied twice.
 - A refund is charged to the sale that it names, and so to that sale's rep.
-- A sale's refunds, all together, take back no more than it earned, whatever their figures. If none has
-  one, they take back exactly its refunded share, rounded down, which is all that it earned if it's
-  refunded in full.
-- Each refund takes back its figure, or else the share that it would have if there were no figures. If
-  less than that is left of what the sale earned, it takes back what's left.
-- So a refund whose figure is 0 takes back nothing, and no later refund makes up for it. One with no
+- A sale's refunds, all together, take back no more than it earned, whatever their `take_back` figures.
+- If none of them has a figure, they take back the commission on the part that's refunded, rounded
+  down. So a sale that's refunded in full loses all that it earned.
+- A refund with a figure takes back that figure. One without takes back what it would if there were no
+  figures. If less than that is left of the sale's commission, it takes back what's left.
+- A refund whose figure is 0 takes back nothing. No later refund makes up for it, since one with no
   figure takes back no more than its own amount earned, rounded up to the cent.
 
 **In each month.**
 - Each sale's id counts, unless an earlier month counted it. Each refund's id is applied or held,
   once, unless an earlier month applied it, and is held only if no month so far has its sale.
 - The first sale to arrive with an id is the one that stands, and sales keep their order.
-- Of the refunds with an id that no earlier month applied, the first whose sale has counted is
-  applied, and those that are applied keep their order. If there's none, the first is held.
-- A rep's commission is the tiers' formula on their counted sales, with their own tiers if the plan
-  has any, and otherwise the general ones. Each sale earns what it adds to that. No sale earns less
-  than nothing or more than its amount.
+- If several refunds share an id that isn't applied yet, the first whose sale has counted is applied.
+  If there's none, the first is held. Refunds are applied in the order that they arrived.
+- A rep's commission is worked out from the total of their counted sales, by one formula. It uses their
+  own tiers if the plan has any, and otherwise the general ones.
+- Each sale earns what it adds to that commission: never less than nothing, or more than its amount.
 - The totals that are worked out for a rep are the sums of that rep's sales and adjustments.
 
 **Payouts.** These are in src/payouts.stet.
@@ -186,32 +189,33 @@ still do with the next month added. They are in src/history.stet.
   order. A completed batch brings all of its rows. Any other brings none, and is passed to the
   reports as excluded.
 - It settles those against all that is read from every earlier month, and nothing else.
-- That result is what goes to the reports. All of its sales, adjustments and held refunds go into the
-  checksums of the month's seal, and the save fails if it finds the month sealed differently.
-- It works out payouts from that result, the month's plan, and what's read from payouts.jsonl in the
-  latest earlier month that has payouts. They go to the reports and into the seal. It leaves them out
-  only if it finds the month already sealed without any.
+- It works out payouts from that result, the month's plan, and the debts in the latest earlier month
+  that has payouts. It leaves them out only if it finds the month already sealed without any.
+- The reports are made from that result and those payouts.
+- The month's seal has checksums of all its sales, adjustments, held refunds and payouts. Saving a
+  month fails if it's found already sealed differently.
 
 **The order of system calls.**
 - An importer asks for the month's lock as shared and without waiting, and sees that the month is
   still open after it has the lock.
 - The cut doesn't ask for that lock. The closer asks for the same lock after the cut, and calculates
   only after it has got it exclusively.
-- A batch is marked complete only after its feed was read without a failure and its rows are synced.
-  An import succeeds only after that mark is in the register too.
+- An import succeeds only after it has read its input without a failure, synced its batch, saved a
+  receipt, and marked the batch complete in the month's `-register` folder. A close goes by the receipt.
+  That a failed import never gets one that says "completed" is only tested.
 - The program never asks to remove or rename a file, apart from the drafts of the library's saves.
   The save of a closed month never asks to replace a folder, and `status` writes nothing. `payouts`
   only reads, and takes no lock.
 
 ## What's only tested
-The proofs stop at the records that are read from files and written to them. Nor do they say that a
-close succeeds. Generated books of four months are compared with a plain model to cover both.
+The proofs don't say that an import or a close succeeds. To cover that, and the reading and saving of
+files, generated books of four months are compared with a plain model.
 - Reading imports, plans, their amounts, figures and receipts, that what's saved reads back the same,
   and laying out the reports, including a statement's net and the lists of duplicates and conflicts.
 - That a month which an earlier version sealed is made again byte for byte.
 - The order of payouts, which months and rows `payouts` prints, and that debts come out the same when
   a close is interrupted or a month is made again.
-- That the tiers' formula pays each cent at its own tier's rate.
+- That the commission formula pays each cent at its own tier's rate.
 - That each lock is held until its work is done, that the system calls add up to a clean cut, and that
   a month is sealed before its reports appear. Simulations pause an importer and a closer at each file
   operation, and add kills, power cuts and disk failures. The scripts in test/ race real processes.
