@@ -112,3 +112,14 @@ test "plans differ by each rep's draw, and not by the order of reps" {
   expect plan == with_draws("Cy,,,400.0\nDi,,,0\nBo,,,100")
   expect plan != with_draws(each("Bo,,,400\nCy,,,100", "Bo,,,100"))
 }
+
+test "a space that can't be seen around a heading changes nothing" {
+  var headings: List<Text> = ["from", "percent", "rep", "draw"]
+  rows = "0,5,,\n1000,6,Ann,400\n"
+  plain = parse("{headings.join(",")}\n{rows}")
+
+  at = each(0..4)
+  space = each("\u{a0}", "\u{202f}", "\u{3000}")
+  headings[at] = each("{headings[at]}{space}", "{space}{headings[at]}")
+  expect parse("{headings.join(",")}\n{rows}") == plain
+}
