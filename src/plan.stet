@@ -77,7 +77,7 @@ proof fn unrounded_grows(tiers: [Tier], low: Int, high: Int) {
 // Reads CSV with the columns `from` and `percent`, and perhaps `rep` and `draw`.
 pub fn parse(text: Str) -> Plan {
   var rows = csv.named_reader(text, ','), plan = Plan { tiers: [] }
-  rows.rename_columns(name => name.trim().lower_ascii())
+  rows.rename_columns(name => unicode.trim(name).lower_ascii())
   while rows.next() {
     rep = read_rep(rows)
     plan.add_tier(rep, rows)
