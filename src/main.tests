@@ -1499,6 +1499,39 @@ test "figures take back no more than a sale earned, also when a month is made ag
   })
 }
 
+test "a misspelled column refuses a plan before the cut, or excludes an import" with scenarios {
+  with_book(() => {
+    sales = "sale,S1,Bo,4000,Acme,no\nsale,S2,Ann,4000,Birch,no\nsale,S3,Cy,4000,Cole,no\n"
+    expect ok("import -", "kind,id,rep,amount,Customer,taken back\n{sales}")
+      == "batch 1 of 2027-01 is complete, with 3 rows\n"
+
+    write_file("plan.csv", "from,percent,reps\n0,5,\n1000,6,Ann\n")
+    expect try_close("2027-01")
+      == refusal(`plan.csv: line 1: the column "reps" isn't from, percent, rep, draw or note`)
+    expect ok("status") == "2027-01 open, 1 complete import\n"
+
+    refund = "refund,R1,S2,1000,0\n"
+    for (batch, heading) in [(2, "Take Back"), (3, "takeback")] {
+      reason = "line 1: write take_back for the column \"{heading}\""
+      expect run_command("b import -", "kind,id,sale,amount,{heading}\n{refund}")
+        == refusal("batch {batch} of 2027-01 is excluded: {reason}")
+    }
+
+    expect ok("import -", "kind,id,sale,amount,TAKE_BACK\n{refund}")
+      == "batch 4 of 2027-01 is complete, with 1 row\n"
+
+    terms = "0,5,,,everyone,\n0,6,Ann,,agreed in May,\n,,Cy,400,,\n"
+    write_file("plan.csv", "from,\u{a0}percent,rep\u{a0},Draw\u{a0},Note,\n{terms}")
+    expect ok("close 2027-01 --plan plan.csv")
+      == plain_summary("2027-01", 3).replace("excluded: 0", "excluded: 2")
+    expect printed_payouts() == [
+      "2027-01,Ann,240.00,0.00,0.00,0.00,240.00,0.00",
+      "2027-01,Bo,200.00,0.00,0.00,0.00,200.00,0.00",
+      "2027-01,Cy,200.00,0.00,0.00,400.00,400.00,200.00",
+    ]
+  })
+}
+
 // There are few ids, so that they're often repeated and refunded.
 type Id = Int where 0 <= it <= 3
 type Cents = Int where 1 <= it <= 150_00
