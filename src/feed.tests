@@ -106,3 +106,34 @@ test "damaged input is read or refused, and never panics" (position: u8, byte: u
   input[at] = byte
   _ = read_all(input) catch InvalidFeed(_) { return }
 }
+
+table Gap         | text: Str {
+  nothing         | ""
+  underscore      | "_"
+  space           | " "
+  no_break_space  | "\u{a0}"
+  hyphen          | "-"
+  typeset_hyphen  | "\u{2010}"
+  no_break_hyphen | "\u{2011}"
+  soft_hyphen     | "\u{ad}"
+  spaced_hyphen   | " - "
+}
+
+// What comes before each of the eight letters and after the last, and which letters are capitals.
+test "however take_back is spaced, its figure is read or the import says how to write it" (
+  gaps: [Gap; 9],
+  capitals: [Bool; 8],
+) {
+  var heading = Text(gaps[0].text)
+  for at, letter in "takeback".bytes {
+    heading.push(if capitals[at] { letter.upper_ascii() } else { letter })
+    heading.add(gaps[at + 1].text)
+  }
+
+  found = read_all("kind,id,sale,amount,{heading}\nrefund,R1,S1,1,0") catch InvalidFeed(invalid) {
+    expect invalid.reason.contains("write take_back")
+    return
+  }
+
+  expect found == [:refund(Refund { id: "R1", sale: "S1", amount: 1, take_back: 0 })]
+}

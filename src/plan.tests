@@ -123,3 +123,43 @@ test "a space that can't be seen around a heading changes nothing" {
   headings[at] = each("{headings[at]}{space}", "{space}{headings[at]}")
   expect parse("{headings.join(",")}\n{rows}") == plain
 }
+
+type Heading = from | percent | rep | draw | note | blank
+type Slip = as_is | capitals | padded | plural | drop(at: u8) | insert(at: u8, letter: Char)
+type ColumnAt = Int where 0 <= it <= 3
+
+fn Heading.typed(self, slip: Slip) -> Text {
+  word = if self is :blank { "" } else { Text(@name) }
+  match slip {
+    :as_is => word
+    :capitals => word.upper_ascii()
+    :padded => " {word}\u{a0}"
+    :plural => "{word}s"
+    :drop(at) => {
+      cut = Int(at) % (word.size + 1)
+      word[..cut] + word[min(cut + 1, word.size)..]
+    }
+    :insert(at, letter) => {
+      cut = Int(at) % (word.size + 1)
+      "{word[..cut]}{letter}{word[cut..]}".replace("\"", "\"\"")
+    }
+  }
+}
+
+test "whatever a column is headed, what's in it counts or is refused, unless it's a note" (
+  at: ColumnAt,
+  heading: Heading,
+  slip: Slip,
+) {
+  var headings: List<Text> = ["from", "percent", "rep", "draw"]
+  headings[at] = heading.typed(slip)
+  if unicode.trim(headings[at]).lower_ascii() == "note" { return }
+
+  // The two plans differ only in that column.
+  var cells: List<Text> = ["10", "20", "30", "0"]
+  start = "\"{headings.join("\",\"")}\"\n0,5,,\n"
+  one = parse("{start}{cells.join(",")}\n") catch _ { return }
+  cells[at] = "40"
+  other = parse("{start}{cells.join(",")}\n") catch _ { return }
+  expect one != other
+}
