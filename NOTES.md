@@ -31,6 +31,7 @@ Each says what the program does until the owner decides.
 10. A refund whose `take_back` is 0 never costs its rep anything, then or through a later refund.
 11. A book with no `take_back` figures gives the same reports as it did before there were any, also
     when one of its months is made again.
+12. No month is sealed with a plan's column ignored, other than `note` or an empty one.
 
 ## Other rules
 - A row's month is the one that was open when its import began. Dates play no part, and a month may
@@ -52,7 +53,8 @@ Each says what the program does until the owner decides.
   short, from `10000,7.5` to `10000,7`, closes its month.
 - An import is excluded if its file is written to while it's being read, even if that only adds rows.
   That's judged by the file's size and time. Renaming another file over it does no harm.
-- Column names may be in any order and case, and unknown columns are ignored.
+- Column names may be in any order and case, and spaces around them are trimmed, even no-break ones.
+  A plan's column with no heading is empty if it has only such spaces.
 - There is one currency. Amounts are above zero and in whole cents, and rates are 0 to 100 percent.
 - A plan's reps are read as an import's are, so one with a control character is refused. A name that
   matches no sale isn't an error, so a mistyped rep is paid their draw.
@@ -84,7 +86,8 @@ Each says what the program does until the owner decides.
 - Plans are compared by their numbers. So to repeat a close whose plan had `10.000`, write `10.00`.
   A row that gives a rep neither tiers nor a draw makes no difference. Giving a rep a copy of the
   general tiers makes another plan.
-- Earlier versions ignored a plan's `rep` and `draw` columns. To repeat such a close, leave them out.
+- Earlier versions ignored a plan's unknown columns, those with a no-break space around the heading,
+  and at first `rep` and `draw` too. To repeat such a close, leave out the columns that it ignored.
 - A close stops if an earlier month's closed folder is missing, or doesn't match its seal. If the
   missing one is the last that was sealed, its close may be unfinished, so the exit code is 3.
 - Every command stops if the book holds a month from before the one that book.json names as its first.

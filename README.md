@@ -28,12 +28,15 @@ commissions book status
 - **An import** is CSV with the columns `kind` (`sale` or `refund`), `id` and `amount`. A sale also
   needs `rep`, and a refund needs `sale`. It counts whole or not at all, and is safe to send again.
   If its sender could die between two lines, pass `--rows N` so that a short one is excluded.
+  Unknown columns are ignored, except for some misspellings of `take_back`, as below.
 - **A refund** is held until its sale has counted. If that sale's id was mistyped, send the refund
   again under its own id, naming the right sale. That replaces the held one, which is then listed in
   conflicts.csv. A refund that has been applied is never replaced. It takes back its share of what its
   sale earned, unless it has a `take_back`, as below.
 - **A plan** gives the percent for the part of a rep's monthly sales above each `from`. It may also
-  give reps their own terms, as below.
+  give reps their own terms, as below. Its only columns are `from`, `percent`, `rep`, `draw` and
+  `note`. A `note` is ignored, and so is a column with no heading and nothing in it. Any other
+  refuses the plan before the cut.
 - **An amount** or `take_back`, or a plan's `from` or `draw`, can't have exactly three digits after its
   point, since `10.000` could be ten thousand or ten. Write `10000` or `10.00`. Such an import is
   excluded, and such a plan is refused before the cut. `1250.0000` and a percent of `7.125` are fine.
@@ -114,6 +117,9 @@ R3,S1,Ann,2027-01,400.00,6000.00,6000.00,300.00
 
 - **A figure** is read like `amount`, but may be zero. An empty cell means none, and on a sale's row
   it's ignored. The refund still counts as refunded, and uses up its amount of the sale.
+- **A misspelled heading** excludes the import if it reads `takeback` without its spaces, hyphens and
+  underscores, as `Take Back` does. Any other, such as `taken back` or `take_bak`, is an unknown
+  column, so its figures are ignored with no warning.
 - **A refund with no figure** takes back what it would if none of that sale's refunds had one.
 - **A sale never loses more than it earned.** Any refund, with a figure or without, takes back at most
   what earlier ones have left of that. Had R2's figure been 350, R3 would take back only 50.00.
@@ -212,6 +218,7 @@ The proofs don't say that an import or a close succeeds. To cover that, and the 
 files, generated books of four months are compared with a plain model.
 - Reading imports, plans, their amounts, figures and receipts, that what's saved reads back the same,
   and laying out the reports, including a statement's net and the lists of duplicates and conflicts.
+- That no column of a plan is ignored, other than `note` or an empty one.
 - That a month which an earlier version sealed is made again byte for byte.
 - The order of payouts, which months and rows `payouts` prints, and that debts come out the same when
   a close is interrupted or a month is made again.

@@ -49,7 +49,23 @@ fn read_header(line: Int, cells: [Text]) -> List<Text> {
     }
   }
 
+  for heading in cells {
+    if is_misspelled_take_back(heading.lower_ascii()) {
+      fail invalid(line, "write take_back for the column \"{heading}\"")
+    }
+  }
+
   columns
+}
+
+fn is_misspelled_take_back(column: Str) -> Bool {
+  var letters = ""
+  for char in column.chars {
+    is_hyphen = char is '-' | '\u{ad}' | '\u{2010}' | '\u{2011}'
+    if not (char.is_space() or is_hyphen or char == '_') { letters.push_char(char) }
+  }
+
+  letters == "takeback" and column != "take_back"
 }
 
 type Row { line: Int, columns: [Text], cells: [Text] }

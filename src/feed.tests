@@ -100,6 +100,12 @@ test "a bad header is refused" {
   }
 }
 
+test "a misspelled take_back is refused even beside the right one" {
+  expect read_all("kind,id,amount,take_back,Take-Back") fails InvalidFeed {
+    reason: `line 1: write take_back for the column "Take-Back"`,
+  }
+}
+
 test "damaged input is read or refused, and never panics" (position: u8, byte: u8) {
   var input = concat([header, "sale,S1,\"Ann\",100,\nrefund,R1,,2.5,S1\n"])
   at = Int(position) % input.size
@@ -121,9 +127,13 @@ table Gap         | text: Str {
 
 // What comes before each of the eight letters and after the last, and which letters are capitals.
 test "however take_back is spaced, its figure is read or the import says how to write it" (
-  gaps: [Gap; 9],
+  drawn: [Gap; 9],
   capitals: [Bool; 8],
 ) {
+  var right = [Gap.nothing; 9]
+  right[4] = :underscore
+  gaps = each(drawn, right)
+
   var heading = Text(gaps[0].text)
   for at, letter in "takeback".bytes {
     heading.push(if capitals[at] { letter.upper_ascii() } else { letter })
@@ -131,7 +141,7 @@ test "however take_back is spaced, its figure is read or the import says how to 
   }
 
   found = read_all("kind,id,sale,amount,{heading}\nrefund,R1,S1,1,0") catch InvalidFeed(invalid) {
-    expect invalid.reason.contains("write take_back")
+    expect gaps != right and invalid.reason.contains("write take_back")
     return
   }
 

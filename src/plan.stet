@@ -74,26 +74,68 @@ proof fn unrounded_grows(tiers: [Tier], low: Int, high: Int) {
   }
 }
 
-// Reads CSV with the columns `from` and `percent`, and perhaps `rep` and `draw`.
+// Reads CSV with the columns `from` and `percent`, and perhaps `rep`, `draw` and `note`.
 pub fn parse(text: Str) -> Plan {
-  var rows = csv.named_reader(text, ','), plan = Plan { tiers: [] }
-  rows.rename_columns(name => unicode.trim(name).lower_ascii())
+  var rows = csv.reader(text, ','), plan = Plan { tiers: [] }
+  columns = if rows.next() { read_header(rows) } else { List<Text>() }
   while rows.next() {
-    rep = read_rep(rows)
-    plan.add_tier(rep, rows)
-    plan.add_draw(rep, rows)
+    row = read_row(rows, columns)
+    rep = read_rep(row)
+    plan.add_tier(rep, row)
+    plan.add_draw(rep, row)
   }
 
   if plan.tiers.is_empty() {
-    which = if rows.names.has("rep") { "general tiers, in rows with no rep" } else { "tiers" }
+    which = if columns.has("rep") { "general tiers, in rows with no rep" } else { "tiers" }
     fail InvalidPlan { reason: "there are no {which}" }
   }
 
   plan
 }
 
-fn Plan.add_tier(edit self, rep: Text?, row: csv.Reader) {
-  (some(from_cell), some(percent_cell)) = (row.get("from"), row.get("percent"))
+// Any other column might be one of these, misspelled.
+fn read_header(header: csv.Reader) -> List<Text> {
+  var columns = List<Text>()
+  for cell in header.row {
+    heading = unicode.trim(cell)
+    column = heading.lower_ascii()
+    if column is not ("from" | "percent" | "rep" | "draw" | "note" | "") {
+      reason = "the column \"{heading}\" isn't from, percent, rep, draw or note"
+      fail InvalidPlan { reason: "line {header.line}: {reason}" }
+    }
+
+    if column != "" and columns.has(column) {
+      fail csv.ParseError { line: header.line, kind: :duplicate_column }
+    }
+
+    columns.push(column)
+  }
+
+  columns
+}
+
+// Its cells are by column.
+type Row { line: Int, cells: Map<Text, Text> }
+
+fn read_row(rows: csv.Reader, columns: [Text]) -> Row {
+  if rows.row.size != columns.size {
+    fail csv.ParseError { line: rows.line, kind: :wrong_cell_count }
+  }
+
+  var row = Row { line: rows.line, cells: Map() }
+  for at, cell in rows.row {
+    if columns[at] == "" and unicode.trim(cell) != "" {
+      fail invalid(row, "column {at + 1} has no heading, so it must be empty")
+    }
+
+    row.cells[columns[at]] = cell
+  }
+
+  row
+}
+
+fn Plan.add_tier(edit self, rep: Text?, row: Row) {
+  (some(from_cell), some(percent_cell)) = (row.cells.get("from"), row.cells.get("percent"))
     else fail InvalidPlan { reason: "the columns from and percent are needed" }
   if rep is not none and from_cell.is_blank() and percent_cell.is_blank() { return }
 
@@ -108,8 +150,8 @@ fn Plan.add_tier(edit self, rep: Text?, row: csv.Reader) {
   tiers.push(Tier { from, percent })
 }
 
-fn Plan.add_draw(edit self, rep: Text?, row: csv.Reader) {
-  cell = row.get("draw") else return
+fn Plan.add_draw(edit self, rep: Text?, row: Row) {
+  cell = row.cells.get("draw") else return
   if cell.is_blank() { return }
   draw = read_amount(row, "draw", cell)
   if draw == 0 { return }
@@ -120,17 +162,17 @@ fn Plan.add_draw(edit self, rep: Text?, row: csv.Reader) {
   }
 }
 
-fn invalid(row: csv.Reader, reason: Str) -> InvalidPlan {
+fn invalid(row: Row, reason: Str) -> InvalidPlan {
   InvalidPlan { reason: "line {row.line}: {reason}" }
 }
 
-fn read_rep(row: csv.Reader) -> Text? {
-  rep = unicode.trim(try row.get("rep"))
+fn read_rep(row: Row) -> Text? {
+  rep = unicode.trim(try row.cells.get("rep"))
   if has_control_character(rep) { fail invalid(row, "rep has a control character") }
   if rep.is_empty() { none } else { rep }
 }
 
-fn read_amount(row: csv.Reader, column: Str, cell: Str) -> Threshold {
+fn read_amount(row: Row, column: Str, cell: Str) -> Threshold {
   amount = read_threshold(cell.trim()) catch e { fail invalid(row, "{column} {e}") }
   amount else fail invalid(row, "{column} must be an amount, such as 1000.00")
 }

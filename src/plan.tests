@@ -124,6 +124,36 @@ test "a space that can't be seen around a heading changes nothing" {
   expect parse("{headings.join(",")}\n{rows}") == plain
 }
 
+test "a note is ignored, and so is a column with no heading and nothing in it" {
+  expect parse("\u{feff},from, ,NOTE,percent, \n,0,,for now,5,\u{a0}\n")
+    == parse("from,percent\n0,5\n")
+}
+
+test "any other column is refused, even if it's empty" {
+  (text, reason) = each(
+    (
+      "from,percent, Reps\n0,5,",
+      `line 1: the column "Reps" isn't from, percent, rep, draw or note`,
+    ),
+    ("from,percent,x,x\n0,5,,", `line 1: the column "x" isn't from, percent, rep, draw or note`),
+    ("from,percent,,\n0,5,,\n9,6,,Ann", "line 3: column 4 has no heading, so it must be empty"),
+  )
+
+  expect parse(text) fails InvalidPlan { reason }
+}
+
+test "a repeated column, or a cell with no column, is refused" {
+  expect parse("from,percent,rep,Rep\u{a0}\n0,5,,") fails csv.ParseError {
+    line: 1,
+    kind: :duplicate_column,
+  }
+
+  expect parse(each("from,percent\n0,5,Ann", "from,percent,rep\n0,5")) fails csv.ParseError {
+    line: 2,
+    kind: :wrong_cell_count,
+  }
+}
+
 type Heading = from | percent | rep | draw | note | blank
 type Slip = as_is | capitals | padded | plural | drop(at: u8) | insert(at: u8, letter: Char)
 type ColumnAt = Int where 0 <= it <= 3
