@@ -1,6 +1,6 @@
 #!/bin/sh
-# An export is rewritten in place while it's being imported. The simulated machine can't redirect
-# standard input from a file, so this takes real processes.
+# An export is rewritten in place while it's being imported, by each way of passing a file. The
+# simulated machine can't redirect standard input from one, so this takes real processes.
 set -eu
 
 rows=999999
@@ -13,6 +13,10 @@ export_at 900 > new.plain
 for version in old new; do { echo Sales; cat $version.plain; } > $version.titled; done
 
 import() { exec "$PROGRAM" book import "$1" --rows $rows; }
+by_name() { import sales.csv; }
+by_descriptor() { import /dev/fd/3 3< sales.csv; }
+redirected() { import - < sales.csv; }
+open_to_write() { import - <> sales.csv; }
 after_title() { { read -r _; import -; } < sales.csv; }
 
 # Starts an import of that file in that way, and stops it while it still has rows to read.
@@ -56,4 +60,5 @@ check() {
   expect_end 0 'is complete, with 999,999 rows'
 }
 
+for each in by_name by_descriptor redirected open_to_write; do check plain $each; done
 check titled after_title
