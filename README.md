@@ -240,5 +240,6 @@ match its seal. Tests lose each file and folder of a book in turn. These checks 
 - An edit to a report isn't noticed if its checksum is rewritten too, in each seal that has it.
   excluded.csv's is only in the seal inside the folder.
 
-An import is excluded if its file's size or time changes while it's being read. Nothing but `--rows`
-shows that a pipe or a file ended early between two lines.
+An import is excluded if its file's size or time changes while it's being read, even if that's
+standard input and a script has read some of it first. Nothing but `--rows` shows that a pipe or a file
+ended early between two lines.

@@ -43,8 +43,19 @@ fn copy_input(input: io.File?, expected_rows: Size?, edit writer: batches.Writer
     some(file) if file.stat().kind is :file =>
       file.fail_if_changed(() => copy_rows(file.reader(), expected_rows, edit writer))
     some(pipe) => copy_rows(pipe.reader(), expected_rows, edit writer)
-    none => copy_rows(io.stdin(), expected_rows, edit writer)
+    none => {
+      before = stdin_version()
+      copy_rows(io.stdin(), expected_rows, edit writer)
+      if stdin_version() != before { fail io.Error { path: "standard input", reason: :changed } }
+    }
   }
+}
+
+// Standard input is a stream even if it's a file, once a script has read some of it, or if it's
+// open for writing too. Returns none if it isn't a file.
+fn stdin_version() -> io.Stat? {
+  stat = try io.stat("/dev/stdin")
+  if stat.kind is :file { stat } else { none }
 }
 
 fn copy_rows(take input: io.Reader, expected_rows: Size?, edit writer: batches.Writer) {
