@@ -322,6 +322,19 @@ test "a stuck importer delays statements, but never a cut" with scenarios {
   })
 }
 
+const waiting = "commissions: 2027-01 is cut off, and is waiting for an importer or another close\n"
+
+test "however long a close waits, it says only that it's waiting" with scenarios {
+  set_time_limit(120s)
+  with_book(() => {
+    slow = start_import("slow", "sale,S1,Ann,10,\n")
+    closer = start_command("b close 2027-01 --plan plan.csv")
+    expect closer.wait_for_exit(13s) is none and closer.stderr() == waiting
+    slow.close_input()
+    expect closer.wait_for_exit(1s) == 0 and sale_ids("2027-01") == ["S1"]
+  })
+}
+
 const one_sale = "kind,id,rep,amount\nsale,S1,Ann,10\n"
 
 // The sale has to be in the month that its importer named, and in no other.
@@ -1300,6 +1313,20 @@ test "payouts prints nothing if a month that it needs is lost" with scenarios {
     }
 
     expect printed_payouts("--month {other}") == report(other, "payouts")
+  })
+}
+
+fn unfinished(month: Str) -> CommandResult {
+  advice = "so wait for it or run it again, and otherwise restore the folder"
+  refusal("b/{month}-closed is missing: its close may be unfinished, {advice}")
+}
+
+test "payouts says that the last sealed month's close may be unfinished" with scenarios {
+  with_debt(() => {
+    _ = lose("b/2027-01-closed")
+    expect run_command("b payouts") == unfinished("2027-01")
+    close("2027-01")
+    expect printed_payouts() == cy_rows[..1]
   })
 }
 
