@@ -42,6 +42,10 @@ claim never uses file_trees.save_tree_with except [closed.save]
 claim never uses file_details.chmod except [closed.save]
 claim never uses closed.save except [closer.calculate]
 
+// No single wait for a lock is endless, or the library would advise ending the run that has it.
+claim before io.lock(_, wait, _) { wait <= 1h }
+claim before io.File.lock(_, wait, _) { wait == 0s }
+
 // Closes a commission month while sales imports keep arriving.
 data Options {
   book: cli.File,  // the folder that holds the months

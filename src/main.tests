@@ -1330,6 +1330,50 @@ test "payouts says that the last sealed month's close may be unfinished" with sc
   })
 }
 
+test "wherever a closer is paused, payouts prints whole months or says to wait" with scenarios {
+  set_time_limit(120s)
+  operation = each(1..=360)
+  with_book(() => {
+    write_file("plan.csv", drawing_plan)
+    import_rows("sale,S1,Cy,3000,\n")
+    (closed, printed) = sim.pause_at_file_operation(
+      operation,
+      5s,
+      () => try_close("2027-01"),
+      _ => run_command("b payouts"),
+    )
+
+    if operation == 360 { expect printed is none }  // So no operation was left out.
+    expect closed.exit_code == 0
+    ran = printed else return
+    if ran.exit_code != 0 { expect ran == unfinished("2027-01") }
+    if ran.stdout.lines().size > 1 { expect ran.stdout == ok("payouts") }
+  })
+}
+
+test "wherever payouts is paused while a close finishes, it prints whole months or says to wait"
+    with scenarios {
+  set_time_limit(120s)
+  operation = each(1..=60)
+  with_debt(() => {
+    _ = lose("b/2027-01-closed")
+    (ran, finished) = sim.pause_at_file_operation(
+      operation,
+      5s,
+      () => run_command("b payouts"),
+      _ => for month in ["2027-01", "2027-02"] { close(month) },
+    )
+
+    if operation == 60 { expect finished is none }  // So no operation was left out.
+    if ran.exit_code == 0 {
+      rows = ran.stdout.lines().map(line => Text(line))[1..]
+      expect rows == cy_rows[..1] or rows == cy_rows[..2]
+    } else {
+      expect ran == unfinished("2027-01")
+    }
+  })
+}
+
 test "payouts skips a month that an earlier version sealed, even if it's lost" with scenarios {
   gone = each("", "/seal.json", "/postings.jsonl", "/no such file")
   with_older_book(() => {
