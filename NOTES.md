@@ -106,8 +106,7 @@ Each says what the program does until the owner decides.
   lost, that month can be closed again under another plan.
 - When a closed folder is made again, excluded.csv may say less about a partial import, whose rows a
   power cut can take. Every other report has to come out the same.
-- `status` says that a month's reports are missing from when it is sealed until they appear, and
-  `payouts` takes the month for lost.
+- `status` says that a month's reports are missing from when it is sealed until they appear.
 - Of a month so old that its seal has no checksums of its reports, `status` says
   `the reports can't be checked`. A later close says nothing of that month.
 - `payouts --month` needs only that month. Without it, every sealed month is needed, whatever `--rep`

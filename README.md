@@ -96,6 +96,7 @@ month,rep,commission,taken_back,owed_before,draw,pay,owed_after
 - **`payouts`** prints every closed month's rows, oldest first, or just those of a `--month`, a `--rep`
   or both. They're as they were sealed, whatever has become of payouts.csv. It prints nothing and exits
   with 1 if a month that it needs is lost or damaged, or if `--month` isn't closed or has no payouts.
+  If the last sealed month has no folder, its close may be unfinished: wait for it, or run it again.
 - **A month that an earlier version sealed** has no payouts, and passes on no debt of its own. `payouts`
   skips it, and if it's lost, it's made again without payouts.csv. Its sales can still be refunded.
 
@@ -205,7 +206,7 @@ src/history.stet.
 - An importer asks for the month's lock as shared and without waiting, and sees that the month is
   still open after it has the lock.
 - The cut doesn't ask for that lock. The closer asks for the same lock after the cut, and calculates
-  only after it has got it exclusively.
+  only after it has got it exclusively. It waits for it an hour at a time.
 - An import succeeds only after it has read its input without a failure, synced its batch, saved a
   receipt, and marked the batch complete in the month's `-register` folder. A close goes by the receipt.
   That a failed import never gets one that says "completed" is only tested.

@@ -309,18 +309,27 @@ pub fn Closed.payouts(self) -> List<Payout>? {
 
 // Returns none for a month that an earlier version sealed. Fails if any other is lost, or if what
 // it passes on to later months is damaged.
-pub fn sealed_payouts(book: Book, month: YearMonth) -> List<Payout>? {
+pub fn sealed_payouts(book: Book, month: YearMonth, is_last: Bool) -> List<Payout>? {
+  // This comes first, so that a folder which appears meanwhile isn't taken for a damaged one.
+  was_closed = book.is_closed(month)
   saved = open(book, month) catch e {
     // The outside seal is believed by itself, unless the one inside contradicts it.
     if e is not Refused(_) and predates_payouts(book, month) { return none }
-    if not book.is_closed(month) { fail lost(book.closed_folder(month)) }
-    fail e
+    if was_closed { fail e }
+    folder = book.closed_folder(month)
+    fail if is_last { unfinished(folder) } else { lost(folder) }
   }
 
   paid = try saved.payouts()
   check_file(saved.postings_path(), saved.seal.postings_checksum)
   check_file(saved.held_path(), saved.seal.held_checksum)
   paid
+}
+
+// A month is sealed before its folder appears.
+fn unfinished(folder: Path) -> Refused {
+  advice = "so wait for it or run it again, and otherwise restore the folder"
+  Refused { reason: "{folder.display()} is missing: its close may be unfinished, {advice}" }
 }
 
 fn read_all<T: Json + Owned>(path: Path, checksum: Str) -> List<T> {

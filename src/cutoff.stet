@@ -78,6 +78,15 @@ pub unique type Drained { pub readonly month: YearMonth, pub readonly folder: Pa
 pub fn Cut.drain(self, wait: Duration) -> Drained? {
   claim if succeeds and result is not none { io.lock(shared: false) returned _ }
 
-  lock = io.lock(lock_on(@folder), wait) catch io.Error { reason: :busy, .. } { return none }
-  Drained { month: @month, folder: @folder, lock }
+  // It waits an hour at a time, since an endless wait makes the library log advice of its own.
+  var left = wait
+  loop {
+    lock = io.lock(lock_on(@folder), min(left, 1h)) catch io.Error { reason: :busy, .. } {
+      if left <= 1h { return none }
+      left -= 1h
+      continue
+    }
+
+    return Drained { month: @month, folder: @folder, lock }
+  }
 }

@@ -329,9 +329,18 @@ test "however long a close waits, it says only that it's waiting" with scenarios
   with_book(() => {
     slow = start_import("slow", "sale,S1,Ann,10,\n")
     closer = start_command("b close 2027-01 --plan plan.csv")
-    expect closer.wait_for_exit(13s) is none and closer.stderr() == waiting
+    expect closer.wait_for_exit(each(13s, 61m)) is none and closer.stderr() == waiting
     slow.close_input()
     expect closer.wait_for_exit(1s) == 0 and sale_ids("2027-01") == ["S1"]
+  })
+}
+
+test "a close waits for all of --wait, and no longer" with scenarios {
+  set_time_limit(120s)
+  with_book(() => {
+    _ = start_import("stuck", "")
+    closer = start_command("b close 2027-01 --plan plan.csv --wait 61m")
+    expect closer.wait_for_exit(61m - 5s) is none and closer.wait_for_exit(10s) == 3
   })
 }
 
@@ -1308,8 +1317,9 @@ test "payouts prints nothing if a month that it needs is lost" with scenarios {
   with_debt(() => {
     close("2027-02")
     _ = lose("b/{gone}-closed")
+    lost = refusal("b/{gone}-closed is missing: restore it")
     for flags in ["", "--rep Di", "--month {gone}"] {
-      expect run_command("b payouts {flags}") == refusal("b/{gone}-closed is missing: restore it")
+      expect run_command("b payouts {flags}") == if gone > other { unfinished(gone) } else { lost }
     }
 
     expect printed_payouts("--month {other}") == report(other, "payouts")

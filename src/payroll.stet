@@ -11,13 +11,14 @@ pub fn report(book: Book, only_month: YearMonth?, only_rep: Str?) -> Text {
   claim never uses files except [files.read]
 
   var months = book.sealed_months(), shown = List<(YearMonth, List<Payout>)>()
+  last = months.last()
   if only_month is some(month) {
     if not months.has(month) { fail Refused { reason: "{month} isn't closed" } }
     months = [month]
   }
 
   for month in months {
-    paid = closed.sealed_payouts(book, month) else {
+    paid = closed.sealed_payouts(book, month, is_last: last == month) else {
       if only_month is none { continue }
       fail Refused { reason: "{month} has no payouts, since an earlier version closed it" }
     }
