@@ -1014,6 +1014,90 @@ test "whenever a restored copy of the imports was made, a close stops or counts 
   })
 }
 
+// What's put back. `files` is `rm DIR/*` and a copy, and `in_place` is a copy over what's there.
+type PutBack = book | folders | files | in_place
+
+// Each folder and file in the book, by its name there, with a file's contents.
+type Backup = List<(Text, List<u8>?)>
+
+fn on_disk<T>(work: fn() -> T fails io.Error) -> T {
+  main_host().run_function(() => work() catch e { panic("the disk works, but {e}") })
+}
+
+fn back_up_book() -> Backup {
+  on_disk(() => io.walk("b", enter: _ => true).map(entry => {
+    (entry.name, if entry.stat.kind is :file { some(io.read(entry.path)) } else { none })
+  }))
+}
+
+// A month's folders are put back for every month, since the open one may have changed.
+fn put_back(backup: Backup, way: PutBack) {
+  on_disk(() => {
+    if way is :book { io.rename("b", "broken") }
+    root = io.Folder.open_or_create("b")
+    for folder in root.list_names().filter(name => is_of_imports(name)) {
+      if way is :folders { io.rename("b/{folder}", "./{folder}") }
+      if way is not :files { continue }
+      for name in root.list_names(folder) {
+        if not name.starts_with(".") { root.remove("{folder}/{name}") }
+      }
+    }
+
+    for (name, contents) in backup {
+      if way is :folders | :files and not is_of_imports(name) { continue }
+      if contents is some(bytes) {
+        file = root.open_to_write(name)
+        file.resize(0)
+        file.add(bytes)
+      } else {
+        root.make_folders(name)
+      }
+    }
+  })
+}
+
+fn is_of_imports(name: Str) -> Bool { name.contains("-imports") or name.contains("-register") }
+
+const send_again = "the book was put back during this import, which may not count, so send it again"
+
+test "an import that fails after a restore doesn't exclude a later one" with scenarios {
+  way = each(PutBack.book, :folders, :files)
+  with_book(() => {
+    write_file("plan.csv", "from,percent\n0,5\n")
+    import_rows("sale,S0,Cy,100,\n")
+    backup = back_up_book()
+    slow = start_import("slow", "sale,S1,Bo,4000,\n")
+    put_back(backup, way)
+    expect ok("import -", "{header}sale,S3,Ann,1000,\n")
+      .starts_with("batch 2 of 2027-01 is complete")
+
+    slow.type_text("sale,S2,Bo,40")
+    slow.close_input()
+    expect slow.wait_for_exit(1s) == 1
+    close("2027-01")
+    expect printed_payouts("--rep Ann") == ["2027-01,Ann,50.00,0.00,0.00,0.00,50.00,0.00"]
+    expect sale_ids("2027-01") == ["S0", "S3"] and report("2027-01", "excluded").is_empty()
+    cut_short = "the last line has no line ending, so it may be cut short"
+    expect slow.stderr() == "commissions: {cut_short}, and {send_again}\n"
+  })
+}
+
+test "an import that outlasts a restore and the close says to send it again" with scenarios {
+  way = each(PutBack.book, :folders)
+  with_book(() => {
+    import_rows("sale,S0,Cy,100,\n")
+    backup = back_up_book()
+    slow = start_import("slow", "sale,S1,Bo,4000,\n")
+    put_back(backup, way)
+    close("2027-01")
+    sealed = back_up_book()
+
+    slow.close_input()
+    expect slow.wait_for_exit(1s) == 1 and slow.stderr() == "commissions: {send_again}\n"
+    expect back_up_book() == sealed
+  })
+}
+
 test "a book that has lost book.json can only begin again where it began" with scenarios {
   with_readme_book(() => {
     remove_file("b/book.json")
