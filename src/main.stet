@@ -17,8 +17,7 @@ import ./payroll
 import ./plan { InvalidPlan, Plan }
 import ./status
 
-// Nothing is removed or renamed, and a receipt is the only file that is saved without asking
-// whether its name is free.
+// Nothing is removed or renamed, and no file is saved without asking whether its name is free.
 claim never uses files except [
   files.read,
   io.lock,
@@ -29,14 +28,12 @@ claim never uses files except [
   io.create_new,
   io.open_to_write,
   io.File.add,
-  io.save,
   io.save_new,
   file_details.chmod,
   file_trees.save_tree_with,
   file_trees.TreeWriter.add_file,
 ]
 
-claim never uses io.save except [batches.Writer.complete, batches.Writer.reject]
 claim never uses io.File.add except [batches.Writer.flush]
 claim never uses file_trees.save_tree_with except [closed.save]
 claim never uses file_details.chmod except [closed.save]

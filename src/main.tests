@@ -1098,6 +1098,150 @@ test "an import that outlasts a restore and the close says to send it again" wit
   })
 }
 
+// What happens after a restore, before the import from before it goes on.
+type Meanwhile = another_completes | another_begins | another_dies | month_closes
+
+test "wherever an import is at a restore, what's told that it's complete counts" with scenarios {
+  set_time_limit(300s)
+  way = each(PutBack.book, :folders, :files)
+  (last_row, meanwhile) = each(
+    ("", Meanwhile.another_completes),
+    ("", :another_begins),
+    ("", :another_dies),
+    ("", :month_closes),
+    ("bad\n", :another_completes),
+  )
+
+  operation = each(1..=70)
+  with_book(() => {
+    import_rows("sale,S0,Cy,10,\n")
+    backup = back_up_book()
+    import_rows("sale,S9,Cy,10,\n")  // The restore removes this, so its number is free again.
+    (first, restored) = sim.pause_at_file_operation(
+      operation,
+      1m,
+      () => run_command("b import -", one_sale + last_row),
+      _ => {
+        had_ended = read_file("b/2027-01-register/000003.completed") is not none
+        put_back(backup, way)
+        if meanwhile is :month_closes {
+          expect run_command("b close 2027-01 --plan plan.csv --wait 1s").exit_code is 0 | 3
+        }
+
+        // These take the first import's number, and the one before.
+        import_rows("sale,S2,Bo,10,\n")
+        other = start_import("other", "sale,S3,Bo,10,\n")
+        if meanwhile is :another_dies { other.signal(:kill) }
+        if meanwhile is :another_completes { other.close_input() }
+        wait(1s)
+        (had_ended, other)
+      },
+    )
+
+    if operation == 70 { expect restored is none }  // So no operation was left out.
+    (had_ended, other) = restored else return
+    other.close_input()
+    if meanwhile is not :another_dies { expect other.wait_for_exit(1s) == 0 }
+    close("2027-01")
+    close("2027-02")
+
+    counted = sale_ids("2027-01") + sale_ids("2027-02")
+    others: List<Text> = if meanwhile is :another_dies { ["S0", "S2"] } else { ["S0", "S2", "S3"] }
+    expect counted.filter(id => id != "S1") == others
+    if first.exit_code == 0 {
+      expect counted.has("S1") or had_ended
+    } else if last_row == "" {
+      expect first == refusal(send_again)
+    } else {
+      expect first.exit_code == 1 and not counted.has("S1")
+    }
+  })
+}
+
+test "an import whose own rows are put back counts whole, or says to send it again" with scenarios {
+  set_time_limit(300s)
+  way = each(PutBack.all)
+  operation = each(1..=50)
+  with_book(() => {
+    slow = start_import("slow", "sale,S1,Ann,10,\n")
+    backup = back_up_book()
+    slow.type_text("sale,S2,Ann,10,\n")
+    wait(1s)
+    (exit_code, had_ended) = sim.pause_at_file_operation(
+      operation,
+      5s,
+      () => {
+        slow.type_text("sale,S3,Ann,10,\n")
+        slow.close_input()
+        slow.wait_for_exit(1m)
+      },
+      _ => {
+        had_receipt = read_file("b/2027-01-imports/000001.receipt") is not none
+        put_back(backup, way)
+        had_receipt
+      },
+    )
+
+    if operation == 50 { expect had_ended is none }  // So no operation was left out.
+    if had_ended is not some(false) { return }
+    expect exit_code == 1 and slow.stderr() == "commissions: {send_again}\n"
+    import_rows("sale,S1,Ann,10,\nsale,S2,Ann,10,\nsale,S3,Ann,10,\n")
+    close("2027-01")
+    expect sale_ids("2027-01") == ["S1", "S2", "S3"]
+  })
+}
+
+test "wherever an import is at a restore from before the cut, the old month is open again"
+    with scenarios {
+  set_time_limit(120s)
+  operation = each(1..=70)
+  with_book(() => {
+    backup = back_up_book()
+    close("2027-01")
+    (first, restored) = sim.pause_at_file_operation(
+      operation,
+      5s,
+      () => run_command("b import -", one_sale),
+      _ => put_back(backup, :book),
+    )
+
+    if operation == 70 { expect restored is none }  // So no operation was left out.
+    if restored is none { return }
+    if first.exit_code != 0 { expect first == refusal(send_again) }
+    expect ok("import -", one_sale).contains("of 2027-01")
+  })
+}
+
+test "wherever a close is at a restore, an import that follows counts" with scenarios {
+  set_time_limit(300s)
+  operation = each(1..=360)
+  with_book(() => {
+    import_rows("sale,S0,Cy,10,\n")
+    backup = back_up_book()
+    (_, imported) = sim.pause_at_file_operation(
+      operation,
+      5s,
+      () => try_close("2027-01"),
+      _ => {
+        put_back(backup, :book)
+        run_command("b import -", one_sale)
+      },
+    )
+
+    if operation == 360 { expect imported is none }  // So no operation was left out.
+    ran = imported else return
+    if ran.exit_code != 0 {
+      // The closer has locked the restored month, and hasn't yet seen that its cut was undone.
+      expect ran == refusal("b/2027-01-imports/: it's busy")
+      _ = ok("import -", one_sale)
+    }
+
+    close("2027-01")
+    close("2027-02")
+    expect sale_ids("2027-01") + sale_ids("2027-02") == ["S0", "S1"]
+  })
+}
+
 test "a book that has lost book.json can only begin again where it began" with scenarios {
   with_readme_book(() => {
     remove_file("b/book.json")
