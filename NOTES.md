@@ -32,6 +32,8 @@ Each says what the program does until the owner decides.
 11. A book with no `take_back` figures gives the same reports as it did before there were any, also
     when one of its months is made again.
 12. No month is sealed with a plan's column ignored, other than `note` or an empty one.
+13. An import that says it's complete counts, unless a restore after that removes it.
+14. One import's failure never excludes another.
 
 ## Other rules
 - A row's month is the one that was open when its import began. Dates play no part, and a month may
@@ -96,8 +98,10 @@ Each says what the program does until the owner decides.
   were kept is only noticed if its month has a later batch. A batch with no `.completed` file in the
   register, as from an earlier version, is listed as excluded if it loses its receipt.
 - A month can be cut off while an earlier one is still waiting, but months are calculated in order.
-- An import that reports that it "may not count" failed while it was being marked complete. It counts
-  whole or not at all, and should be sent again.
+- An import that reports that it "may not count" failed while it was being marked complete, or found
+  that the book was put back. It counts whole or not at all, and should be sent again.
+- An import that outlives a restore usually finds out when its input ends. The restored book lists it
+  as excluded only if the backup has its batch, and then as having died.
 - A close stops at a completed batch that is damaged. Restore the batch, or give it up as README.md
   says for a lost one.
 - A close stops at a batch that is missing, since it may have been completed. The cut still happens,

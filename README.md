@@ -139,6 +139,17 @@ R3,S1,Ann,2027-01,400.00,6000.00,6000.00,300.00
   skipped a corrected refund that would now be applied. Only that version can make such a folder.
 - **book.json:** restore it, or run `init` with the book's first month. Any other month is refused.
 
+## Putting a backup back
+Importers needn't be stopped first, whether you put back the whole book, a month's folders or just
+their files. An import that began before the restore and can no longer count exits with 1, and says to
+send it again. It leaves later imports alone. An import that had completed is removed with no warning
+if the backup is older, so send that again too.
+
+Put a month's `-imports` and `-register` folders back together, and remove the files that the backup
+doesn't have. Otherwise a close may stop at a missing or damaged batch, which you can give up as above.
+Let the restore finish before you start another import or a close. A file that ends in `.draft` was left
+by a run that was killed, and plays no part.
+
 ## If a report is edited
 Under a closed month, `status` names each report that `has been changed` or `is missing`. If the
 month's seal can't be read or doesn't match, it says `the reports can't be checked`. A close that
@@ -210,7 +221,7 @@ src/history.stet.
 - An import succeeds only after it has read its input without a failure, synced its batch, saved a
   receipt, and marked the batch complete in the month's `-register` folder. A close goes by the receipt.
   That a failed import never gets one that says "completed" is only tested.
-- The program never asks to remove or rename a file, apart from the drafts of the library's saves.
+- The program never asks to save over a file, or to remove or rename anything but a draft.
   The save of a closed month never asks to replace a folder, and `status` writes nothing. `payouts`
   only reads, and takes no lock.
 
@@ -227,6 +238,8 @@ files, generated books of four months are compared with a plain model.
 - That each lock is held until its work is done, that the system calls add up to a clean cut, and that
   a month is sealed before its reports appear. Simulations pause an importer and a closer at each file
   operation, and add kills, power cuts and disk failures. The scripts in test/ race real processes.
+- That an import which outlives a restore counts or says to send it again, and harms no other.
+  Simulations put the book, its folders or their files back at each file operation of an import.
 - That `status` and a later close name just the reports that differ, and that reports are read-only
   from the moment that they appear.
 - Finding the first month, the open month and a month's last batch, and that a closed month's reports

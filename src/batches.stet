@@ -8,13 +8,18 @@
 //
 //   000001             it has begun
 //   000001.completed   its receipt says that it's complete
+//
+// A restore can take a running import's files away, and free its number for another. So each file
+// is added as a draft, and gets its name only if the batch is still this import's.
 import io
 import json { Json }
 import time { YearMonth }
 import unix { Process }
-import ./book { Book }
+import ./book { Book, register_name }
 import ./cutoff { Pin }
+import ./drafts { Draft }
 import ./entries { Entry, Refund, Sale }
+import ./failures { Restored }
 import ./records
 
 pub data Start { source: Text, at: Moment, pid: Int }
@@ -27,10 +32,14 @@ Receipt is Json { is_saved = true }
 
 pub data Batch { folder: Path, register: Path, number: Int }
 
-pub fn Batch.rows_path(self) -> Path { "{@folder}/{@number.zero_pad(6)}.jsonl" }
-fn Batch.receipt_path(self) -> Path { "{@folder}/{@number.zero_pad(6)}.receipt" }
-fn Batch.begun_mark(self) -> Path { "{@register}/{@number.zero_pad(6)}" }
-fn Batch.completed_mark(self) -> Path { "{@register}/{@number.zero_pad(6)}.completed" }
+fn Batch.rows_name(self) -> Text { "{@number.zero_pad(6)}.jsonl" }
+fn Batch.receipt_name(self) -> Text { "{@number.zero_pad(6)}.receipt" }
+fn Batch.begun_name(self) -> Text { @number.zero_pad(6) }
+fn Batch.completed_name(self) -> Text { "{@number.zero_pad(6)}.completed" }
+
+pub fn Batch.rows_path(self) -> Path { "{@folder}/{@rows_name()}" }
+fn Batch.receipt_path(self) -> Path { "{@folder}/{@receipt_name()}" }
+fn Batch.completed_mark(self) -> Path { "{@register}/{@completed_name()}" }
 
 // Returns a month's batches in the order that they began. No number is ever skipped, so this
 // includes those whose files have been lost.
@@ -131,42 +140,47 @@ pub fn Batch.is_being_written(self) -> Bool {
 
 // It owns the pin, so nothing can be written to a month that isn't pinned.
 pub unique type Writer {
+  book: Book,
   pin: Pin,
   pub readonly batch: Batch,
   pub readonly rows: Int = 0,
   file: io.File,
   encoder: records.Encoder<Line>,
+  size: Int = 0,              // how many bytes have been written to the file
+  first_line: List<u8> = [],  // which tells its rows from any other import's
+  receipt: Receipt? = none,   // once it's saved
 }
 
 pub fn begin(book: Book, take pin: Pin, source: Str) -> Writer {
+  // This is opened before the check, or the register could add its month to a restored book.
+  root = io.Folder.open_to_edit(book.root)
   register = book.register_folder(pin.month)
-  (batch, file) = create_next(pin.folder, register, last_number(book, pin.month))
-  file.lock(wait: 0s)
-  io.sync(pin.folder)  // Otherwise a power cut could keep the receipt and lose the rows.
-  io.make_folders(register)
-  _ = io.open_to_write(batch.begun_mark())
+  var batch = Batch { folder: pin.folder, register, number: 0 }
+  rows = drafts.write(pin.folder, [], draft => {
+    pin.check(book)
+    batch = publish_next(draft, pin.folder, register, last_number(book, pin.month))
+  })
 
-  var writer = Writer { pin, batch, file, encoder: records.Encoder.new() }
+  file = io.File.of(rows.into_handle(), batch.rows_path().display())
+  file.lock(wait: 0s)
+  root.make_folders(register_name(pin.month))
+
+  var writer = Writer { book, pin, batch, file, encoder: records.Encoder.new() }
+  writer.add_file(register, batch.begun_name(), [])
   writer.encoder.add(Line.start(Start { source, at: Clock.now(), pid: Process.pid() }))
   writer.flush()
   writer
 }
 
-// Importers race for a number by creating its file, and the loser tries the next.
-fn create_next(folder: Path, register: Path, last: Int) -> (Batch, io.File) {
+// Importers race for a number by giving their file its name, and the loser tries the next.
+fn publish_next(draft: Draft, folder: Path, register: Path, last: Int) -> Batch {
   var number = last
   loop {
     io.sync(folder)  // Otherwise a power cut could keep this number and lose the one before.
     number += 1
     batch = Batch { folder, register, number }
-    file = io.create_new(
-      batch.rows_path(),
-      replacing: none,
-    ) catch io.Error { reason: :exists, .. } {
-      continue
-    }
-
-    return (batch, file)
+    draft.publish(batch.rows_name()) catch io.Error { reason: :exists, .. } { continue }
+    return batch
   }
 }
 
@@ -175,30 +189,80 @@ pub fn Writer.add(edit self, entry: Entry) {
   @rows += 1
 }
 
-pub fn Writer.flush(edit self) { @file.add(@encoder.take_lines()) }
-
-pub fn Writer.complete(take self) {
-  claim before io.save(path, _, _) {
-    path == (old self).batch.receipt_path() and io.File.sync returned _
+pub fn Writer.flush(edit self) {
+  lines = @encoder.take_lines()
+  if lines.is_empty() { return }
+  @check_contents()
+  start = @size
+  @file.add(lines) catch e {
+    @size = @file.size()  // Some may have been written, which mustn't be taken for a restore.
+    fail e
   }
 
-  claim before io.File.add(_, _) { not io.File.sync called }
+  @size += lines.size
+  if start == 0 {
+    @first_line = lines
+  } else if @file.read_exact(start - 1, 1) is not some(['\n']) {
+    fail Restored {}  // It was cut short just before that write, which left a hole.
+  }
+}
+
+// Fails if a restore has copied something else over the file.
+fn Writer.check_contents(self) {
+  if @file.size() != @size or @file.read_exact(0, @first_line.size) != @first_line {
+    fail Restored {}
+  }
+}
+
+// Fails unless the month's close will find this batch, just as it has been written.
+fn Writer.check(self) {
+  @pin.check(@book)
+  @check_contents()
+  is_in_book = io.stat(@batch.rows_path()) is some(found) and found.is_same_file(@file.stat())
+  if not is_in_book or @batch.receipt() != @receipt { fail Restored {} }
+}
+
+fn Writer.add_file(self, folder: Path, name: Str, contents: [u8]) {
+  claim before drafts.write(into, saved, _) { into == folder and saved == contents }
+  claim before Draft.publish(_, given) { given == name and Writer.check returned _ }
+  claim if succeeds { Draft.publish returned _ }
+
+  _ = drafts.write(folder, contents, draft => {
+    @check()
+    draft.publish(name)
+  })
+}
+
+pub fn Writer.complete(take self) {
+  // The rows are synced before anything else is saved, and none are written after that.
+  claim before Writer.add_file(_, _, _, _) { io.File.sync returned _ }
+  claim before Writer.flush(_) { not io.File.sync called }
 
   // The register says that it's complete, and never does so before the receipt.
-  claim before io.open_to_write(_, _, _) { io.save returned _ }
+  spec batch = (old self).batch
+  claim before Writer.add_file(_, folder, name, _) {
+    (folder == batch.folder and name == batch.receipt_name())
+      or Writer.add_file(folder: batch.folder, name: batch.receipt_name()) returned _
+  }
+
   claim if succeeds {
-    io.open_to_write((old self).batch.completed_mark()) returned _
+    Writer.add_file(folder: batch.register, name: batch.completed_name()) returned _
   }
 
   @flush()
   @file.sync()
-  io.save(@batch.receipt_path(), json.encode(Receipt.completed(@encoder.checksum())))
-  _ = io.open_to_write(@batch.completed_mark())
+  receipt = Receipt.completed(@encoder.checksum())
+  @add_file(@batch.folder, @batch.receipt_name(), json.encode(receipt))
+  @receipt = receipt
+  @add_file(@batch.register, @batch.completed_name(), [])
+  @check()
 }
 
 pub fn Writer.reject(take self, reason: Str) {
-  claim before io.save(path, _, _) { path == (old self).batch.receipt_path() }
+  claim before Writer.add_file(_, folder, name, _) {
+    folder == (old self).batch.folder and name == (old self).batch.receipt_name()
+  }
 
   @flush()
-  io.save(@batch.receipt_path(), json.encode(Receipt.rejected(reason)))
+  @add_file(@batch.folder, @batch.receipt_name(), json.encode(Receipt.rejected(reason)))
 }

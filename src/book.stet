@@ -12,7 +12,7 @@ import time { YearMonth }
 import ./failures { Refused, damaged }
 import ./records
 
-pub type Book { root: Path, pub readonly first: YearMonth }
+pub type Book { pub readonly root: Path, pub readonly first: YearMonth }
 
 data Cover { first_month: YearMonth }
 Cover is Json { is_saved = true }
@@ -75,7 +75,9 @@ pub fn Book.months_before(self, month: YearMonth) -> List<YearMonth> {
 
 pub fn Book.imports_folder(self, month: YearMonth) -> Path { "{@root}/{month}-imports" }
 
-pub fn Book.register_folder(self, month: YearMonth) -> Path { "{@root}/{month}-register" }
+pub fn register_name(month: YearMonth) -> Text { "{month}-register" }
+
+pub fn Book.register_folder(self, month: YearMonth) -> Path { "{@root}/{register_name(month)}" }
 
 pub fn Book.closed_folder(self, month: YearMonth) -> Path { "{@root}/{month}-closed" }
 

@@ -4,16 +4,28 @@
 // still open. The closer opens the next month, and then takes the same flock exclusively. Whichever
 // way they interleave, either the importer sees the cut and moves on, or the closer sees the lock
 // and waits. The kernel drops the lock of an importer that dies.
+import file_details
 import io
 import time { YearMonth }
 import ./book { Book }
-import ./failures { Refused }
+import ./failures { Refused, Restored }
 
 // The slash makes it the folder's own lock, so that a missing folder isn't replaced by a file.
 pub fn lock_on(folder: Path) -> Path { "{folder}/" }
 
-// While this is held, its month can't be calculated.
+// A lock stays with its folder, so it's no use once a restore has put another in its place.
+fn is_still_on(lock: io.Lock, folder: Path) -> Bool {
+  locked = file_details.metadata_of(lock.file)
+  io.stat(folder) is some(found) and found.device == locked.device and found.inode == locked.inode
+}
+
+// While this is held, its month can't be calculated, unless the book is put back from a backup.
 pub unique type Pin { pub readonly month: YearMonth, pub readonly folder: Path, lock: io.Lock }
+
+// Fails unless the month's close is still to come, and will wait for this pin.
+pub fn Pin.check(self, book: Book) {
+  if not is_still_on(@lock, @folder) or book.is_sealed(@month) { fail Restored {} }
+}
 
 pub fn pin_open_month(book: Book) -> Pin {
   // It never waits for the lock, and never keeps another importer out.
@@ -27,7 +39,7 @@ pub fn pin_open_month(book: Book) -> Pin {
   }
 }
 
-// Returns none if the month has been cut off.
+// Returns none if the month has been cut off, or put back.
 fn try_pin(book: Book, month: YearMonth) -> Pin? {
   claim before io.lock(path, _, _) { path == lock_on(book.imports_folder(month)) }
   claim if succeeds and result is some(pin) { pin.folder == book.imports_folder(month) }
@@ -38,9 +50,12 @@ fn try_pin(book: Book, month: YearMonth) -> Pin? {
   }
 
   folder = book.imports_folder(month)
+  before = io.stat(folder)
   lock = io.lock(lock_on(folder), wait: 0s, shared: true) catch e {
-    // A closer locks a month only after the cut, so on an open month this is some other program.
-    if e.reason is :busy and book.open_month() != month { return none }
+    // A closer locks a month only after the cut, so on an open month this is some other program,
+    // unless a restore has just replaced the folder.
+    if e.reason is :busy | :missing and book.open_month() != month { return none }
+    if io.stat(folder)?.inode != before?.inode { return none }
     fail e
   }
 

@@ -4,8 +4,11 @@ import printf
 import ./batches
 import ./book { Book }
 import ./cutoff
-import ./failures { Refused }
+import ./failures { Damaged, Refused, Restored }
 import ./feed { Feed, InvalidFeed }
+
+// It names no batch, since that number may now be another import's.
+const restored = "the book was put back during this import, which may not count, so send it again"
 
 // Returns what to tell the user. With no `input`, it reads standard input as a stream.
 pub fn run(book: Book, source: Str, input: io.File?, expected_rows: Size?) -> Text {
@@ -14,22 +17,41 @@ pub fn run(book: Book, source: Str, input: io.File?, expected_rows: Size?) -> Te
 
   pin = cutoff.pin_open_month(book)
   month = pin.month
-  var writer = batches.begin(book, pin, printf.replace_control_chars(source))
+  var writer = batches.begin(book, pin, printf.replace_control_chars(source)) catch e {
+    match e {
+      io.Error(failure) if failure.reason is not :missing => fail failure
+      else => fail Refused { reason: restored }
+    }
+  }
+
   name = "batch {writer.batch.number} of {month}"
   copy_input(input, expected_rows, edit writer) catch e {
     reason = match e {
       InvalidFeed(invalid) => invalid.reason
       io.Error(failure) => failure.unquoted()
+      Restored(_) => fail Refused { reason: restored }
     }
 
     // With no receipt the batch is excluded just the same, and only its reason is lost.
-    writer.reject(reason) catch unsaved { Log.line("commissions: {unsaved}") }
+    writer.reject(reason) catch unsaved {
+      match unsaved {
+        io.Error(failure) if failure.reason is not :missing => Log.line("commissions: {failure}")
+        else => fail Refused { reason: "{reason}, and {restored}" }
+      }
+    }
+
     fail Refused { reason: "{name} is excluded: {reason}" }
   }
 
   rows = writer.rows
   writer.complete() catch e {
-    fail Refused { reason: "{name} may not count, so import it again: {e.unquoted()}" }
+    reason = match e {
+      io.Error(failure) if failure.reason is not :missing =>
+        "{name} may not count, so import it again: {failure.unquoted()}"
+      else => restored
+    }
+
+    fail Refused { reason }
   }
 
   "{name} is complete, with {rows.with_noun("row", "rows")}\n"

@@ -11,13 +11,14 @@ import ./batches
 import ./book
 import ./closed
 import ./closer
+import ./drafts
 import ./failures { Damaged, NotYet, Refused }
 import ./importer
 import ./payroll
 import ./plan { InvalidPlan, Plan }
 import ./status
 
-// Nothing is removed or renamed, and no file is saved without asking whether its name is free.
+// Only drafts are removed or renamed, and no file is saved without asking whether its name is free.
 claim never uses files except [
   files.read,
   io.lock,
@@ -25,16 +26,22 @@ claim never uses files except [
   io.sync,
   io.File.sync,
   io.make_folders,
-  io.create_new,
-  io.open_to_write,
+  io.Folder.open_to_edit,
+  io.Folder.sync,
+  io.Folder.make_folders,
+  io.Folder.create_new,
   io.File.add,
   io.save_new,
+  io.Folder.rename_new,
+  io.Folder.remove,
   file_details.chmod,
   file_trees.save_tree_with,
   file_trees.TreeWriter.add_file,
 ]
 
-claim never uses io.File.add except [batches.Writer.flush]
+claim never uses io.Folder.rename_new except [drafts.Draft.publish]
+claim never uses io.Folder.remove except [drafts.Draft.discard]
+claim never uses io.File.add except [batches.Writer.flush, drafts.write]
 claim never uses file_trees.save_tree_with except [closed.save]
 claim never uses file_details.chmod except [closed.save]
 claim never uses closed.save except [closer.calculate]

@@ -106,7 +106,7 @@ test "a file that is rewritten during its import counts as one version, or not a
     with scenarios {
   set_time_limit(120s)
   next_count = each(250, 300, 350)
-  operation = each(1..=70)
+  operation = each(1..=160)
   with_book(() => {
     write_file("in.csv", export_of(300, "A", "10.00"))
     (imported, rewritten) = sim.pause_at_file_operation(
@@ -116,7 +116,7 @@ test "a file that is rewritten during its import counts as one version, or not a
       _ => write_file("in.csv", export_of(next_count, "B", "90.00")),
     )
 
-    if operation == 70 { expect rewritten is none }  // So no operation was left out.
+    if operation == 160 { expect rewritten is none }  // So no operation was left out.
     close("2027-01")
     sold = report("2027-01", "statements").map(row => row.split(',').list()[1..3].join(","))
     if imported.exit_code == 0 {
@@ -125,6 +125,16 @@ test "a file that is rewritten during its import counts as one version, or not a
       expect rewritten is not none and sold.is_empty()
       expect imported.exit_code == 1 and first_column("2027-01", "excluded") == ["1"]
     }
+  })
+}
+
+test "an import that can only write some of its rows is excluded, and says why" with scenarios {
+  with_book(() => {
+    main_host().edit_disk((edit disk) => disk.max_file_size = 1000)
+    ran = run_command("b import -", export_of(300, "A", "10.00"))
+    reason = "b/2027-01-imports/000001.jsonl: it's too large"
+    expect ran == refusal("batch 1 of 2027-01 is excluded: {reason}")
+    expect ok("status").ends_with("rejected: {reason}\n")
   })
 }
 
@@ -363,7 +373,7 @@ fn expect_counted_as_told(imported: CommandResult) {
 test "wherever an importer is when the cut comes, its sale counts once" with scenarios {
   set_time_limit(120s)
   with_book(() => {
-    operation = each(1..=60)
+    operation = each(1..=140)
     (imported, closed) = sim.pause_at_file_operation(
       operation,
       5s,
@@ -371,7 +381,7 @@ test "wherever an importer is when the cut comes, its sale counts once" with sce
       _ => run_command("b close 2027-01 --plan plan.csv"),
     )
 
-    if operation == 60 { expect closed is none }  // So no operation was left out.
+    if operation == 140 { expect closed is none }  // So no operation was left out.
     if closed is some(ran) { expect ran.exit_code == 0 } else { close("2027-01") }
     expect_counted_as_told(imported)
   })
@@ -785,7 +795,8 @@ test "whatever became of an import, a power cut doesn't undo what its month was 
     with scenarios {
   set_time_limit(300s)
   with_book(() => {
-    _ = simulate(() => run_command("b import -", one_sale))
+    imported = simulate(() => run_command("b import -", one_sale))
+    expect not imported.stderr.contains(send_again)  // No other fault is taken for a restore.
     close("2027-01")
     statements = report("2027-01", "statements")
     power_loss()
@@ -991,7 +1002,7 @@ test "whenever a restored copy of the imports was made, a close stops or counts 
   set_time_limit(120s)
   with_book(() => {
     import_rows("sale,S0,Bo,10,\n")
-    operation = each(1..=70)
+    operation = each(1..=140)
     (imported, backup) = sim.pause_at_file_operation(
       operation,
       5s,
@@ -999,7 +1010,7 @@ test "whenever a restored copy of the imports was made, a close stops or counts 
       _ => back_up("b/2027-01-imports/"),
     )
 
-    if operation == 70 { expect backup is none }  // So no operation was left out.
+    if operation == 140 { expect backup is none }  // So no operation was left out.
     expect imported.exit_code == 0
     files = backup else return
     _ = lose("b/2027-01-imports/")
@@ -1112,7 +1123,7 @@ test "wherever an import is at a restore, what's told that it's complete counts"
     ("bad\n", :another_completes),
   )
 
-  operation = each(1..=70)
+  operation = each(1..=140)
   with_book(() => {
     import_rows("sale,S0,Cy,10,\n")
     backup = back_up_book()
@@ -1138,7 +1149,7 @@ test "wherever an import is at a restore, what's told that it's complete counts"
       },
     )
 
-    if operation == 70 { expect restored is none }  // So no operation was left out.
+    if operation == 140 { expect restored is none }  // So no operation was left out.
     (had_ended, other) = restored else return
     other.close_input()
     if meanwhile is not :another_dies { expect other.wait_for_exit(1s) == 0 }
@@ -1161,7 +1172,7 @@ test "wherever an import is at a restore, what's told that it's complete counts"
 test "an import whose own rows are put back counts whole, or says to send it again" with scenarios {
   set_time_limit(300s)
   way = each(PutBack.all)
-  operation = each(1..=50)
+  operation = each(1..=100)
   with_book(() => {
     slow = start_import("slow", "sale,S1,Ann,10,\n")
     backup = back_up_book()
@@ -1182,19 +1193,45 @@ test "an import whose own rows are put back counts whole, or says to send it aga
       },
     )
 
-    if operation == 50 { expect had_ended is none }  // So no operation was left out.
+    if operation == 100 { expect had_ended is none }  // So no operation was left out.
     if had_ended is not some(false) { return }
     expect exit_code == 1 and slow.stderr() == "commissions: {send_again}\n"
+    if read_file("b/2027-01-imports/000001.receipt") is not none {
+      // A copy that removes nothing leaves the receipt's draft, as it would leave the receipt.
+      expect way is :in_place
+      expect try_close("2027-01") == refusal("b/2027-01-imports/000001.jsonl is damaged")
+      return
+    }
+
     import_rows("sale,S1,Ann,10,\nsale,S2,Ann,10,\nsale,S3,Ann,10,\n")
     close("2027-01")
     expect sale_ids("2027-01") == ["S1", "S2", "S3"]
   })
 }
 
+test "an import doesn't add to another's rows that were copied over its own" with scenarios {
+  with_book(() => {
+    empty = back_up_book()
+    _ = ok("import - --name good", "{header}sale,S1,Ann,10,\n")
+    backup = back_up_book()
+    put_back(empty, :book)
+    slow = start_import("slow", "sale,S2,Ann,10,\n")
+    rows = "b/2027-01-imports/000001.jsonl"
+    size = contents_of(rows).size
+    put_back(backup, :in_place)
+    expect contents_of(rows).size == size  // So its size can't tell them apart.
+
+    slow.type_text("sale,S3,Ann,10,\n")
+    expect slow.wait_for_exit(1s) == 1 and slow.stderr() == "commissions: {send_again}\n"
+    close("2027-01")
+    expect sale_ids("2027-01") == ["S1"]
+  })
+}
+
 test "wherever an import is at a restore from before the cut, the old month is open again"
     with scenarios {
   set_time_limit(120s)
-  operation = each(1..=70)
+  operation = each(1..=140)
   with_book(() => {
     backup = back_up_book()
     close("2027-01")
@@ -1205,7 +1242,7 @@ test "wherever an import is at a restore from before the cut, the old month is o
       _ => put_back(backup, :book),
     )
 
-    if operation == 70 { expect restored is none }  // So no operation was left out.
+    if operation == 140 { expect restored is none }  // So no operation was left out.
     if restored is none { return }
     if first.exit_code != 0 { expect first == refusal(send_again) }
     expect ok("import -", one_sale).contains("of 2027-01")
@@ -1295,7 +1332,7 @@ test "whichever month book.json names, no close overlooks a month" with scenario
 test "wherever an importer is paused, another gets by and no batch looks lost" with scenarios {
   set_time_limit(120s)
   with_book(() => {
-    operation = each(1..=60)
+    operation = each(1..=140)
     (first, shown) = sim.pause_at_file_operation(
       operation,
       5s,
@@ -1308,7 +1345,7 @@ test "wherever an importer is paused, another gets by and no batch looks lost" w
       },
     )
 
-    if operation == 60 { expect shown is none }  // So no operation was left out.
+    if operation == 140 { expect shown is none }  // So no operation was left out.
     expect first.exit_code == 0
     status_text = shown else return
     expect not status_text.contains("missing")
