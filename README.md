@@ -145,10 +145,16 @@ their files. An import that began before the restore and can no longer count exi
 send it again. It leaves later imports alone. An import that had completed is removed with no warning
 if the backup is older, so send that again too.
 
+A close that finds the month's folder replaced, or its cut undone, seals nothing. It exits with 1, and
+says to run it again.
+
 Put a month's `-imports` and `-register` folders back together, and remove the files that the backup
 doesn't have. Otherwise a close may stop at a missing or damaged batch, which you can give up as above.
-Let the restore finish before you start another import or a close. A file that ends in `.draft` was left
-by a run that was killed, and plays no part.
+
+A book that's half put back can't be told from a smaller one. So let the restore finish before you start
+an import or a close, and stop a close before you put back files into the folders that it's using.
+
+A file that ends in `.draft` plays no part. If no command is running, it was left by one that was killed.
 
 ## If a report is edited
 Under a closed month, `status` names each report that `has been changed` or `is missing`. If the
@@ -240,6 +246,7 @@ files, generated books of four months are compared with a plain model.
   operation, and add kills, power cuts and disk failures. The scripts in test/ race real processes.
 - That an import which outlives a restore counts or says to send it again, and harms no other.
   Simulations put the book, its folders or their files back at each file operation of an import.
+  They also put the whole book back at each one of a close.
 - That `status` and a later close name just the reports that differ, and that reports are read-only
   from the moment that they appear.
 - Finding the first month, the open month and a month's last batch, and that a closed month's reports

@@ -86,7 +86,9 @@ pub fn Book.draft_folder(self, month: YearMonth) -> Path {
   "{@root}/.partial-tree-of-{month}-closed"
 }
 
-pub fn Book.seal_path(self, month: YearMonth) -> Path { "{@root}/{month}-seal.json" }
+pub fn seal_name(month: YearMonth) -> Text { "{month}-seal.json" }
+
+pub fn Book.seal_path(self, month: YearMonth) -> Path { "{@root}/{seal_name(month)}" }
 
 pub fn Book.is_sealed(self, month: YearMonth) -> Bool { io.exists(@seal_path(month)) }
 

@@ -9,7 +9,9 @@ import io
 import json { Json }
 import system
 import time { YearMonth }
-import ./book { Book }
+import ./book { Book, seal_name }
+import ./cutoff { Drained }
+import ./drafts { Draft }
 import ./entries { Refund }
 import ./failures { Refused, damaged, lost }
 import ./ledger { Inconsistent, Ledger, Posting, Settlement, adjustments_in, credits_in }
@@ -43,7 +45,7 @@ fn Seal.predates_payouts(self) -> Bool {
 
 pub fn save(
   book: Book,
-  month: YearMonth,
+  drained: Drained,
   plan: Plan,
   settled: Settlement,
   paid: List<Payout>?,
@@ -54,7 +56,7 @@ pub fn save(
   // What's sealed for later months is all that was settled.
   claim before commit_to(into, sealed, seal) {
     into == book
-      and sealed == month
+      and sealed.month == drained.month
       and seal.plan == plan
       and any records.Encoder<Posting>.checksum(postings) returned checksum {
         checksum == seal.postings_checksum
@@ -78,6 +80,7 @@ pub fn save(
 
   claim if succeeds { commit_to returned _ }
 
+  month = drained.month
   options = system.TreeOptions { max_total_bytes: system.no_limit, mode: 0o666 }
   file_trees.save_tree_with(book.closed_folder(month), options, (edit tree) => {
     for (name, text) in sheets { tree.add_file(name, fill: add => add(text)) }
@@ -103,7 +106,7 @@ pub fn save(
     }
 
     tree.add_file("seal.json", fill: add => add(json.encode(seal)))
-    commit_to(book, month, seal.lasting_part())
+    commit_to(book, drained, seal.lasting_part())
   })
 }
 
@@ -153,17 +156,23 @@ fn write_all<T: Json + Owned, E>(all: [T], add: fn([u8]) fails E) -> records.Enc
 }
 
 // Fails if the month has ever had another seal.
-fn commit_to(book: Book, month: YearMonth, seal: Seal) {
+fn commit_to(book: Book, drained: Drained, seal: Seal) {
+  claim before drafts.write(folder, _, _) { folder == book.root }
+  claim before Draft.publish(_, _) { Drained.check returned _ }
   claim if succeeds {
     any kept_seal(from, asked) returned kept {
       from == book
-        and asked == month
-        and (kept == seal or (kept is none and io.save_new(book.seal_path(month)) returned _))
+        and asked == drained.month
+        and (kept == seal or (kept is none and Draft.publish(name: seal_name(asked)) returned _))
     }
   }
 
+  month = drained.month
   match kept_seal(book, month) {
-    none => io.save_new(book.seal_path(month), json.encode(seal))
+    none => _ = drafts.write(book.root, json.encode(seal), draft => {
+      drained.check(book)
+      draft.publish(seal_name(month))
+    })
     some(kept) => {
       if kept.plan != seal.plan { fail under_another_plan(month) }
       if kept != seal { fail lost(book.closed_folder(month)) }

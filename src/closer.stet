@@ -69,9 +69,10 @@ fn calculate(book: Book, drained: Drained, plan: Plan) {
   }
 
   // What it settles is what's saved.
-  claim before closed.save(into, month, under, settled, paid, sheets) {
+  claim before closed.save(into, saved, under, settled, paid, sheets) {
+    month = drained.month
     into == book
-      and month == drained.month
+      and saved.month == month
       and under == plan
       and Ledger.settle(plan: plan, month: month) returned settled
       and payouts_for(book, month, plan, settled) returned paid
@@ -93,6 +94,7 @@ fn calculate(book: Book, drained: Drained, plan: Plan) {
   }
 
   month = drained.month
+  drained.check(book)
   check_turn(book, month)
 
   // A killed closer or importer may have left work that a power cut would still undo.
@@ -107,7 +109,7 @@ fn calculate(book: Book, drained: Drained, plan: Plan) {
 
   settled = ledger.settle(plan, month)
   paid = payouts_for(book, month, plan, settled)
-  closed.save(book, month, plan, settled, paid, reports.render(month, settled, paid, excluded))
+  closed.save(book, drained, plan, settled, paid, reports.render(month, settled, paid, excluded))
 }
 
 // Returns none for a month that an earlier version sealed, which has to be made again as it was.

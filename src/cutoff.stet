@@ -4,7 +4,7 @@
 // still open. The closer opens the next month, and then takes the same flock exclusively. Whichever
 // way they interleave, either the importer sees the cut and moves on, or the closer sees the lock
 // and waits. The kernel drops the lock of an importer that dies.
-import file_details
+import file_details { Opened }
 import io
 import time { YearMonth }
 import ./book { Book }
@@ -14,9 +14,9 @@ import ./failures { Refused, Restored }
 pub fn lock_on(folder: Path) -> Path { "{folder}/" }
 
 // A lock stays with its folder, so it's no use once a restore has put another in its place.
-fn is_still_on(lock: io.Lock, folder: Path) -> Bool {
-  locked = file_details.metadata_of(lock.file)
-  io.stat(folder) is some(found) and found.device == locked.device and found.inode == locked.inode
+fn is_still_at(opened: any Opened, folder: Path) -> Bool {
+  held = file_details.metadata_of(opened)
+  io.stat(folder) is some(found) and found.device == held.device and found.inode == held.inode
 }
 
 // While this is held, its month can't be calculated, unless the book is put back from a backup.
@@ -24,7 +24,7 @@ pub unique type Pin { pub readonly month: YearMonth, pub readonly folder: Path, 
 
 // Fails unless the month's close is still to come, and will wait for this pin.
 pub fn Pin.check(self, book: Book) {
-  if not is_still_on(@lock, @folder) or book.is_sealed(@month) { fail Restored {} }
+  if not is_still_at(@lock.file, @folder) or book.is_sealed(@month) { fail Restored {} }
 }
 
 pub fn pin_open_month(book: Book) -> Pin {
@@ -89,19 +89,34 @@ pub fn cut(book: Book, month: YearMonth) -> Cut {
 // is held, no other closer has one for that month.
 pub unique type Drained { pub readonly month: YearMonth, pub readonly folder: Path, lock: io.Lock }
 
+// Fails if a restore has undone the cut or replaced the folder, since importers could then get in.
+pub fn Drained.check(self, book: Book) {
+  if not is_still_at(@lock.file, @folder) or book.open_month() <= @month { fail put_back() }
+}
+
+fn put_back() -> Refused {
+  Refused { reason: "the book was put back during this close, so run it again" }
+}
+
 // Returns none if the month is still in use after `wait`.
 pub fn Cut.drain(self, wait: Duration) -> Drained? {
   claim if succeeds and result is not none { io.lock(shared: false) returned _ }
 
+  // The lock is tried by its path, so it could be got on a folder that's only half restored.
+  awaited = io.open(lock_on(@folder))
+
   // It waits an hour at a time, since an endless wait makes the library log advice of its own.
   var left = wait
   loop {
-    lock = io.lock(lock_on(@folder), min(left, 1h)) catch io.Error { reason: :busy, .. } {
+    lock = io.lock(lock_on(@folder), min(left, 1h)) catch e {
+      if not is_still_at(awaited, @folder) { fail put_back() }
+      if e.reason is not :busy { fail e }
       if left <= 1h { return none }
       left -= 1h
       continue
     }
 
+    if not is_still_at(awaited, @folder) { fail put_back() }
     return Drained { month: @month, folder: @folder, lock }
   }
 }

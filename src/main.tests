@@ -1249,6 +1249,45 @@ test "wherever an import is at a restore from before the cut, the old month is o
   })
 }
 
+test "a close that was waiting through a restore stops, and can be run again" with scenarios {
+  way = each(PutBack.book, :folders)
+  with_book(() => {
+    backup = back_up_book()
+    slow = start_import("slow", "sale,S1,Bo,10,\n")
+    closer = start_command("b close 2027-01 --plan plan.csv")
+    wait(1s)
+    put_back(backup, way)
+    late = start_import("late", "sale,S2,Ann,10,\n")
+    slow.close_input()
+    expect slow.wait_for_exit(1s) == 1
+
+    late.close_input()
+    expect late.wait_for_exit(1s) == 0 and closer.wait_for_exit(1s) == 1
+    expect closer.stderr()
+      == "{waiting}commissions: the book was put back during this close, so run it again\n"
+    close("2027-01")
+    expect sale_ids("2027-01") == ["S2"]
+  })
+}
+
+test "a close that was waiting doesn't seal a month that's only half put back" with scenarios {
+  with_book(() => {
+    import_rows("sale,S1,Ann,10,\n")
+    _ = start_import("stuck", "")
+    closer = start_command("b close 2027-01 --plan plan.csv")
+    wait(1s)
+    backup = back_up_book()
+    closer.signal(:stop)
+    put_back(backup.filter(((_, contents)) => contents is none), :folders)
+    closer.signal(:cont)
+    expect closer.wait_for_exit(1s) == 1
+
+    put_back(backup, :in_place)
+    close("2027-01")
+    expect sale_ids("2027-01") == ["S1"]
+  })
+}
+
 test "wherever a close is at a restore, an import that follows counts" with scenarios {
   set_time_limit(300s)
   operation = each(1..=360)
@@ -1267,12 +1306,7 @@ test "wherever a close is at a restore, an import that follows counts" with scen
 
     if operation == 360 { expect imported is none }  // So no operation was left out.
     ran = imported else return
-    if ran.exit_code != 0 {
-      // The closer has locked the restored month, and hasn't yet seen that its cut was undone.
-      expect ran == refusal("b/2027-01-imports/: it's busy")
-      _ = ok("import -", one_sale)
-    }
-
+    expect ran.exit_code == 0
     close("2027-01")
     close("2027-02")
     expect sale_ids("2027-01") + sale_ids("2027-02") == ["S0", "S1"]
