@@ -1228,6 +1228,19 @@ test "an import doesn't add to another's rows that were copied over its own" wit
   })
 }
 
+test "an import doesn't complete in a month that a restore has sealed" with scenarios {
+  with_book(() => {
+    empty = back_up_book()
+    close("2027-01")
+    sealed = back_up_book()
+    put_back(empty, :book)
+    slow = start_import("slow", "sale,S1,Ann,10,\n")
+    put_back(sealed, :in_place)
+    slow.close_input()
+    expect slow.wait_for_exit(1s) == 1 and slow.stderr() == "commissions: {send_again}\n"
+  })
+}
+
 test "wherever an import is at a restore from before the cut, the old month is open again"
     with scenarios {
   set_time_limit(120s)
