@@ -1,17 +1,7 @@
 # Notes
 
 ## Open questions
-Each says what the program does until the owner decides.
-
-- **What if a `take_back` would make a sale's refunds take back more than it earned?** Rule 5 wins.
-  Each refund, with a figure or without, takes back at most what's left of its sale's commission. Say
-  a sale of 4,000 earned 250.00. A figure of 300 takes back 250.00. After 1,000 is refunded with a
-  figure of 200, the other 3,000 takes back 50.00, and not 187.50. The refund is applied with no
-  warning, and adjustments.csv shows what it really took back.
-- **May a refund with a `take_back` of 0 move a later refund's rounding?** It may, since it uses up its
-  amount of the sale as any refund does. Say a sale of 3.00 earned 0.20. Refunding 2.00 takes back
-  0.13, but 0.14 if the other 1.00 was refunded first, even with a figure of 0. The 0.06 that was
-  waived isn't taken back.
+None.
 
 ## Rules that must always hold
 1. Every sale in a completed import counts in exactly one month, however often it is imported.
@@ -28,7 +18,9 @@ Each says what the program does until the owner decides.
 9. Over the months that have payouts, a rep's total pay equals their total net plus what they now
    owe, to the cent. A debt is never negative, lost or recovered twice, even if a close is interrupted
    or a month is made again.
-10. A refund whose `take_back` is 0 never costs its rep anything, then or through a later refund.
+10. A refund whose `take_back` is 0 never costs its rep anything, then or through a later refund,
+    except that it may move a later refund's rounding by a cent. On a sale of 3.00 that earned 0.20,
+    refunding 2.00 takes back 0.13, but 0.14 if the other 1.00 was refunded first.
 11. A book with no `take_back` figures gives the same reports as it did before there were any, also
     when one of its months is made again.
 12. No month is sealed with a plan's column ignored, other than `note` or an empty one.
@@ -46,7 +38,8 @@ Each says what the program does until the owner decides.
 - Every other row with that id is a duplicate if it matches the one that stands, and otherwise is
   listed in conflicts.csv, in order of arrival. So is a held one that's replaced, which is held no
   more. An applied refund is never replaced.
-- Sales and refunds have separate ids. Ids and reps are compared exactly, after trimming spaces.
+- Sales and refunds have separate ids. Ids and reps are compared exactly, after trimming spaces. So
+  an invisible character, or another Unicode spelling, makes another id or rep.
 - One bad row excludes its whole import. So does a last line with no line ending, since its amount
   may have been cut short.
 - `--rows` is optional. Without it, an export that dies between two lines counts as complete, and
@@ -62,7 +55,8 @@ Each says what the program does until the owner decides.
   matches no sale isn't an error, so a mistyped rep is paid their draw.
 - A draw of zero is the same as an empty cell. It needs no rep, and doesn't clash with a draw on
   another of the rep's rows.
-- A higher tier pays only on the part of a rep's sales above its threshold.
+- A higher tier pays only on the part of a rep's sales above its threshold. A rep whose own tiers
+  begin above 0 earns nothing below the first.
 - A rep's later sales are the ones that earn the higher rate, in the order that their imports began,
   and then by row. That decides what a refund takes back, but not the month's commission.
 - A refund doesn't lower the volume that set a rep's tier, even in the month of the sale. So a sale
@@ -77,6 +71,8 @@ Each says what the program does until the owner decides.
   sale's running total rounded down. Any part beyond what is left of the sale adds nothing to it.
 - A `take_back` figure is taken back even if nothing was left of the sale to refund, so long as enough
   is left of its commission.
+- A refund that's limited to what's left of its sale's commission is applied with no warning.
+  adjustments.csv shows what it really took back. held.csv doesn't show a figure.
 - Figures are compared as numbers, and as they were sent. So `0` and `0.00` match, and two that differ
   conflict even if both are more than the sale earned.
 - Earlier versions ignored an import's `take_back` column. A refund that one of them imported has no
@@ -106,6 +102,11 @@ Each says what the program does until the owner decides.
   says for a lost one.
 - A close stops at a batch that is missing, since it may have been completed. The cut still happens,
   and the batch's number isn't reused.
+- If the open month's `-imports` folder is lost, even an empty one, imports and `status` fail until
+  it's put back.
+- A new month's folders get their permissions from the umask, and not from the month before.
+- A closed folder can't be a link that leads out of the book.
+- `status` doesn't check the checksums of batches, or of what a closed month passes on.
 - A book keeps no record outside its own folder. If the last closed folder and its seal are both
   lost, that month can be closed again under another plan.
 - When a closed folder is made again, excluded.csv may say less about a partial import, whose rows a

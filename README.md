@@ -31,8 +31,9 @@ commissions book status
   Unknown columns are ignored, except for some misspellings of `take_back`, as below.
 - **A refund** is held until its sale has counted. If that sale's id was mistyped, send the refund
   again under its own id, naming the right sale. That replaces the held one, which is then listed in
-  conflicts.csv. A refund that has been applied is never replaced. It takes back its share of what its
-  sale earned, unless it has a `take_back`, as below.
+  conflicts.csv, provided that the right sale counts by that month's close and the mistyped one doesn't.
+  A refund that has been applied is never replaced. It takes back its share of what its sale earned,
+  unless it has a `take_back`, as below.
 - **A plan** gives the percent for the part of a rep's monthly sales above each `from`. It may also
   give reps their own terms, as below. Its only columns are `from`, `percent`, `rep`, `draw` and
   `note`. A `note` is ignored, and so is a column with no heading and nothing in it. Any other

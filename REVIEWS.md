@@ -1,4 +1,6 @@
 # Reviews
+The three bugs below have been fixed. So have questions 2, 10 and 14, as README.md describes. The owner
+has settled the other questions as the program behaves.
 
 ## 2027-01-08, at 68f1212
 One bug, which needs an unusual plan. None was found in the cut, in refunds or in debts.
