@@ -224,7 +224,7 @@ src/history.stet.
 - An importer asks for the month's lock as shared and without waiting, and sees that the month is
   still open after it has the lock.
 - The cut doesn't ask for that lock. The closer asks for the same lock after the cut, and calculates
-  only after it has got it exclusively. It waits for it an hour at a time.
+  only after it has got it exclusively. No single wait for it is longer than an hour.
 - An import succeeds only after it has read its input without a failure, synced its batch, saved a
   receipt, and marked the batch complete in the month's `-register` folder. A close goes by the receipt.
   That a failed import never gets one that says "completed" is only tested.

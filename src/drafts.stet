@@ -11,7 +11,11 @@ pub type Draft { folder: io.Folder, name: Text }
 
 // `finish` has to check the book, and then publish the draft. Returns the file, still open.
 pub fn write<E>(folder: Path, contents: [u8], finish: fn(Draft) fails E) -> io.File {
-  claim if succeeds and not contents.is_empty() { io.File.sync returned _ }
+  claim before io.Folder.open_to_edit(path) { path == folder }
+  claim before io.File.add(_, written) { written == contents }
+  claim if succeeds and not contents.is_empty() {
+    io.File.add returned _ and io.File.sync returned _
+  }
 
   // It isn't hidden, so that `rm folder/*` takes it too.
   name = "{codec.hex(Random.bytes(8))}.draft"
@@ -34,7 +38,8 @@ pub fn write<E>(folder: Path, contents: [u8], finish: fn(Draft) fails E) -> io.F
 
 // Fails with :exists if the name is taken, and with :missing if the draft is gone.
 pub fn Draft.publish(self, name: Str) {
-  claim if succeeds { io.Folder.rename_new(to: name) returned _ }
+  claim before io.Folder.sync(_, _) { io.Folder.rename_new(to: name) returned _ }
+  claim if succeeds { io.Folder.sync returned _ }
 
   @folder.rename_new(@name, name, durable: false)
   @folder.sync()
