@@ -10,9 +10,23 @@ import server/scenarios {
   start_command, wait, check_all_or_nothing, check_concurrent, run_command, write_file,
 }
 
-fn with_machine(scene: fn()) { scenarios.run(main, autostart: false, scene) }
-
 const header = "kind,id,rep,amount,sale\n"
+
+const one_sale = "kind,id,rep,amount\nsale,S1,Ann,10\n"
+
+const three_places = "has three digits after its point: for 10.000, write 10000 or 10.00"
+
+const waiting = "commissions: 2027-01 is cut off, and is waiting for an importer or another close\n"
+
+const send_again = "the book was put back during this import, which may not count, so send it again"
+
+// In order of name.
+const report_names: List<Text> = [
+  "adjustments.csv", "conflicts.csv", "excluded.csv", "held.csv", "payouts.csv", "sales.csv",
+  "statements.csv", "summary.txt",
+]
+
+fn with_machine(scene: fn()) { scenarios.run(main, autostart: false, scene) }
 
 // The scene begins with January open.
 fn with_book(scene: fn()) {
@@ -23,11 +37,55 @@ fn with_book(scene: fn()) {
   })
 }
 
+// Closes January on the sales and the plan in README.md, and imports its refund into February.
+fn with_readme_book(scene: fn()) {
+  with_book(() => {
+    write_file("plan.csv", "from,percent\n0,5\n10000,7.5\n")
+    write_file("other.csv", "from,percent\n0,1\n")
+    import_rows("sale,S1,Ann,8000,\nsale,S2,Ann,4000,\n")
+    close("2027-01")
+    import_rows("refund,R1,,1000,S2\n")
+    scene()
+  })
+}
+
+fn with_older_book(scene: fn()) {
+  with_machine(() => {
+    for (path, contents) in older_book.files() { write_file(path, contents) }
+    write_file("plan.csv", "from,percent\n0,5\n10000,7.5\n")
+    scene()
+  })
+}
+
+const drawing_plan = "rep,from,percent,draw\n,0,5,\nCy,,,400\n"
+
+// Cy's payouts in January, February and March, if the last has no sales.
+const cy_rows: List<Text> = [
+  "2027-01,Cy,150.00,0.00,0.00,400.00,400.00,250.00",
+  "2027-02,Cy,500.00,0.00,250.00,400.00,400.00,150.00",
+  "2027-03,Cy,0.00,0.00,150.00,400.00,400.00,550.00",
+]
+
+// Closes January with Cy in debt, and imports a sale into February that will repay some of it.
+fn with_debt(scene: fn()) {
+  with_book(() => {
+    write_file("plan.csv", drawing_plan)
+    import_rows("sale,S1,Cy,3000,\n")
+    close("2027-01")
+    import_rows("sale,S2,Cy,10000,\n")
+    scene()
+  })
+}
+
 // Runs a command that has to succeed on the book b, and returns what it printed.
 fn ok(arguments: Str, input: Str = "") -> Text {
   ran = run_command("b {arguments}", input)
   expect ran is CommandResult { exit_code: 0, .. }
   ran.stdout
+}
+
+fn refusal(message: Str) -> CommandResult {
+  CommandResult { exit_code: 1, stderr: "commissions: {message}\n" }
 }
 
 // Starts an import that has sent these rows, and whose input stays open.
@@ -42,14 +100,55 @@ fn import_rows(rows: Str) { _ = ok("import -", header + rows) }
 
 fn close(month: Str) { _ = ok("close {month} --plan plan.csv") }
 
+fn try_close(month: Str) -> CommandResult { run_command("b close {month} --plan plan.csv") }
+
+fn contents_of(path: Str) -> Text { read_file(path) else panic("it was saved") }
+
 // Returns the rows of a closed month's report, without its header or any quotes.
 fn report(month: Str, name: Str) -> List<Text> {
-  text = read_file("b/{month}-closed/{name}.csv") else panic("there is no such report")
-  csv.rows(text, ',')[1..].map(cells => cells.join(","))
+  csv.rows(contents_of("b/{month}-closed/{name}.csv"), ',')[1..].map(cells => cells.join(","))
 }
 
-fn refusal(message: Str) -> CommandResult {
-  CommandResult { exit_code: 1, stderr: "commissions: {message}\n" }
+fn first_column(month: Str, name: Str) -> List<Text> {
+  report(month, name).map(row => Text(row.cut(',').0))
+}
+
+fn sale_ids(month: Str) -> List<Text> { first_column(month, "sales") }
+
+// Returns the rows that `payouts` prints under its header.
+fn printed_payouts(flags: Str = "") -> List<Text> {
+  lines = ok("payouts {flags}").lines().map(line => Text(line))
+  expect lines[0] == "month,rep,commission,taken_back,owed_before,draw,pay,owed_after"
+  lines[1..]
+}
+
+// What a close prints if it applies one refund, and leaves nothing out.
+fn plain_summary(month: Str, sales: Int) -> Text {
+  """
+    {month} is closed
+      sales counted: {sales}
+      refunds applied: 1
+      refunds held for a missing sale: 0
+      duplicates skipped: 0
+      conflicting rows skipped: 0
+      partial imports excluded: 0
+    The reports are in b/{month}-closed
+
+    """
+}
+
+// The sale has to be in the month that its importer named, and in no other.
+fn expect_counted_as_told(imported: CommandResult) {
+  expect imported.exit_code == 0
+  close("2027-02")
+  (told, other) = if imported.stdout.contains("2027-01") {
+    ("2027-01", "2027-02")
+  } else {
+    ("2027-02", "2027-01")
+  }
+
+  expect sale_ids(told) == ["S1"] and sale_ids(other).is_empty()
+  expect report("2027-01", "excluded").is_empty()
 }
 
 test "init starts a book once" with scenarios {
@@ -236,7 +335,7 @@ test "closing a month again changes nothing" with scenarios {
     expect ok("close 2027-01 --plan plan.csv") == printed
 
     write_file("plan.csv", "from,percent\n0,50\n")
-    expect run_command("b close 2027-01 --plan plan.csv")
+    expect try_close("2027-01")
       == refusal("2027-01 was closed under another plan, and can't be changed")
     expect report("2027-01", "statements") == ["Ann,1,80.00,4.00,0.00,0.00,4.00"]
     expect ok("status") == "2027-01 closed\n2027-02 open, 1 complete import\n"
@@ -246,15 +345,13 @@ test "closing a month again changes nothing" with scenarios {
 test "a close with the wrong month or a bad plan cuts nothing off" with scenarios {
   with_book(() => {
     month = each("2026-12", "2027-02")
-    expect run_command("b close {month} --plan plan.csv")
+    expect try_close(month)
       == refusal("{month} isn't a month of this book: the open month is 2027-01")
     write_file("plan.csv", "from,percent\n")
-    expect run_command("b close 2027-01 --plan plan.csv") == refusal("plan.csv: there are no tiers")
+    expect try_close("2027-01") == refusal("plan.csv: there are no tiers")
     expect ok("status") == "2027-01 open, 0 complete imports\n"
   })
 }
-
-const three_places = "has three digits after its point: for 10.000, write 10000 or 10.00"
 
 test "a plan with a threshold of 10.000 is refused before the cut" with scenarios {
   with_book(() => {
@@ -280,12 +377,6 @@ test "an import with an amount of 10.000 is excluded" with scenarios {
     expect first_column("2027-01", "excluded") == ["1"]
   })
 }
-
-fn first_column(month: Str, name: Str) -> List<Text> {
-  report(month, name).map(row => Text(row.cut(',').0))
-}
-
-fn sale_ids(month: Str) -> List<Text> { first_column(month, "sales") }
 
 test "the closer waits for importers from before the cut, and for no others" with scenarios {
   with_book(() => {
@@ -319,7 +410,7 @@ test "a stuck importer delays statements, but never a cut" with scenarios {
     stuck = start_import("stuck", "sale,S1,Ann,10,\n")
     expect run_command("b close 2027-01 --plan plan.csv --wait 5s").exit_code == 3
     import_rows("sale,S1,Ann,10,\n")
-    expect run_command("b close 2027-02 --plan plan.csv") == CommandResult {
+    expect try_close("2027-02") == CommandResult {
       exit_code: 3,
       stderr: "commissions: 2027-02 is cut off, but 2027-01 has to be closed first\n",
     }
@@ -331,8 +422,6 @@ test "a stuck importer delays statements, but never a cut" with scenarios {
     expect sale_ids("2027-01") == ["S1"] and sale_ids("2027-02").is_empty()
   })
 }
-
-const waiting = "commissions: 2027-01 is cut off, and is waiting for an importer or another close\n"
 
 test "however long a close waits, it says only that it's waiting" with scenarios {
   set_time_limit(120s)
@@ -354,22 +443,6 @@ test "a close waits for all of --wait, and no longer" with scenarios {
   })
 }
 
-const one_sale = "kind,id,rep,amount\nsale,S1,Ann,10\n"
-
-// The sale has to be in the month that its importer named, and in no other.
-fn expect_counted_as_told(imported: CommandResult) {
-  expect imported.exit_code == 0
-  close("2027-02")
-  (told, other) = if imported.stdout.contains("2027-01") {
-    ("2027-01", "2027-02")
-  } else {
-    ("2027-02", "2027-01")
-  }
-
-  expect sale_ids(told) == ["S1"] and sale_ids(other).is_empty()
-  expect report("2027-01", "excluded").is_empty()
-}
-
 test "wherever an importer is when the cut comes, its sale counts once" with scenarios {
   set_time_limit(120s)
   with_book(() => {
@@ -378,7 +451,7 @@ test "wherever an importer is when the cut comes, its sale counts once" with sce
       operation,
       5s,
       () => run_command("b import -", one_sale),
-      _ => run_command("b close 2027-01 --plan plan.csv"),
+      _ => try_close("2027-01"),
     )
 
     if operation == 140 { expect closed is none }  // So no operation was left out.
@@ -394,7 +467,7 @@ test "wherever a closer is paused, an importer doesn't wait for it" with scenari
     (closed, imported) = sim.pause_at_file_operation(
       operation,
       5s,
-      () => run_command("b close 2027-01 --plan plan.csv"),
+      () => try_close("2027-01"),
       _ => {
         began = Clock.monotonic()
         ran = run_command("b import -", one_sale)
@@ -454,7 +527,7 @@ test "whatever fails during imports and a close, no sale is lost, split or count
           "{header}sale,S1,Ann,10,\nsale,S2,Ann,10,\nsale,S3,Ann,10,\n",
         ),
         () => run_command("b import -", "{header}sale,S4,Bo,10,\n"),
-        () => run_command("b close 2027-01 --plan plan.csv"),
+        () => try_close("2027-01"),
       )
     )
 
@@ -480,7 +553,7 @@ test "whatever fails during a close, running it again gives the same reports" wi
     import_rows("sale,S1,Ann,80,\nsale,S2,Ann,120,\nrefund,R1,,20,S1\n")
     january = saved_reports("2027-01")
 
-    _ = simulate(() => run_command("b close 2027-02 --plan plan.csv"))
+    _ = simulate(() => try_close("2027-02"))
     seen = read_file("b/2027-02-closed/statements.csv")
     close("2027-02")
     power_loss()
@@ -494,7 +567,7 @@ test "whatever fails during a close, running it again gives the same reports" wi
 
 test "an import that follows a killed closer survives a power cut" with scenarios {
   with_book(() => {
-    _ = simulate(only: [:crash], () => run_command("b close 2027-01 --plan plan.csv"))
+    _ = simulate(only: [:crash], () => try_close("2027-01"))
     imported = run_command("b import -", one_sale)
     power_loss()
     close("2027-01")
@@ -516,10 +589,10 @@ test "damage stops a close, and doesn't change what anyone is paid" with scenari
     import_rows("sale,S1,Ann,80,\nrefund,R1,,30,S2\n")
     close("2027-01")
     import_rows("sale,S1,Ann,80,\nsale,S2,Ann,20,\n")
-    intact = read_file(path) else panic("it was saved")
+    intact = contents_of(path)
 
     write_file(path, intact.replace(was, now))
-    expect run_command("b close 2027-02 --plan plan.csv") == refusal("{path} is damaged")
+    expect try_close("2027-02") == refusal("{path} is damaged")
 
     write_file(path, intact)
     close("2027-02")
@@ -548,8 +621,6 @@ fn lose(prefix: Str) -> List<(Text, List<u8>)> {
 fn restore(files: [(Text, List<u8>)]) {
   for (path, contents) in files { write_file(path, contents) }
 }
-
-fn try_close(month: Str) -> CommandResult { run_command("b close {month} --plan plan.csv") }
 
 test "a lost batch stops the close until it's restored" with scenarios {
   number = each(1, 2, 3)
@@ -649,18 +720,6 @@ test "importers that race into a power cut leave nothing that looks like a lost 
     _ = ok("import -", one_sale)
     close("2027-01")
     expect sale_ids("2027-01") == ["S1"]
-  })
-}
-
-// Closes January on the sales and the plan in README.md, and imports its refund into February.
-fn with_readme_book(scene: fn()) {
-  with_book(() => {
-    write_file("plan.csv", "from,percent\n0,5\n10000,7.5\n")
-    write_file("other.csv", "from,percent\n0,1\n")
-    import_rows("sale,S1,Ann,8000,\nsale,S2,Ann,4000,\n")
-    close("2027-01")
-    import_rows("refund,R1,,1000,S2\n")
-    scene()
   })
 }
 
@@ -819,13 +878,11 @@ test "closing a month again notices an edit to any of its reports" with scenario
   )
   with_readme_book(() => {
     path = "b/2027-01-closed/{name}"
-    write_file(path, ((read_file(path) else panic("it was saved")).bytes) + "edited\n")
+    write_file(path, contents_of(path) + "edited\n")
     expect try_close("2027-01") == refusal("{path} is damaged")
     close("2027-02")  // Later months don't depend on the reports.
   })
 }
-
-fn contents_of(path: Str) -> Text { read_file(path) else panic("it was saved") }
 
 test "status and a later close name a report that was edited or removed" with scenarios {
   with_readme_book(() => {
@@ -847,12 +904,6 @@ test "status and a later close name a report that was edited or removed" with sc
     ]
   })
 }
-
-// In order of name.
-const report_names: List<Text> = [
-  "adjustments.csv", "conflicts.csv", "excluded.csv", "held.csv", "payouts.csv", "sales.csv",
-  "statements.csv", "summary.txt",
-]
 
 type Edit = flip(at: u8, bit: Id) | cut(size: u8) | add(byte: u8) | remove | put_back | other_month
 type ReportAt = Int where 0 <= it < 16
@@ -1068,8 +1119,6 @@ fn put_back(backup: Backup, way: PutBack) {
 }
 
 fn is_of_imports(name: Str) -> Bool { name.contains("-imports") or name.contains("-register") }
-
-const send_again = "the book was put back during this import, which may not count, so send it again"
 
 test "an import that fails after a restore doesn't exclude a later one" with scenarios {
   way = each(PutBack.book, :folders, :files)
@@ -1370,7 +1419,7 @@ test "whichever file or folder is lost, no init makes a close overlook a month" 
 test "whichever month book.json names, no close overlooks a month" with scenarios {
   first = each("2026-12", "2027-02", "2027-03")
   with_readme_book(() => {
-    cover = read_file("b/book.json") else panic("it was saved")
+    cover = contents_of("b/book.json")
     write_file("b/book.json", cover.replace("2027-01", first))
     expect_no_close_to_overlook_january()
   })
@@ -1407,7 +1456,7 @@ test "a book from before registers and outside seals carries on" with scenarios 
       _ = lose(added)
     }
 
-    seal = read_file("b/2027-01-closed/seal.json") else panic("it was saved")
+    seal = contents_of("b/2027-01-closed/seal.json")
     (older, some(_)) =
       seal.cut_text(`,"report_checksums"`) else panic("the newer fields begin there")
     write_file("b/2027-01-closed/seal.json", "{older}}")
@@ -1415,14 +1464,6 @@ test "a book from before registers and outside seals carries on" with scenarios 
     close("2027-01")
     close("2027-02")
     expect report("2027-02", "adjustments") == ["R1,S2,Ann,2027-01,250.00,1000.00,1000.00,62.50"]
-  })
-}
-
-fn with_older_book(scene: fn()) {
-  with_machine(() => {
-    for (path, contents) in older_book.files() { write_file(path, contents) }
-    write_file("plan.csv", "from,percent\n0,5\n10000,7.5\n")
-    scene()
   })
 }
 
@@ -1491,26 +1532,6 @@ test "an older book's edited reports can be made again as they were" with scenar
   })
 }
 
-const drawing_plan = "rep,from,percent,draw\n,0,5,\nCy,,,400\n"
-
-// Cy's payouts in January, February and March, if the last has no sales.
-const cy_rows: List<Text> = [
-  "2027-01,Cy,150.00,0.00,0.00,400.00,400.00,250.00",
-  "2027-02,Cy,500.00,0.00,250.00,400.00,400.00,150.00",
-  "2027-03,Cy,0.00,0.00,150.00,400.00,400.00,550.00",
-]
-
-// Closes January with Cy in debt, and imports a sale into February that will repay some of it.
-fn with_debt(scene: fn()) {
-  with_book(() => {
-    write_file("plan.csv", drawing_plan)
-    import_rows("sale,S1,Cy,3000,\n")
-    close("2027-01")
-    import_rows("sale,S2,Cy,10000,\n")
-    scene()
-  })
-}
-
 test "editing payouts.csv doesn't change a later month" with scenarios {
   with_debt(() => {
     path = "b/2027-01-closed/payouts.csv"
@@ -1557,13 +1578,6 @@ test "a debt outlasts a month that an earlier version closed" with scenarios {
     close("2027-03")
     expect report("2027-03", "payouts") == ["2027-03,Cy,0.00,0.00,250.00,400.00,400.00,650.00"]
   })
-}
-
-// Returns the rows that `payouts` prints under its header.
-fn printed_payouts(flags: Str = "") -> List<Text> {
-  lines = ok("payouts {flags}").lines().map(line => Text(line))
-  expect lines[0] == "month,rep,commission,taken_back,owed_before,draw,pay,owed_after"
-  lines[1..]
 }
 
 test "payouts prints only closed months, and each option narrows the rows" with scenarios {
@@ -1735,21 +1749,6 @@ test "wherever payouts is paused, a close and an import get by, and whole months
     if waited is some(taken) { expect taken < 1s }
     expect rows == cy_rows[..1] or rows == cy_rows[..2]
   })
-}
-
-// What a close prints if it applies one refund, and leaves nothing out.
-fn plain_summary(month: Str, sales: Int) -> Text {
-  """
-    {month} is closed
-      sales counted: {sales}
-      refunds applied: 1
-      refunds held for a missing sale: 0
-      duplicates skipped: 0
-      conflicting rows skipped: 0
-      partial imports excluded: 0
-    The reports are in b/{month}-closed
-
-    """
 }
 
 test "a book from before payouts carries on with each rep's own terms" with scenarios {
