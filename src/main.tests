@@ -2,13 +2,14 @@
 import file_details
 import sim
 import tasks
+import server/scenarios {
+  CommandResult, HostProcess, check_all_or_nothing, check_concurrent, main_host, power_loss,
+  read_file, read_file_bytes, remove_file, run_command, start_command, wait, write_file,
+}
 import ./book_before_payouts
 import ./older_book
 import ./records
-import server/scenarios {
-  power_loss, read_file_bytes, remove_file, main_host, CommandResult, HostProcess, read_file,
-  start_command, wait, check_all_or_nothing, check_concurrent, run_command, write_file,
-}
+import ./scenes/backups { Backup, PutBack, back_up, lose, on_disk, put_back }
 
 const header = "kind,id,rep,amount,sale\n"
 
@@ -600,28 +601,6 @@ test "damage stops a close, and doesn't change what anyone is paid" with scenari
   })
 }
 
-// Returns every file whose path begins with `prefix`.
-fn back_up(prefix: Str) -> List<(Text, List<u8>)> {
-  main_host().edit_disk((edit disk) => {
-    disk.files.keys().filter(path => path.starts_with(prefix)).map(path => (path, disk.files[path]))
-  })
-}
-
-// Removes every file and folder whose path begins with `prefix`, and returns the files.
-fn lose(prefix: Str) -> List<(Text, List<u8>)> {
-  gone = back_up(prefix)
-  main_host().edit_disk((edit disk) => {
-    disk.files.retain((path, _) => not path.starts_with(prefix))
-    disk.folders.retain((path, _) => not path.starts_with(prefix))
-  })
-
-  gone
-}
-
-fn restore(files: [(Text, List<u8>)]) {
-  for (path, contents) in files { write_file(path, contents) }
-}
-
 test "a lost batch stops the close until it's restored" with scenarios {
   number = each(1, 2, 3)
   files = each("", ".jsonl")
@@ -633,7 +612,7 @@ test "a lost batch stops the close until it's restored" with scenarios {
     expect ok("status") == "2027-01 open, 2 complete imports\n  batch {number}: missing\n"
     expect try_close("2027-01") == refusal("{batch}.jsonl is missing: restore it")
 
-    restore(backup)
+    put_back(backup)
     close("2027-01")
     expect sale_ids("2027-01") == ["S1", "S2", "S3"]
   })
@@ -648,7 +627,7 @@ test "a completed batch that loses its receipt stops the close until it's restor
     expect try_close("2027-01") == refusal("{receipt} is missing: restore it")
     expect ok("status").starts_with("2027-01 cut off, 0 complete imports\n  batch 1: missing\n")
 
-    restore(backup)
+    put_back(backup)
     close("2027-01")
     expect sale_ids("2027-01") == ["S1"]
   })
@@ -684,7 +663,7 @@ test "losing all of the open month's imports doesn't reopen the month before" wi
     stuck.close_input()
     close("2027-01")
     expect try_close("2027-02") == gone
-    restore(backup)
+    put_back(backup)
     close("2027-02")
     expect sale_ids("2027-02") == ["S2"]
   })
@@ -734,7 +713,7 @@ test "a lost month with no seal isn't calculated again once a later one is close
     expect run_command("b close 2027-01 --plan other.csv") == gone
     expect try_close("2027-03") == gone
 
-    restore(backup)
+    put_back(backup)
     close("2027-03")
     expect report("2027-01", "statements") == ["Ann,2,12000.00,650.00,0.00,0.00,650.00"]
   })
@@ -759,8 +738,8 @@ test "a lost month can only be made again as it was" with scenarios {
       }
 
     close("2027-01")
-    expect original.size == 12
-    for (path, contents) in original { expect read_file_bytes(path) == contents }
+    expect original.files.size == 12
+    for (path, contents) in original.files { expect read_file_bytes(path) == contents }
     close(next)
   })
 }
@@ -803,7 +782,8 @@ test "a closed folder from another run isn't taken for the month's own" with sce
     other_run = lose("b/2027-01-closed")
     remove_file("b/2027-01-seal.json")
     _ = ok("close 2027-01 --plan other.csv")
-    restore(other_run)
+    _ = lose("b/2027-01-closed")
+    put_back(other_run)
     expect try_close("2027-02") == refusal("b/2027-01-closed doesn't match b/2027-01-seal.json")
   })
 }
@@ -993,9 +973,7 @@ test "an edit can't be hidden by what's done to a seal" with scenarios {
 }
 
 fn mode_of(path: Path) -> Int? {
-  main_host().run_function(() => file_details.metadata(path, follow: false)?.mode catch _ {
-    panic("the disk works")
-  })
+  on_disk(() => file_details.metadata(path, follow: false)?.mode)
 }
 
 test "whatever fails during a close, no report that can be seen can be written to" with scenarios {
@@ -1022,8 +1000,7 @@ test "a month closes on a disk that has no permissions" with scenarios {
 
 // Every file and folder in the book.
 fn book_paths() -> List<Text> {
-  files =
-    main_host().edit_disk((edit disk) => disk.files.keys()).filter(path => path.starts_with("b/"))
+  files = back_up().files.map(((path, _)) => path)
   Set.of(files + files.map(path => Text(path.cut_last('/').0) + "/")).keys().sorted()
 }
 
@@ -1063,9 +1040,9 @@ test "whenever a restored copy of the imports was made, a close stops or counts 
 
     if operation == 140 { expect backup is none }  // So no operation was left out.
     expect imported.exit_code == 0
-    files = backup else return
+    copied = backup else return
     _ = lose("b/2027-01-imports/")
-    restore(files)
+    put_back(copied)
 
     ran = try_close("2027-01")
     if ran.exit_code == 0 {
@@ -1076,56 +1053,12 @@ test "whenever a restored copy of the imports was made, a close stops or counts 
   })
 }
 
-// What's put back. `files` is `rm DIR/*` and a copy, and `in_place` is a copy over what's there.
-type PutBack = book | folders | files | in_place
-
-// Each folder and file in the book, by its name there, with a file's contents.
-type Backup = List<(Text, List<u8>?)>
-
-fn on_disk<T>(work: fn() -> T fails io.Error) -> T {
-  main_host().run_function(() => work() catch e { panic("the disk works, but {e}") })
-}
-
-fn back_up_book() -> Backup {
-  on_disk(() => io.walk("b", enter: _ => true).map(entry => {
-    (entry.name, if entry.stat.kind is :file { some(io.read(entry.path)) } else { none })
-  }))
-}
-
-// A month's folders are put back for every month, since the open one may have changed.
-fn put_back(backup: Backup, way: PutBack) {
-  on_disk(() => {
-    if way is :book { io.rename("b", "broken") }
-    root = io.Folder.open_or_create("b")
-    for folder in root.list_names().filter(name => is_of_imports(name)) {
-      if way is :folders { io.rename("b/{folder}", "./{folder}") }
-      if way is not :files { continue }
-      for name in root.list_names(folder) {
-        if not name.starts_with(".") { root.remove("{folder}/{name}") }
-      }
-    }
-
-    for (name, contents) in backup {
-      if way is :folders | :files and not is_of_imports(name) { continue }
-      if contents is some(bytes) {
-        file = root.open_to_write(name)
-        file.resize(0)
-        file.add(bytes)
-      } else {
-        root.make_folders(name)
-      }
-    }
-  })
-}
-
-fn is_of_imports(name: Str) -> Bool { name.contains("-imports") or name.contains("-register") }
-
 test "an import that fails after a restore doesn't exclude a later one" with scenarios {
   way = each(PutBack.book, :folders, :files)
   with_book(() => {
     write_file("plan.csv", "from,percent\n0,5\n")
     import_rows("sale,S0,Cy,100,\n")
-    backup = back_up_book()
+    backup = back_up()
     slow = start_import("slow", "sale,S1,Bo,4000,\n")
     put_back(backup, way)
     expect ok("import -", "{header}sale,S3,Ann,1000,\n")
@@ -1146,15 +1079,15 @@ test "an import that outlasts a restore and the close says to send it again" wit
   way = each(PutBack.book, :folders)
   with_book(() => {
     import_rows("sale,S0,Cy,100,\n")
-    backup = back_up_book()
+    backup = back_up()
     slow = start_import("slow", "sale,S1,Bo,4000,\n")
     put_back(backup, way)
     close("2027-01")
-    sealed = back_up_book()
+    sealed = back_up()
 
     slow.close_input()
     expect slow.wait_for_exit(1s) == 1 and slow.stderr() == "commissions: {send_again}\n"
-    expect back_up_book() == sealed
+    expect back_up() == sealed
   })
 }
 
@@ -1175,7 +1108,7 @@ test "wherever an import is at a restore, what's told that it's complete counts"
   operation = each(1..=140)
   with_book(() => {
     import_rows("sale,S0,Cy,10,\n")
-    backup = back_up_book()
+    backup = back_up()
     import_rows("sale,S9,Cy,10,\n")  // The restore removes this, so its number is free again.
     (first, restored) = sim.pause_at_file_operation(
       operation,
@@ -1224,7 +1157,7 @@ test "an import whose own rows are put back counts whole, or says to send it aga
   operation = each(1..=100)
   with_book(() => {
     slow = start_import("slow", "sale,S1,Ann,10,\n")
-    backup = back_up_book()
+    backup = back_up()
     slow.type_text("sale,S2,Ann,10,\n")
     wait(1s)
     (exit_code, had_ended) = sim.pause_at_file_operation(
@@ -1260,14 +1193,14 @@ test "an import whose own rows are put back counts whole, or says to send it aga
 
 test "an import doesn't add to another's rows that were copied over its own" with scenarios {
   with_book(() => {
-    empty = back_up_book()
+    empty = back_up()
     _ = ok("import - --name good", "{header}sale,S1,Ann,10,\n")
-    backup = back_up_book()
+    backup = back_up()
     put_back(empty, :book)
     slow = start_import("slow", "sale,S2,Ann,10,\n")
     rows = "b/2027-01-imports/000001.jsonl"
     size = contents_of(rows).size
-    put_back(backup, :in_place)
+    put_back(backup)
     expect contents_of(rows).size == size  // So its size can't tell them apart.
 
     slow.type_text("sale,S3,Ann,10,\n")
@@ -1279,12 +1212,12 @@ test "an import doesn't add to another's rows that were copied over its own" wit
 
 test "an import doesn't complete in a month that a restore has sealed" with scenarios {
   with_book(() => {
-    empty = back_up_book()
+    empty = back_up()
     close("2027-01")
-    sealed = back_up_book()
+    sealed = back_up()
     put_back(empty, :book)
     slow = start_import("slow", "sale,S1,Ann,10,\n")
-    put_back(sealed, :in_place)
+    put_back(sealed)
     slow.close_input()
     expect slow.wait_for_exit(1s) == 1 and slow.stderr() == "commissions: {send_again}\n"
   })
@@ -1295,7 +1228,7 @@ test "wherever an import is at a restore from before the cut, the old month is o
   set_time_limit(120s)
   operation = each(1..=140)
   with_book(() => {
-    backup = back_up_book()
+    backup = back_up()
     close("2027-01")
     (first, restored) = sim.pause_at_file_operation(
       operation,
@@ -1314,7 +1247,7 @@ test "wherever an import is at a restore from before the cut, the old month is o
 test "a close that was waiting through a restore stops, and can be run again" with scenarios {
   way = each(PutBack.book, :folders)
   with_book(() => {
-    backup = back_up_book()
+    backup = back_up()
     slow = start_import("slow", "sale,S1,Bo,10,\n")
     closer = start_command("b close 2027-01 --plan plan.csv")
     wait(1s)
@@ -1338,13 +1271,13 @@ test "a close that was waiting doesn't seal a month that's only half put back" w
     _ = start_import("stuck", "")
     closer = start_command("b close 2027-01 --plan plan.csv")
     wait(1s)
-    backup = back_up_book()
+    backup = back_up()
     closer.signal(:stop)
-    put_back(backup.filter(((_, contents)) => contents is none), :folders)
+    put_back(Backup { ..backup, files: [] }, :folders)
     closer.signal(:cont)
     expect closer.wait_for_exit(1s) == 1
 
-    put_back(backup, :in_place)
+    put_back(backup)
     close("2027-01")
     expect sale_ids("2027-01") == ["S1"]
   })
@@ -1355,7 +1288,7 @@ test "wherever a close is at a restore, an import that follows counts" with scen
   operation = each(1..=360)
   with_book(() => {
     import_rows("sale,S0,Cy,10,\n")
-    backup = back_up_book()
+    backup = back_up()
     (_, imported) = sim.pause_at_file_operation(
       operation,
       5s,
@@ -1523,7 +1456,7 @@ test "an older book's edited reports can be made again as they were" with scenar
     _ = lose("b/2027-01-closed")
     close("2027-01")
     expect report("2027-01", "statements") == ["Ann,1,1000.00,50.00,0.00,0.00,50.00"]
-    expect back_up("b/2027-01-closed/payouts").is_empty()
+    expect back_up("b/2027-01-closed/payouts").files.is_empty()
     for (path, contents) in older_book.files() {
       if not path.ends_with("statements.csv") { expect read_file(path) == contents }
     }
@@ -1754,8 +1687,7 @@ test "wherever payouts is paused, a close and an import get by, and whole months
 test "a book from before payouts carries on with each rep's own terms" with scenarios {
   with_machine(() => {
     for (path, contents) in book_before_payouts.files() { write_file(path, contents) }
-    main_host()
-      .run_function(() => io.make_folders("b/2027-02-imports") catch _ { panic("the disk works") })
+    on_disk(() => io.make_folders("b/2027-02-imports"))
     write_file("plan.csv", "from,percent\n0,5\n10000,7.5\n")
     expect ok("close 2027-01 --plan plan.csv") == plain_summary("2027-01", 1)
     expect ok("status") == "2026-12 closed\n2027-01 closed\n2027-02 open, 0 complete imports\n"
@@ -1876,7 +1808,7 @@ test "figures take back no more than a sale earned, also when a month is made ag
     for (month, _) in months {
       original = lose("b/{month}-closed")
       close(month)
-      for (path, contents) in original { expect read_file_bytes(path) == contents }
+      for (path, contents) in original.files { expect read_file_bytes(path) == contents }
     }
 
     expect report("2027-02", "adjustments") == [
