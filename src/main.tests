@@ -1,6 +1,5 @@
 // These tests run the real main on a simulated machine.
 import file_details
-import sim
 import tasks
 import server/scenarios {
   CommandResult, HostProcess, check_all_or_nothing, check_concurrent, main_host, power_loss,
@@ -10,6 +9,7 @@ import ./book_before_payouts
 import ./older_book
 import ./records
 import ./scenes/backups { Backup, PutBack, back_up, lose, on_disk, put_back }
+import ./scenes/pauses { pause_at_each_operation }
 
 const header = "kind,id,rep,amount,sale\n"
 
@@ -206,17 +206,14 @@ test "a file that is rewritten during its import counts as one version, or not a
     with scenarios {
   set_time_limit(120s)
   next_count = each(250, 300, 350)
-  operation = each(1..=160)
   with_book(() => {
     write_file("in.csv", export_of(300, "A", "10.00"))
-    (imported, rewritten) = sim.pause_at_file_operation(
-      operation,
-      5s,
+    (imported, rewritten) = pause_at_each_operation(
+      :importing_file,
       () => run_command("b import in.csv"),
-      _ => write_file("in.csv", export_of(next_count, "B", "90.00")),
+      () => write_file("in.csv", export_of(next_count, "B", "90.00")),
     )
 
-    if operation == 160 { expect rewritten is none }  // So no operation was left out.
     close("2027-01")
     sold = report("2027-01", "statements").map(row => row.split(',').list()[1..3].join(","))
     if imported.exit_code == 0 {
@@ -447,15 +444,12 @@ test "a close waits for all of --wait, and no longer" with scenarios {
 test "wherever an importer is when the cut comes, its sale counts once" with scenarios {
   set_time_limit(120s)
   with_book(() => {
-    operation = each(1..=140)
-    (imported, closed) = sim.pause_at_file_operation(
-      operation,
-      5s,
+    (imported, closed) = pause_at_each_operation(
+      :importing,
       () => run_command("b import -", one_sale),
-      _ => try_close("2027-01"),
+      () => try_close("2027-01"),
     )
 
-    if operation == 140 { expect closed is none }  // So no operation was left out.
     if closed is some(ran) { expect ran.exit_code == 0 } else { close("2027-01") }
     expect_counted_as_told(imported)
   })
@@ -464,12 +458,10 @@ test "wherever an importer is when the cut comes, its sale counts once" with sce
 test "wherever a closer is paused, an importer doesn't wait for it" with scenarios {
   set_time_limit(120s)
   with_book(() => {
-    operation = each(1..=360)
-    (closed, imported) = sim.pause_at_file_operation(
-      operation,
-      5s,
+    (closed, imported) = pause_at_each_operation(
+      :closing,
       () => try_close("2027-01"),
-      _ => {
+      () => {
         began = Clock.monotonic()
         ran = run_command("b import -", one_sale)
         expect Clock.monotonic() - began < 1s
@@ -477,7 +469,6 @@ test "wherever a closer is paused, an importer doesn't wait for it" with scenari
       },
     )
 
-    if operation == 360 { expect imported is none }  // So no operation was left out.
     expect closed.exit_code == 0
     if imported is some(ran) { expect_counted_as_told(ran) }
   })
@@ -496,15 +487,12 @@ test "wherever a closer is paused, the next month's close succeeds or says not y
   set_time_limit(120s)
   with_book(() => {
     import_rows("sale,S1,Ann,10,\n")
-    operation = each(1..=360)
-    (january, february) = sim.pause_at_file_operation(
-      operation,
-      5s,
+    (january, february) = pause_at_each_operation(
+      :closing,
       () => try_close("2027-01"),
-      _ => if ok("status").contains("2027-02 open") { some(try_close("2027-02")) } else { none },
+      () => if ok("status").contains("2027-02 open") { some(try_close("2027-02")) } else { none },
     )
 
-    if operation == 360 { expect february is none }  // So no operation was left out.
     expect january.exit_code == 0
     if february is some(some(ran)) { expect ran.exit_code is 0 | 3 }
   })
@@ -1030,15 +1018,12 @@ test "whenever a restored copy of the imports was made, a close stops or counts 
   set_time_limit(120s)
   with_book(() => {
     import_rows("sale,S0,Bo,10,\n")
-    operation = each(1..=140)
-    (imported, backup) = sim.pause_at_file_operation(
-      operation,
-      5s,
+    (imported, backup) = pause_at_each_operation(
+      :importing,
       () => run_command("b import -", one_sale),
-      _ => back_up("b/2027-01-imports/"),
+      () => back_up("b/2027-01-imports/"),
     )
 
-    if operation == 140 { expect backup is none }  // So no operation was left out.
     expect imported.exit_code == 0
     copied = backup else return
     _ = lose("b/2027-01-imports/")
@@ -1105,16 +1090,14 @@ test "wherever an import is at a restore, what's told that it's complete counts"
     ("bad\n", :another_completes),
   )
 
-  operation = each(1..=140)
   with_book(() => {
     import_rows("sale,S0,Cy,10,\n")
     backup = back_up()
     import_rows("sale,S9,Cy,10,\n")  // The restore removes this, so its number is free again.
-    (first, restored) = sim.pause_at_file_operation(
-      operation,
-      1m,
+    (first, restored) = pause_at_each_operation(
+      :importing,
       () => run_command("b import -", one_sale + last_row),
-      _ => {
+      () => {
         had_ended = read_file("b/2027-01-register/000003.completed") is not none
         put_back(backup, way)
         if meanwhile is :month_closes {
@@ -1129,9 +1112,9 @@ test "wherever an import is at a restore, what's told that it's complete counts"
         wait(1s)
         (had_ended, other)
       },
+      longest: 1m,
     )
 
-    if operation == 140 { expect restored is none }  // So no operation was left out.
     (had_ended, other) = restored else return
     other.close_input()
     if meanwhile is not :another_dies { expect other.wait_for_exit(1s) == 0 }
@@ -1154,28 +1137,25 @@ test "wherever an import is at a restore, what's told that it's complete counts"
 test "an import whose own rows are put back counts whole, or says to send it again" with scenarios {
   set_time_limit(300s)
   way = each(PutBack.all)
-  operation = each(1..=100)
   with_book(() => {
     slow = start_import("slow", "sale,S1,Ann,10,\n")
     backup = back_up()
     slow.type_text("sale,S2,Ann,10,\n")
     wait(1s)
-    (exit_code, had_ended) = sim.pause_at_file_operation(
-      operation,
-      5s,
+    (exit_code, had_ended) = pause_at_each_operation(
+      :ending_import,
       () => {
         slow.type_text("sale,S3,Ann,10,\n")
         slow.close_input()
         slow.wait_for_exit(1m)
       },
-      _ => {
+      () => {
         had_receipt = read_file("b/2027-01-imports/000001.receipt") is not none
         put_back(backup, way)
         had_receipt
       },
     )
 
-    if operation == 100 { expect had_ended is none }  // So no operation was left out.
     if had_ended is not some(false) { return }
     expect exit_code == 1 and slow.stderr() == "commissions: {send_again}\n"
     if read_file("b/2027-01-imports/000001.receipt") is not none {
@@ -1226,18 +1206,15 @@ test "an import doesn't complete in a month that a restore has sealed" with scen
 test "wherever an import is at a restore from before the cut, the old month is open again"
     with scenarios {
   set_time_limit(120s)
-  operation = each(1..=140)
   with_book(() => {
     backup = back_up()
     close("2027-01")
-    (first, restored) = sim.pause_at_file_operation(
-      operation,
-      5s,
+    (first, restored) = pause_at_each_operation(
+      :importing,
       () => run_command("b import -", one_sale),
-      _ => put_back(backup, :book),
+      () => put_back(backup, :book),
     )
 
-    if operation == 140 { expect restored is none }  // So no operation was left out.
     if restored is none { return }
     if first.exit_code != 0 { expect first == refusal(send_again) }
     expect ok("import -", one_sale).contains("of 2027-01")
@@ -1285,21 +1262,18 @@ test "a close that was waiting doesn't seal a month that's only half put back" w
 
 test "wherever a close is at a restore, an import that follows counts" with scenarios {
   set_time_limit(300s)
-  operation = each(1..=360)
   with_book(() => {
     import_rows("sale,S0,Cy,10,\n")
     backup = back_up()
-    (_, imported) = sim.pause_at_file_operation(
-      operation,
-      5s,
+    (_, imported) = pause_at_each_operation(
+      :closing,
       () => try_close("2027-01"),
-      _ => {
+      () => {
         put_back(backup, :book)
         run_command("b import -", one_sale)
       },
     )
 
-    if operation == 360 { expect imported is none }  // So no operation was left out.
     ran = imported else return
     expect ran.exit_code == 0
     close("2027-01")
@@ -1361,12 +1335,10 @@ test "whichever month book.json names, no close overlooks a month" with scenario
 test "wherever an importer is paused, another gets by and no batch looks lost" with scenarios {
   set_time_limit(120s)
   with_book(() => {
-    operation = each(1..=140)
-    (first, shown) = sim.pause_at_file_operation(
-      operation,
-      5s,
+    (first, shown) = pause_at_each_operation(
+      :importing,
       () => run_command("b import -", one_sale),
-      _ => {
+      () => {
         began = Clock.monotonic()
         import_rows("sale,S2,Bo,10,\n")
         expect Clock.monotonic() - began < 1s
@@ -1374,7 +1346,6 @@ test "wherever an importer is paused, another gets by and no batch looks lost" w
       },
     )
 
-    if operation == 140 { expect shown is none }  // So no operation was left out.
     expect first.exit_code == 0
     status_text = shown else return
     expect not status_text.contains("missing")
@@ -1601,18 +1572,12 @@ test "payouts says that the last sealed month's close may be unfinished" with sc
 
 test "wherever a closer is paused, payouts prints whole months or says to wait" with scenarios {
   set_time_limit(120s)
-  operation = each(1..=360)
   with_book(() => {
     write_file("plan.csv", drawing_plan)
     import_rows("sale,S1,Cy,3000,\n")
-    (closed, printed) = sim.pause_at_file_operation(
-      operation,
-      5s,
-      () => try_close("2027-01"),
-      _ => run_command("b payouts"),
-    )
+    (closed, printed) =
+      pause_at_each_operation(:closing, () => try_close("2027-01"), () => run_command("b payouts"))
 
-    if operation == 360 { expect printed is none }  // So no operation was left out.
     expect closed.exit_code == 0
     ran = printed else return
     if ran.exit_code != 0 { expect ran == unfinished("2027-01") }
@@ -1623,17 +1588,14 @@ test "wherever a closer is paused, payouts prints whole months or says to wait" 
 test "wherever payouts is paused while a close finishes, it prints whole months or says to wait"
     with scenarios {
   set_time_limit(120s)
-  operation = each(1..=60)
   with_debt(() => {
     _ = lose("b/2027-01-closed")
-    (ran, finished) = sim.pause_at_file_operation(
-      operation,
-      5s,
+    (ran, finished) = pause_at_each_operation(
+      :printing,
       () => run_command("b payouts"),
-      _ => for month in ["2027-01", "2027-02"] { close(month) },
+      () => for month in ["2027-01", "2027-02"] { close(month) },
     )
 
-    if operation == 60 { expect finished is none }  // So no operation was left out.
     if ran.exit_code == 0 {
       rows = ran.stdout.lines().map(line => Text(line))[1..]
       expect rows == cy_rows[..1] or rows == cy_rows[..2]
@@ -1664,13 +1626,11 @@ test "an earlier version's seal can't hide a folder's payouts" with scenarios {
 test "wherever payouts is paused, a close and an import get by, and whole months are printed"
     with scenarios {
   set_time_limit(120s)
-  operation = each(1..=60)
   with_debt(() => {
-    (rows, waited) = sim.pause_at_file_operation(
-      operation,
-      5s,
+    (rows, waited) = pause_at_each_operation(
+      :printing,
       () => printed_payouts(),
-      _ => {
+      () => {
         began = Clock.monotonic()
         close("2027-02")
         import_rows("sale,S3,Cy,10,\n")
@@ -1678,7 +1638,6 @@ test "wherever payouts is paused, a close and an import get by, and whole months
       },
     )
 
-    if operation == 60 { expect waited is none }  // So no operation was left out.
     if waited is some(taken) { expect taken < 1s }
     expect rows == cy_rows[..1] or rows == cy_rows[..2]
   })
