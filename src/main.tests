@@ -30,7 +30,7 @@ const report_names: List<Text> = [
 fn with_machine(scene: fn()) { scenarios.run(main, autostart: false, scene) }
 
 // The scene begins with January open.
-fn with_book(scene: fn()) {
+pub fn with_book(scene: fn()) {
   with_machine(() => {
     _ = ok("init 2027-01")
     write_file("plan.csv", "from,percent\n0,5\n100,10\n")
@@ -79,7 +79,7 @@ fn with_debt(scene: fn()) {
 }
 
 // Runs a command that has to succeed on the book b, and returns what it printed.
-fn ok(arguments: Str, input: Str = "") -> Text {
+pub fn ok(arguments: Str, input: Str = "") -> Text {
   ran = run_command("b {arguments}", input)
   expect ran is CommandResult { exit_code: 0, .. }
   ran.stdout
@@ -90,7 +90,7 @@ fn refusal(message: Str) -> CommandResult {
 }
 
 // Starts an import that has sent these rows, and whose input stays open.
-fn start_import(name: Str, rows: Str, columns: Str = header) -> HostProcess {
+pub fn start_import(name: Str, rows: Str, columns: Str = header) -> HostProcess {
   process = start_command("b import - --name {name}")
   process.type_text(columns + rows)
   wait(1s)
@@ -99,25 +99,25 @@ fn start_import(name: Str, rows: Str, columns: Str = header) -> HostProcess {
 
 fn import_rows(rows: Str) { _ = ok("import -", header + rows) }
 
-fn close(month: Str) { _ = ok("close {month} --plan plan.csv") }
+pub fn close(month: Str) { _ = ok("close {month} --plan plan.csv") }
 
 fn try_close(month: Str) -> CommandResult { run_command("b close {month} --plan plan.csv") }
 
 fn contents_of(path: Str) -> Text { read_file(path) else panic("it was saved") }
 
 // Returns the rows of a closed month's report, without its header or any quotes.
-fn report(month: Str, name: Str) -> List<Text> {
+pub fn report(month: Str, name: Str) -> List<Text> {
   csv.rows(contents_of("b/{month}-closed/{name}.csv"), ',')[1..].map(cells => cells.join(","))
 }
 
-fn first_column(month: Str, name: Str) -> List<Text> {
+pub fn first_column(month: Str, name: Str) -> List<Text> {
   report(month, name).map(row => Text(row.cut(',').0))
 }
 
 fn sale_ids(month: Str) -> List<Text> { first_column(month, "sales") }
 
 // Returns the rows that `payouts` prints under its header.
-fn printed_payouts(flags: Str = "") -> List<Text> {
+pub fn printed_payouts(flags: Str = "") -> List<Text> {
   lines = ok("payouts {flags}").lines().map(line => Text(line))
   expect lines[0] == "month,rep,commission,taken_back,owed_before,draw,pay,owed_after"
   lines[1..]
@@ -873,7 +873,8 @@ test "status and a later close name a report that was edited or removed" with sc
   })
 }
 
-type Edit = flip(at: u8, bit: Id) | cut(size: u8) | add(byte: u8) | remove | put_back | other_month
+type Edit = flip(at: u8, bit: Bit) | cut(size: u8) | add(byte: u8) | remove | put_back | other_month
+type Bit = Int where 0 <= it <= 7
 type ReportAt = Int where 0 <= it < 16
 type Edits = List<(ReportAt, Edit)> where it.size <= 6
 
@@ -1812,187 +1813,5 @@ test "a misspelled column refuses a plan before the cut, or excludes an import" 
       "2027-01,Bo,200.00,0.00,0.00,0.00,200.00,0.00",
       "2027-01,Cy,200.00,0.00,0.00,400.00,400.00,200.00",
     ]
-  })
-}
-
-// There are few ids, so that they're often repeated and refunded.
-type Id = Int where 0 <= it <= 3
-type Cents = Int where 1 <= it <= 150_00
-type Rep = ann | bo
-type Figure = Int where 0 <= it <= 10_00
-
-type Row =
-  | sale(id: Id, rep: Rep, cents: Cents)
-  | refund(id: Id, of: Id, cents: Cents, figure: Figure?)
-
-type Rows = List<Row> where 1 <= it.size <= 4
-type Ending = completed | rejected | killed
-type Imports = List<(Rows, Ending)> where it.size <= 4
-
-fn dollars(cents: Int) -> Text {
-  "{if cents < 0 { "-" } else { "" }}{cents.abs() / 100}.{(cents.abs() % 100).zero_pad(2)}"
-}
-
-fn send(rows: [Row], ending: Ending) {
-  lines = rows
-    .map(row => match row {
-      :sale(id, rep, cents) => "sale,{id},{rep.name},{dollars(cents)},,\n"
-      :refund(id, of, cents, figure) =>
-        "refund,{id},,{dollars(cents)},{of},{figure.map(agreed => dollars(agreed)) else ""}\n"
-    })
-    .join("")
-
-  columns = "kind,id,rep,amount,sale,take_back\n"
-  match ending {
-    :completed => _ = ok("import -", columns + lines)
-    :rejected => expect run_command("b import -", "{columns}{lines}bad\n").exit_code == 1
-    :killed => start_import("killed", lines, columns).signal(:kill)
-  }
-}
-
-// A rep's own tiers, if any, are a single rate on the sales above 20.00.
-data Terms { percent: WholePercent?, draw: Draw? }
-type WholePercent = Int where 0 <= it <= 100
-type Draw = Int where 0 <= it <= 20_00
-type Team = [Terms; 2]
-
-fn plan_for(team: Team) -> Text {
-  rows = Rep.all.map(rep => {
-    terms = team[Int(rep)]
-    tier = terms.percent.map(percent => "20,{percent}") else ","
-    "{rep.name},{tier},{terms.draw.map(cents => dollars(cents)) else ""}\n"
-  })
-
-  "rep,from,percent,draw\n,0,5,\n{rows.join("")},100,10,\n"
-}
-
-// The rules in README.md and NOTES.md, for those plans. This shares no code with the program.
-data ModelSale { rep: Rep, cents: Int, earned: Int, refunded: Int = 0, lost: Int = 0 }
-data ModelRefund { id: Id, of: Id, cents: Int, figure: Figure? }
-data ModelPay { sales: Int = 0, sold: Int = 0, refunded: Int = 0, taken_back: Int = 0 }
-
-data Model {
-  sales: Map<Id, ModelSale> = Map(),
-  applied: Map<Id, ModelRefund> = Map(),
-  held: List<ModelRefund> = [],
-  overpaid: [Int; 2] = [0, 0],  // each rep's pay so far, less their net so far
-}
-
-// A month's statements and payouts, the refunds that it applied, and its conflicts between refunds.
-data ModelMonth {
-  statements: List<Text>,
-  payouts: List<Text>,
-  applied: List<Text>,
-  conflicts: List<Text>,
-}
-
-fn ModelRefund.described(self) -> Text {
-  match @figure {
-    some(agreed) => "{dollars(@cents)} of {@of} taking back {dollars(agreed)}"
-    none => "{dollars(@cents)} of {@of}"
-  }
-}
-
-fn Terms.commission(self, sold: Int) -> Int {
-  if @percent is some(percent) { return (max(sold - 20_00, 0) * percent + 50) / 100 }
-  (sold * 5 + max(sold - 100_00, 0) * 5 + 50) / 100
-}
-
-// Returns the rep's row of payouts.csv, without its month.
-fn Model.pay_out(edit self, rep: Rep, terms: Terms, own: ModelPay?) -> Text? {
-  (owed, draw) = (@overpaid[Int(rep)], terms.draw else 0)
-  if own is none and owed == 0 and draw == 0 { return none }
-  (earned, lost) = (terms.commission(own?.sold else 0), own?.taken_back else 0)
-  paid = if earned - lost - owed > draw { earned - lost - owed } else { draw }
-  @overpaid[Int(rep)] += paid - (earned - lost)
-  amounts = [earned, lost, owed, draw, paid, @overpaid[Int(rep)]]
-  "{rep.name},{amounts.map(cents => dollars(cents)).join(",")}"
-}
-
-fn Model.close(edit self, rows: [Row], team: Team) -> ModelMonth {
-  var pay = Map<Rep, ModelPay>(), refunds = replace(edit @held, [])
-  for row in rows {
-    match row {
-      :sale(id, rep, cents) => if not @sales.has(id) {
-        edit own = pay.get_or_insert(rep, ModelPay {})
-        terms = team[Int(rep)]
-        earned = terms.commission(own.sold + cents) - terms.commission(own.sold)
-        @sales[id] = ModelSale { rep, cents, earned }
-        own.sales += 1
-        own.sold += cents
-      }
-      :refund(id, of, cents, figure) => refunds.push(ModelRefund { id, of, cents, figure })
-    }
-  }
-
-  var applied = List<Text>(), conflicts = List<Text>()
-  for at, refund in refunds {
-    stands_at = refunds.find_where(each => each.id == refund.id and @sales.has(each.of))
-      else refunds.find_where(each => each.id == refund.id)
-      else panic("it's one of them")
-    kept = @applied.get(refund.id) else refunds[stands_at]
-    if refund != kept {
-      conflicts.push("refund,{kept.id},{kept.described()},{refund.described()}")
-    }
-
-    if @applied.has(refund.id) or at != stands_at { continue }
-    edit sale = @sales.get(refund.of) else {
-      @held.push(refund)
-      continue
-    }
-
-    edit own = pay.get_or_insert(sale.rep, ModelPay {})
-    refunded = min(sale.refunded + refund.cents, sale.cents)
-    own.refunded += refunded - sale.refunded
-    share = sale.earned * refunded / sale.cents - sale.earned * sale.refunded / sale.cents
-    lost = min(sale.lost + (refund.figure else share), sale.earned)
-    own.taken_back += lost - sale.lost
-    sale.lost = lost
-    sale.refunded = refunded
-    @applied[refund.id] = refund
-    applied.push("{refund.id}")
-  }
-
-  statements = pay
-    .map((rep, own) => {
-      earned = team[Int(rep)].commission(own.sold)
-      amounts = [own.sold, earned, own.refunded, own.taken_back, earned - own.taken_back]
-      "{rep.name},{own.sales},{amounts.map(cents => dollars(cents)).join(",")}"
-    })
-    .sorted()
-  payouts = Rep.all.filter_map(rep => @pay_out(rep, team[Int(rep)], pay.get(rep)))
-  ModelMonth { statements, payouts, applied, conflicts }
-}
-
-test "four months of any imports and terms give the reports of a plain model" (
-  months: [(Imports, Team); 4],
-) with scenarios {
-  set_time_limit(300s)
-  with_book(() => {
-    var model = Model {}, payouts = List<Text>()
-    for at, (imports, team) in months {
-      var completed = List<Row>(), partial = List<Text>()
-      for index, (rows, ending) in imports {
-        send(rows, ending)
-        if ending is :completed { completed.extend(rows) } else { partial.push("{index + 1}") }
-      }
-
-      month = "2027-0{at + 1}"
-      write_file("plan.csv", plan_for(team))
-      close(month)
-      payouts.extend(report(month, "payouts"))
-      expect model.close(completed, team) == ModelMonth {
-        statements: report(month, "statements"),
-        payouts: report(month, "payouts").map(row => Text(row.trim_prefix("{month},"))),
-        applied: first_column(month, "adjustments"),
-        conflicts: report(month, "conflicts").filter(row => row.starts_with("refund,")),
-      }
-
-      expect first_column(month, "excluded") == partial
-      expect report(month, "held")
-        == model.held.map(each => "{each.id},{each.of},{dollars(each.cents)}")
-    }
-
-    expect printed_payouts() == payouts
   })
 }
