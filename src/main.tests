@@ -2,20 +2,20 @@
 import file_details
 import tasks
 import server/scenarios {
-  CommandResult, HostProcess, check_all_or_nothing, check_concurrent, main_host, power_loss,
-  read_file, read_file_bytes, remove_file, run_command, start_command, wait, write_file,
+  CommandResult, HostProcess, check_concurrent, main_host, power_loss, read_file, read_file_bytes,
+  remove_file, run_command, start_command, wait, write_file,
 }
 import ./book_before_payouts
 import ./older_book
 import ./records
-import ./scenes/backups { Backup, PutBack, back_up, lose, on_disk, put_back }
+import ./scenes/backups { Backup, PutBack, back_up, book_paths, lose, on_disk, put_back }
 import ./scenes/pauses { pause_at_each_operation }
 
-const header = "kind,id,rep,amount,sale\n"
+pub const header = "kind,id,rep,amount,sale\n"
 
 const one_sale = "kind,id,rep,amount\nsale,S1,Ann,10\n"
 
-const three_places = "has three digits after its point: for 10.000, write 10000 or 10.00"
+pub const three_places = "has three digits after its point: for 10.000, write 10000 or 10.00"
 
 const waiting = "commissions: 2027-01 is cut off, and is waiting for an importer or another close\n"
 
@@ -27,7 +27,7 @@ const report_names: List<Text> = [
   "statements.csv", "summary.txt",
 ]
 
-fn with_machine(scene: fn()) { scenarios.run(main, autostart: false, scene) }
+pub fn with_machine(scene: fn()) { scenarios.run(main, autostart: false, scene) }
 
 // The scene begins with January open.
 pub fn with_book(scene: fn()) {
@@ -39,7 +39,7 @@ pub fn with_book(scene: fn()) {
 }
 
 // Closes January on the sales and the plan in README.md, and imports its refund into February.
-fn with_readme_book(scene: fn()) {
+pub fn with_readme_book(scene: fn()) {
   with_book(() => {
     write_file("plan.csv", "from,percent\n0,5\n10000,7.5\n")
     write_file("other.csv", "from,percent\n0,1\n")
@@ -85,7 +85,7 @@ pub fn ok(arguments: Str, input: Str = "") -> Text {
   ran.stdout
 }
 
-fn refusal(message: Str) -> CommandResult {
+pub fn refusal(message: Str) -> CommandResult {
   CommandResult { exit_code: 1, stderr: "commissions: {message}\n" }
 }
 
@@ -97,13 +97,13 @@ pub fn start_import(name: Str, rows: Str, columns: Str = header) -> HostProcess 
   process
 }
 
-fn import_rows(rows: Str) { _ = ok("import -", header + rows) }
+pub fn import_rows(rows: Str) { _ = ok("import -", header + rows) }
 
 pub fn close(month: Str) { _ = ok("close {month} --plan plan.csv") }
 
-fn try_close(month: Str) -> CommandResult { run_command("b close {month} --plan plan.csv") }
+pub fn try_close(month: Str) -> CommandResult { run_command("b close {month} --plan plan.csv") }
 
-fn contents_of(path: Str) -> Text { read_file(path) else panic("it was saved") }
+pub fn contents_of(path: Str) -> Text { read_file(path) else panic("it was saved") }
 
 // Returns the rows of a closed month's report, without its header or any quotes.
 pub fn report(month: Str, name: Str) -> List<Text> {
@@ -114,7 +114,7 @@ pub fn first_column(month: Str, name: Str) -> List<Text> {
   report(month, name).map(row => Text(row.cut(',').0))
 }
 
-fn sale_ids(month: Str) -> List<Text> { first_column(month, "sales") }
+pub fn sale_ids(month: Str) -> List<Text> { first_column(month, "sales") }
 
 // Returns the rows that `payouts` prints under its header.
 pub fn printed_payouts(flags: Str = "") -> List<Text> {
@@ -150,114 +150,6 @@ fn expect_counted_as_told(imported: CommandResult) {
 
   expect sale_ids(told) == ["S1"] and sale_ids(other).is_empty()
   expect report("2027-01", "excluded").is_empty()
-}
-
-test "init starts a book once" with scenarios {
-  with_machine(() => {
-    expect run_command("b status") == refusal("b isn't a book yet: run init")
-    expect run_command("b init 2027-13").exit_code == 2
-    expect ok("init 2027-01") == "2027-01 is open\n"
-    expect ok("init 2027-01") == "2027-01 is open\n"
-    expect run_command("b init 2027-02") == refusal("b is already a book, which began in 2027-01")
-    expect ok("status") == "2027-01 open, 0 complete imports\n"
-
-    write_file("b/book.json", "")
-    expect run_command("b status") == refusal("b/book.json is damaged")
-  })
-}
-
-test "of two inits at once, one wins" with scenarios {
-  with_machine(() => check_concurrent("b init 2027-01", "b init 2027-02", reads: ["b status"]))
-}
-
-test "whatever fails, init can be run again" with scenarios {
-  with_machine(() => check_all_or_nothing("b init 2027-01", reads: ["b status"]))
-}
-
-test "each import gets a batch of its own" with scenarios {
-  with_book(() => {
-    write_file("in.csv", "\u{feff}kind,id,rep,amount\r\nsale,S1,Ann,1\r\nsale,S2,Ann,2\r\n")
-    expect ok("import in.csv --rows 2") == "batch 1 of 2027-01 is complete, with 2 rows\n"
-    expect run_command("b import x.csv") == refusal("x.csv: no such file or folder")
-    expect ok("import -", "{header}refund,R1,,1,S1\n")
-      == "batch 2 of 2027-01 is complete, with 1 row\n"
-  })
-}
-
-test "an import that is wrong or cut short is excluded" with scenarios {
-  (flags, rows, reason) = each(
-    ("", "sale,S1,Ann,1,\nsale,S2,,1,\n", "line 3: rep is empty"),
-    ("", "sale,S1,Ann,1,", "the last line has no line ending, so it may be cut short"),
-    ("--rows 2", "sale,S1,Ann,1,\n", "--rows is 2, but the input has 1"),
-  )
-
-  with_book(() => {
-    expect run_command("b import - {flags}", header + rows)
-      == refusal("batch 1 of 2027-01 is excluded: {reason}")
-  })
-}
-
-// An export that is long enough to take several reads.
-fn export_of(count: Int, prefix: Str, amount: Str) -> Text {
-  header + List.filled_by(count, at => "sale,{prefix}{at.zero_pad(3)},Ann,{amount},\n").join("")
-}
-
-test "a file that is rewritten during its import counts as one version, or not at all"
-    with scenarios {
-  set_time_limit(120s)
-  next_count = each(250, 300, 350)
-  with_book(() => {
-    write_file("in.csv", export_of(300, "A", "10.00"))
-    (imported, rewritten) = pause_at_each_operation(
-      :importing_file,
-      () => run_command("b import in.csv"),
-      () => write_file("in.csv", export_of(next_count, "B", "90.00")),
-    )
-
-    close("2027-01")
-    sold = report("2027-01", "statements").map(row => row.split(',').list()[1..3].join(","))
-    if imported.exit_code == 0 {
-      expect sold == ["300,3000.00"] or sold == ["{next_count},{next_count * 90}.00"]
-    } else {
-      expect rewritten is not none and sold.is_empty()
-      expect imported.exit_code == 1 and first_column("2027-01", "excluded") == ["1"]
-    }
-  })
-}
-
-test "an import that can only write some of its rows is excluded, and says why" with scenarios {
-  with_book(() => {
-    main_host().edit_disk((edit disk) => disk.max_file_size = 1000)
-    ran = run_command("b import -", export_of(300, "A", "10.00"))
-    reason = "b/2027-01-imports/000001.jsonl: it's too large"
-    expect ran == refusal("batch 1 of 2027-01 is excluded: {reason}")
-    expect ok("status").ends_with("rejected: {reason}\n")
-  })
-}
-
-test "an import's name can't put control characters in a report" with scenarios {
-  with_book(() => {
-    _ = run_command("b import - --name 'a\u{1b}b'")
-    close("2027-01")
-    expect report("2027-01", "excluded")[0].starts_with("1,a\u{fffd}b,0,the input is empty,")
-  })
-}
-
-test "status tells a running importer from a dead one" with scenarios {
-  with_book(() => {
-    _ = ok("import -", header)
-    _ = run_command("b import - --name bad", "{header}sale\n")
-    dead = start_import("dead", "sale,S1,Ann,1,\n")
-    _ = start_import("slow", "sale,S2,Ann,1,\nsale,S3,Ann,1,\nsale,S4,")
-    dead.signal(:kill)
-    wait(1s)
-
-    [month, bad, died, slow] = ok("status").lines() else panic("expected four lines")
-    expect month == "2027-01 open, 1 complete import"
-    expect bad == "  batch 2 (bad, 0 rows): rejected: line 2: expected 5 cells, but found 1"
-    expect died == "  batch 3 (dead, 1 row): died"
-    expect slow.starts_with("  batch 4 (slow, 2 rows): running as process ")
-  })
 }
 
 test "three months, with repeated imports and refunds of earlier sales" with scenarios {
@@ -361,18 +253,6 @@ test "a plan with a threshold of 10.000 is refused before the cut" with scenario
     write_file("plan.csv", "from,percent\n0,5\n10000.0000,7.125\n")
     close("2027-01")
     expect report("2027-01", "statements") == ["Ann,1,8000.00,400.00,0.00,0.00,400.00"]
-  })
-}
-
-test "an import with an amount of 10.000 is excluded" with scenarios {
-  row = each("sale,S2,Ann,10.000,", "refund,R1,,10.000,S1")
-  with_book(() => {
-    expect run_command("b import -", "{header}sale,S1,Ann,20,\n{row}\n")
-      == refusal("batch 1 of 2027-01 is excluded: line 3: amount {three_places}")
-    import_rows("sale,S3,Bo,1250.0000,\n")
-    close("2027-01")
-    expect report("2027-01", "sales") == ["S3,Bo,1250.00,120.00"]
-    expect first_column("2027-01", "excluded") == ["1"]
   })
 }
 
@@ -987,12 +867,6 @@ test "a month closes on a disk that has no permissions" with scenarios {
   })
 }
 
-// Every file and folder in the book.
-fn book_paths() -> List<Text> {
-  files = back_up().files.map(((path, _)) => path)
-  Set.of(files + files.map(path => Text(path.cut_last('/').0) + "/")).keys().sorted()
-}
-
 test "whichever file or folder is lost, a close stops or pays the same" with scenarios {
   set_time_limit(120s)
   at = each(0..40)
@@ -1280,56 +1154,6 @@ test "wherever a close is at a restore, an import that follows counts" with scen
     close("2027-01")
     close("2027-02")
     expect sale_ids("2027-01") + sale_ids("2027-02") == ["S0", "S1"]
-  })
-}
-
-test "a book that has lost book.json can only begin again where it began" with scenarios {
-  with_readme_book(() => {
-    remove_file("b/book.json")
-    expect run_command("b init 2027-02") == refusal("b is already a book, which began in 2027-01")
-    expect run_command("b status")
-      == refusal("b/book.json is missing: restore it, or run init 2027-01")
-
-    expect ok("init 2027-01") == "2027-02 is open\n"
-    import_rows("sale,S1,Ann,8000,\n")
-    close("2027-02")
-    expect report("2027-02", "statements") == ["Ann,0,0.00,0.00,1000.00,62.50,-62.50"]
-  })
-}
-
-// Sends January's sale S1 again, and closes every month that can be closed.
-fn expect_no_close_to_overlook_january() {
-  _ = run_command("b import -", "{header}sale,S1,Ann,8000,\n")
-  months = ["2027-01", "2027-02", "2027-03"]
-  for month in months { _ = try_close(month) }
-  for month in months[1..] {
-    if read_file("b/{month}-closed/sales.csv") is not none { expect sale_ids(month).is_empty() }
-  }
-
-  if read_file("b/2027-02-closed/held.csv") is not none {
-    expect report("2027-02", "held").is_empty()
-  }
-}
-
-test "whichever file or folder is lost, no init makes a close overlook a month" with scenarios {
-  set_time_limit(120s)
-  at = each(0..30)
-  first = each("2026-12", "2027-01", "2027-02", "2027-03")
-  with_readme_book(() => {
-    paths = book_paths().filter(path => path != "b/")  // With that gone, init starts a new book.
-    expect paths.size <= 30
-    _ = lose(paths[at % paths.size].trim_suffix("/"))
-    _ = run_command("b init {first}")
-    expect_no_close_to_overlook_january()
-  })
-}
-
-test "whichever month book.json names, no close overlooks a month" with scenarios {
-  first = each("2026-12", "2027-02", "2027-03")
-  with_readme_book(() => {
-    cover = contents_of("b/book.json")
-    write_file("b/book.json", cover.replace("2027-01", first))
-    expect_no_close_to_overlook_january()
   })
 }
 

@@ -34,6 +34,12 @@ pub fn back_up(prefix: Str = "b/") -> Backup {
   })
 }
 
+// Every file and folder in the book.
+pub fn book_paths() -> List<Text> {
+  files = back_up().files.map(((path, _)) => path)
+  Set.of(files + files.map(path => Text(path.cut_last('/').0) + "/")).keys().sorted()
+}
+
 // Removes every folder and file whose path begins with `prefix`, and returns a backup of them.
 pub fn lose(prefix: Str) -> Backup {
   gone = back_up(prefix)
