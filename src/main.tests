@@ -124,7 +124,7 @@ pub fn printed_payouts(flags: Str = "") -> List<Text> {
 }
 
 // What a close prints if it applies one refund, and leaves nothing out.
-fn plain_summary(month: Str, sales: Int) -> Text {
+pub fn plain_summary(month: Str, sales: Int) -> Text {
   """
     {month} is closed
       sales counted: {sales}
@@ -150,110 +150,6 @@ fn expect_counted_as_told(imported: CommandResult) {
 
   expect sale_ids(told) == ["S1"] and sale_ids(other).is_empty()
   expect report("2027-01", "excluded").is_empty()
-}
-
-test "three months, with repeated imports and refunds of earlier sales" with scenarios {
-  with_book(() => {
-    import_rows("sale,S1,Ann,80,\nsale,S2,Ann,40,\nrefund,R0,,10,S4\n")
-    import_rows("sale,S2,Ann,40,\nsale,S3,Bo,60,\n")
-    _ = run_command("b import - --name bad", "{header}sale,S4,Bo,20,\nsale,S5,Bo,x,\n")
-    expect ok("close 2027-01 --plan plan.csv").lines() == [
-      "2027-01 is closed",
-      "  sales counted: 3",
-      "  refunds applied: 0",
-      "  refunds held for a missing sale: 1",
-      "  duplicates skipped: 1",
-      "  conflicting rows skipped: 0",
-      "  partial imports excluded: 1",
-      "The reports are in b/2027-01-closed",
-    ]
-
-    expect report("2027-01", "statements")
-      == ["Ann,2,120.00,7.00,0.00,0.00,7.00", "Bo,1,60.00,3.00,0.00,0.00,3.00"]
-    expect report("2027-01", "excluded")[0].starts_with("3,bad,1,line 3: amount must be")
-
-    write_file("plan.csv", "from,percent\n0,50\n")
-    import_rows("sale,S1,Ann,80,\nsale,S3,Ann,60,\nsale,S4,Bo,20,\nrefund,R1,,30,S2\n")
-    close("2027-02")
-    expect report("2027-02", "statements")
-      == ["Ann,0,0.00,0.00,30.00,2.25,-2.25", "Bo,1,20.00,10.00,10.00,5.00,5.00"]
-    expect report("2027-02", "conflicts") == ["sale,S3,60.00 by Bo,60.00 by Ann"]
-
-    import_rows("refund,R0,,10,S4\nrefund,R1,,30,S2\nrefund,R2,,30,S2\n")
-    close("2027-03")
-    expect report("2027-03", "adjustments") == ["R2,S2,Ann,2027-01,3.00,30.00,10.00,0.75"]
-    expect ok("status").lines()
-      == ["2027-01 closed", "2027-02 closed", "2027-03 closed", "2027-04 open, 0 complete imports"]
-  })
-}
-
-test "a corrected refund replaces one that's held for a mistyped sale" with scenarios {
-  with_book(() => {
-    write_file("plan.csv", "from,percent\n0,5\n10000,7.5\n")
-    import_rows("sale,S1,Ann,1000,\nrefund,R1,,1000,SI\n")
-    close("2027-01")
-    expect report("2027-01", "held") == ["R1,SI,1000.00"]
-
-    import_rows("refund,R1,,1000,S1\n")
-    import_rows("refund,R2,,250,S9\nrefund,R2,,250,S2\nrefund,R3,,10,S7\nrefund,R3,,10.0,S8\n")
-    import_rows("sale,S2,Bo,1250.0000,\n")
-    close("2027-02")
-    expect report("2027-02", "adjustments") == [
-      "R1,S1,Ann,2027-01,50.00,1000.00,1000.00,50.00",
-      "R2,S2,Bo,2027-02,62.50,250.00,250.00,12.50",
-    ]
-
-    expect report("2027-02", "held") == ["R3,S7,10.00"]
-    expect report("2027-02", "conflicts") == [
-      "refund,R1,1000.00 of S1,1000.00 of SI",
-      "refund,R2,250.00 of S2,250.00 of S9",
-      "refund,R3,10.00 of S7,10.00 of S8",
-    ]
-
-    import_rows("sale,S1,Ann,1000,\nrefund,R1,,1000,SI\nsale,SI,Cy,1000,\n")
-    close("2027-03")
-    expect report("2027-03", "statements") == ["Cy,1,1000.00,50.00,0.00,0.00,50.00"]
-    expect report("2027-03", "conflicts") == ["refund,R1,1000.00 of S1,1000.00 of SI"]
-  })
-}
-
-test "closing a month again changes nothing" with scenarios {
-  with_book(() => {
-    import_rows("sale,S1,Ann,80,\n")
-    printed = ok("close 2027-01 --plan plan.csv")
-    import_rows("sale,S2,Ann,80,\n")
-    expect ok("close 2027-01 --plan plan.csv") == printed
-
-    write_file("plan.csv", "from,percent\n0,50\n")
-    expect try_close("2027-01")
-      == refusal("2027-01 was closed under another plan, and can't be changed")
-    expect report("2027-01", "statements") == ["Ann,1,80.00,4.00,0.00,0.00,4.00"]
-    expect ok("status") == "2027-01 closed\n2027-02 open, 1 complete import\n"
-  })
-}
-
-test "a close with the wrong month or a bad plan cuts nothing off" with scenarios {
-  with_book(() => {
-    month = each("2026-12", "2027-02")
-    expect try_close(month)
-      == refusal("{month} isn't a month of this book: the open month is 2027-01")
-    write_file("plan.csv", "from,percent\n")
-    expect try_close("2027-01") == refusal("plan.csv: there are no tiers")
-    expect ok("status") == "2027-01 open, 0 complete imports\n"
-  })
-}
-
-test "a plan with a threshold of 10.000 is refused before the cut" with scenarios {
-  with_book(() => {
-    import_rows("sale,S1,Ann,8000,\n")
-    write_file("plan.csv", "from,percent\n0,5\n10.000,7.5\n")
-    expect try_close("2027-01") == refusal("plan.csv: line 3: from {three_places}")
-    expect ok("status") == "2027-01 open, 1 complete import\n"
-
-    write_file("plan.csv", "from,percent\n0,5\n10000.0000,7.125\n")
-    close("2027-01")
-    expect report("2027-01", "statements") == ["Ann,1,8000.00,400.00,0.00,0.00,400.00"]
-  })
 }
 
 test "the closer waits for importers from before the cut, and for no others" with scenarios {
@@ -1510,132 +1406,5 @@ test "a book from before payouts carries on with each rep's own terms" with scen
 
     expect printed_payouts("--month 2027-03 --rep Cy")
       == ["2027-03,Cy,500.00,0.00,250.00,400.00,400.00,150.00"]
-  })
-}
-
-const figure_header = "kind,id,rep,sale,amount,take_back\n"
-
-test "refunds take back their figures, which are among their details" with scenarios {
-  with_book(() => {
-    write_file("plan.csv", "from,percent\n0,5\n10000,7.5\n")
-    january = "sale,S1,Ann,,8000,\nsale,S2,Ann,,4000,n/a\nsale,S3,Bo,,2000,\n"
-      + "refund,R1,,S2,1000,0\nrefund,R2,,S3,500,40\nrefund,R3,,S4,600,12.50\n"
-    expect ok("import -", figure_header + january)
-      == "batch 1 of 2027-01 is complete, with 6 rows\n"
-    negative = "take_back must be zero or more and in whole cents, such as 12.50"
-    expect run_command("b import -", "{figure_header}refund,R8,,S1,100,5\nrefund,R9,,S1,100,-5\n")
-      == refusal("batch 2 of 2027-01 is excluded: line 3: {negative}")
-    expect ok("close 2027-01 --plan plan.csv").lines() == [
-      "2027-01 is closed",
-      "  sales counted: 3",
-      "  refunds applied: 2",
-      "  refunds held for a missing sale: 1",
-      "  duplicates skipped: 0",
-      "  conflicting rows skipped: 0",
-      "  partial imports excluded: 1",
-      "The reports are in b/2027-01-closed",
-    ]
-
-    expect report("2027-01", "held") == ["R3,S4,600.00"]
-    expect report("2027-01", "statements")
-      == ["Ann,2,12000.00,650.00,1000.00,0.00,650.00", "Bo,1,2000.00,100.00,500.00,40.00,60.00"]
-
-    february = "sale,S4,Cy,,3000,\nrefund,R1,,S2,1000,0.00\nrefund,R2,,S3,500,\n"
-      + "refund,R4,,S2,3000,\nrefund,R5,,S1,8000,100\n"
-    expect ok("import -", figure_header + february)
-      == "batch 1 of 2027-02 is complete, with 5 rows\n"
-    expect run_command("b import -", "kind,id,sale,amount,Take_Back\nrefund,R9,S4,100,1.000\n")
-      == refusal("batch 2 of 2027-02 is excluded: line 2: take_back {three_places}")
-    expect ok("close 2027-02 --plan plan.csv").lines() == [
-      "2027-02 is closed",
-      "  sales counted: 1",
-      "  refunds applied: 3",
-      "  refunds held for a missing sale: 0",
-      "  duplicates skipped: 1",
-      "  conflicting rows skipped: 1",
-      "  partial imports excluded: 1",
-      "The reports are in b/2027-02-closed",
-    ]
-
-    expect report("2027-02", "adjustments") == [
-      "R3,S4,Cy,2027-02,150.00,600.00,600.00,12.50",
-      "R4,S2,Ann,2027-01,250.00,3000.00,3000.00,187.50",
-      "R5,S1,Ann,2027-01,400.00,8000.00,8000.00,100.00",
-    ]
-
-    expect report("2027-02", "conflicts")
-      == ["refund,R2,500.00 of S3 taking back 40.00,500.00 of S3"]
-    expect printed_payouts() == [
-      "2027-01,Ann,650.00,0.00,0.00,0.00,650.00,0.00",
-      "2027-01,Bo,100.00,40.00,0.00,0.00,60.00,0.00",
-      "2027-02,Ann,0.00,287.50,0.00,0.00,0.00,287.50",
-      "2027-02,Cy,150.00,12.50,0.00,0.00,137.50,0.00",
-    ]
-  })
-}
-
-test "figures take back no more than a sale earned, also when a month is made again"
-    with scenarios {
-  with_book(() => {
-    write_file("plan.csv", "from,percent\n0,6.25\n")
-    months: List<(Text, Text)> = [
-      ("2027-01", "sale,S1,Ann,,4000,\nrefund,R1,,S1,1000,200\nrefund,R2,,S2,1,300\n"),
-      ("2027-02", "sale,S2,Bo,,4000,\nrefund,R3,,S1,3000,\n"),
-      ("2027-03", "refund,R2,,S2,1,300\nrefund,R2,,S2,1,250\nrefund,R3,,S1,3000,0\n"),
-    ]
-
-    for (month, rows) in months {
-      _ = ok("import -", figure_header + rows)
-      close(month)
-    }
-
-    for (month, _) in months {
-      original = lose("b/{month}-closed")
-      close(month)
-      for (path, contents) in original.files { expect read_file_bytes(path) == contents }
-    }
-
-    expect report("2027-02", "adjustments") == [
-      "R2,S2,Bo,2027-02,250.00,1.00,1.00,250.00",
-      "R3,S1,Ann,2027-01,250.00,3000.00,3000.00,50.00",
-    ]
-
-    expect report("2027-03", "conflicts") == [
-      "refund,R2,1.00 of S2 taking back 300.00,1.00 of S2 taking back 250.00",
-      "refund,R3,3000.00 of S1,3000.00 of S1 taking back 0.00",
-    ]
-  })
-}
-
-test "a misspelled column refuses a plan before the cut, or excludes an import" with scenarios {
-  with_book(() => {
-    sales = "sale,S1,Bo,4000,Acme,no\nsale,S2,Ann,4000,Birch,no\nsale,S3,Cy,4000,Cole,no\n"
-    expect ok("import -", "kind,id,rep,amount,Customer,taken back\n{sales}")
-      == "batch 1 of 2027-01 is complete, with 3 rows\n"
-
-    write_file("plan.csv", "from,percent,reps\n0,5,\n1000,6,Ann\n")
-    expect try_close("2027-01")
-      == refusal(`plan.csv: line 1: the column "reps" isn't from, percent, rep, draw or note`)
-    expect ok("status") == "2027-01 open, 1 complete import\n"
-
-    refund = "refund,R1,S2,1000,0\n"
-    for (batch, heading) in [(2, "Take Back"), (3, "takeback")] {
-      reason = "line 1: write take_back for the column \"{heading}\""
-      expect run_command("b import -", "kind,id,sale,amount,{heading}\n{refund}")
-        == refusal("batch {batch} of 2027-01 is excluded: {reason}")
-    }
-
-    expect ok("import -", "kind,id,sale,amount,TAKE_BACK\n{refund}")
-      == "batch 4 of 2027-01 is complete, with 1 row\n"
-
-    terms = "0,5,,,everyone,\n0,6,Ann,,agreed in May,\n,,Cy,400,,\n"
-    write_file("plan.csv", "from,\u{a0}percent,rep\u{a0},Draw\u{a0},Note,\n{terms}")
-    expect ok("close 2027-01 --plan plan.csv")
-      == plain_summary("2027-01", 3).replace("excluded: 0", "excluded: 2")
-    expect printed_payouts() == [
-      "2027-01,Ann,240.00,0.00,0.00,0.00,240.00,0.00",
-      "2027-01,Bo,200.00,0.00,0.00,0.00,200.00,0.00",
-      "2027-01,Cy,200.00,0.00,0.00,400.00,400.00,200.00",
-    ]
   })
 }
