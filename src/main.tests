@@ -1,9 +1,8 @@
 // These tests run the real main on a simulated machine.
 import file_details
-import tasks
 import server/scenarios {
-  CommandResult, HostProcess, check_concurrent, main_host, power_loss, read_file, read_file_bytes,
-  remove_file, run_command, start_command, wait, write_file,
+  CommandResult, HostProcess, main_host, power_loss, read_file, read_file_bytes, remove_file,
+  run_command, start_command, wait, write_file,
 }
 import ./book_before_payouts
 import ./older_book
@@ -13,13 +12,15 @@ import ./scenes/pauses { pause_at_each_operation }
 
 pub const header = "kind,id,rep,amount,sale\n"
 
-const one_sale = "kind,id,rep,amount\nsale,S1,Ann,10\n"
+pub const one_sale = "kind,id,rep,amount\nsale,S1,Ann,10\n"
 
 pub const three_places = "has three digits after its point: for 10.000, write 10000 or 10.00"
 
-const waiting = "commissions: 2027-01 is cut off, and is waiting for an importer or another close\n"
+pub const waiting =
+  "commissions: 2027-01 is cut off, and is waiting for an importer or another close\n"
 
-const send_again = "the book was put back during this import, which may not count, so send it again"
+pub const send_again =
+  "the book was put back during this import, which may not count, so send it again"
 
 // In order of name.
 const report_names: List<Text> = [
@@ -139,7 +140,7 @@ pub fn plain_summary(month: Str, sales: Int) -> Text {
 }
 
 // The sale has to be in the month that its importer named, and in no other.
-fn expect_counted_as_told(imported: CommandResult) {
+pub fn expect_counted_as_told(imported: CommandResult) {
   expect imported.exit_code == 0
   close("2027-02")
   (told, other) = if imported.stdout.contains("2027-01") {
@@ -150,194 +151,6 @@ fn expect_counted_as_told(imported: CommandResult) {
 
   expect sale_ids(told) == ["S1"] and sale_ids(other).is_empty()
   expect report("2027-01", "excluded").is_empty()
-}
-
-test "the closer waits for importers from before the cut, and for no others" with scenarios {
-  with_book(() => {
-    slow = start_import("slow", "sale,S1,Ann,10,\n")
-    doomed = start_import("doomed", "sale,S2,Ann,10,\n")
-    closer = start_command("b close 2027-01 --plan plan.csv")
-    wait(1s)
-
-    late = start_import("late", "sale,S3,Ann,10,\n")
-    expect ok("import -", "{header}sale,S1,Ann,10,\nsale,S4,Ann,10,\n").contains("of 2027-02")
-
-    slow.type_text("sale,S5,Ann,10,\n")
-    slow.close_input()
-    expect slow.wait_for_exit(1s) == 0
-    expect closer.wait_for_exit(1m) is none
-
-    doomed.signal(:kill)
-    expect closer.wait_for_exit(1s) == 0
-    expect sale_ids("2027-01") == ["S1", "S5"]
-    expect report("2027-01", "excluded") is [row]
-      and row.starts_with("2,doomed,1,the importer died,")
-
-    late.close_input()
-    close("2027-02")
-    expect sale_ids("2027-02") == ["S3", "S4"]
-  })
-}
-
-test "a stuck importer delays statements, but never a cut" with scenarios {
-  with_book(() => {
-    stuck = start_import("stuck", "sale,S1,Ann,10,\n")
-    expect run_command("b close 2027-01 --plan plan.csv --wait 5s").exit_code == 3
-    import_rows("sale,S1,Ann,10,\n")
-    expect try_close("2027-02") == CommandResult {
-      exit_code: 3,
-      stderr: "commissions: 2027-02 is cut off, but 2027-01 has to be closed first\n",
-    }
-
-    expect ok("import -", header).contains("of 2027-03")
-    stuck.close_input()
-    close("2027-01")
-    close("2027-02")
-    expect sale_ids("2027-01") == ["S1"] and sale_ids("2027-02").is_empty()
-  })
-}
-
-test "however long a close waits, it says only that it's waiting" with scenarios {
-  set_time_limit(120s)
-  with_book(() => {
-    slow = start_import("slow", "sale,S1,Ann,10,\n")
-    closer = start_command("b close 2027-01 --plan plan.csv")
-    expect closer.wait_for_exit(each(13s, 61m)) is none and closer.stderr() == waiting
-    slow.close_input()
-    expect closer.wait_for_exit(1s) == 0 and sale_ids("2027-01") == ["S1"]
-  })
-}
-
-test "a close waits for all of --wait, and no longer" with scenarios {
-  set_time_limit(120s)
-  with_book(() => {
-    _ = start_import("stuck", "")
-    closer = start_command("b close 2027-01 --plan plan.csv --wait 61m")
-    expect closer.wait_for_exit(61m - 5s) is none and closer.wait_for_exit(10s) == 3
-  })
-}
-
-test "wherever an importer is when the cut comes, its sale counts once" with scenarios {
-  set_time_limit(120s)
-  with_book(() => {
-    (imported, closed) = pause_at_each_operation(
-      :importing,
-      () => run_command("b import -", one_sale),
-      () => try_close("2027-01"),
-    )
-
-    if closed is some(ran) { expect ran.exit_code == 0 } else { close("2027-01") }
-    expect_counted_as_told(imported)
-  })
-}
-
-test "wherever a closer is paused, an importer doesn't wait for it" with scenarios {
-  set_time_limit(120s)
-  with_book(() => {
-    (closed, imported) = pause_at_each_operation(
-      :closing,
-      () => try_close("2027-01"),
-      () => {
-        began = Clock.monotonic()
-        ran = run_command("b import -", one_sale)
-        expect Clock.monotonic() - began < 1s
-        ran
-      },
-    )
-
-    expect closed.exit_code == 0
-    if imported is some(ran) { expect_counted_as_told(ran) }
-  })
-}
-
-test "two closers at once close one month, once" with scenarios {
-  set_time_limit(120s)
-  with_book(() => {
-    import_rows("sale,S1,Ann,10,\n")
-    write_file("other.csv", "from,percent\n0,50\n")
-    check_concurrent("b close 2027-01 --plan plan.csv", "b close 2027-01 --plan other.csv")
-  })
-}
-
-test "wherever a closer is paused, the next month's close succeeds or says not yet" with scenarios {
-  set_time_limit(120s)
-  with_book(() => {
-    import_rows("sale,S1,Ann,10,\n")
-    (january, february) = pause_at_each_operation(
-      :closing,
-      () => try_close("2027-01"),
-      () => if ok("status").contains("2027-02 open") { some(try_close("2027-02")) } else { none },
-    )
-
-    expect january.exit_code == 0
-    if february is some(some(ran)) { expect ran.exit_code is 0 | 3 }
-  })
-}
-
-fn saved_reports(month: Str) -> List<Text?> {
-  ["statements", "sales", "adjustments", "excluded", "payouts"].map(
-    name => read_file("b/{month}-closed/{name}.csv")
-  )
-}
-
-test "whatever fails during imports and a close, no sale is lost, split or counted twice"
-    with scenarios {
-  set_time_limit(300s)
-  with_book(() => {
-    import_rows("sale,S1,Ann,10,\n")
-    (first, second, closed) = simulate(
-      () => tasks.all(
-        () => run_command(
-          "b import -",
-          "{header}sale,S1,Ann,10,\nsale,S2,Ann,10,\nsale,S3,Ann,10,\n",
-        ),
-        () => run_command("b import -", "{header}sale,S4,Bo,10,\n"),
-        () => try_close("2027-01"),
-      )
-    )
-
-    published = saved_reports("2027-01")
-    power_loss()
-    close("2027-01")
-    if closed.exit_code == 0 { expect saved_reports("2027-01") == published }
-    close("2027-02")
-
-    counted = sale_ids("2027-01") + sale_ids("2027-02")
-    expect sale_ids("2027-01").has("S1") and Set.of(counted).size == counted.size
-    expect counted.has("S2") == counted.has("S3")
-    if first.exit_code == 0 { expect counted.has("S2") }
-    if second.exit_code == 0 { expect counted.has("S4") }
-  })
-}
-
-test "whatever fails during a close, running it again gives the same reports" with scenarios {
-  set_time_limit(300s)
-  with_book(() => {
-    import_rows("sale,S1,Ann,80,\n")
-    close("2027-01")
-    import_rows("sale,S1,Ann,80,\nsale,S2,Ann,120,\nrefund,R1,,20,S1\n")
-    january = saved_reports("2027-01")
-
-    _ = simulate(() => try_close("2027-02"))
-    seen = read_file("b/2027-02-closed/statements.csv")
-    close("2027-02")
-    power_loss()
-
-    expect report("2027-02", "statements") == ["Ann,1,120.00,7.00,20.00,1.00,6.00"]
-    expect seen is none or seen == read_file("b/2027-02-closed/statements.csv")
-    expect saved_reports("2027-01") == january
-    expect ok("status") == "2027-01 closed\n2027-02 closed\n2027-03 open, 0 complete imports\n"
-  })
-}
-
-test "an import that follows a killed closer survives a power cut" with scenarios {
-  with_book(() => {
-    _ = simulate(only: [:crash], () => try_close("2027-01"))
-    imported = run_command("b import -", one_sale)
-    power_loss()
-    close("2027-01")
-    expect_counted_as_told(imported)
-  })
 }
 
 test "damage stops a close, and doesn't change what anyone is paid" with scenarios {
@@ -448,24 +261,6 @@ test "a lost batch that's given up is listed as excluded" with scenarios {
   })
 }
 
-test "importers that race into a power cut leave nothing that looks like a lost batch"
-    with scenarios {
-  set_time_limit(300s)
-  with_book(() => {
-    _ = simulate(
-      () => tasks.all(
-        () => run_command("b import -", one_sale),
-        () => run_command("b import -", one_sale),
-      )
-    )
-
-    power_loss()
-    _ = ok("import -", one_sale)
-    close("2027-01")
-    expect sale_ids("2027-01") == ["S1"]
-  })
-}
-
 test "a lost month with no seal isn't calculated again once a later one is closed" with scenarios {
   with_readme_book(() => {
     close("2027-02")
@@ -549,63 +344,6 @@ test "a closed folder from another run isn't taken for the month's own" with sce
     _ = lose("b/2027-01-closed")
     put_back(other_run)
     expect try_close("2027-02") == refusal("b/2027-01-closed doesn't match b/2027-01-seal.json")
-  })
-}
-
-test "whatever fails during a close, a statement that could be seen is sealed" with scenarios {
-  set_time_limit(300s)
-  with_readme_book(() => {
-    _ = simulate(() => try_close("2027-02"))
-    was_seen = read_file("b/2027-02-closed/statements.csv") is not none
-    power_loss()
-    _ = lose("b/2027-02-closed")
-    if was_seen {
-      expect run_command("b close 2027-02 --plan other.csv")
-        == refusal("2027-02 was closed under another plan, and can't be changed")
-    }
-  })
-}
-
-test "whatever interrupts a close, the next month's succeeds or says not yet" with scenarios {
-  set_time_limit(300s)
-  with_readme_book(() => {
-    _ = simulate(() => try_close("2027-02"))
-
-    // An import makes the cut last, where one that `status` shows may be undone by a power cut.
-    if not ok("import -", header).contains("of 2027-03") { return }
-    is_february_closed = read_file("b/2027-02-closed/statements.csv") is not none
-    expect try_close("2027-03").exit_code == if is_february_closed { 0 } else { 3 }
-
-    close("2027-02")
-    close("2027-03")
-  })
-}
-
-test "a close can be finished after a power cut has taken a dead importer's rows" with scenarios {
-  set_time_limit(300s)
-  with_book(() => {
-    import_rows("sale,S1,Ann,10,\n")
-    start_import("dead", "sale,S2,Ann,10,\n").signal(:kill)
-    wait(1s)
-    _ = simulate(() => try_close("2027-01"))
-    power_loss()
-    close("2027-01")
-    expect sale_ids("2027-01") == ["S1"] and first_column("2027-01", "excluded") == ["2"]
-  })
-}
-
-test "whatever became of an import, a power cut doesn't undo what its month was sealed with"
-    with scenarios {
-  set_time_limit(300s)
-  with_book(() => {
-    imported = simulate(() => run_command("b import -", one_sale))
-    expect not imported.stderr.contains(send_again)  // No other fault is taken for a restore.
-    close("2027-01")
-    statements = report("2027-01", "statements")
-    power_loss()
-    _ = lose("b/2027-01-closed")
-    close("2027-01")
-    expect report("2027-01", "statements") == statements
   })
 }
 
@@ -1050,28 +788,6 @@ test "wherever a close is at a restore, an import that follows counts" with scen
     close("2027-01")
     close("2027-02")
     expect sale_ids("2027-01") + sale_ids("2027-02") == ["S0", "S1"]
-  })
-}
-
-test "wherever an importer is paused, another gets by and no batch looks lost" with scenarios {
-  set_time_limit(120s)
-  with_book(() => {
-    (first, shown) = pause_at_each_operation(
-      :importing,
-      () => run_command("b import -", one_sale),
-      () => {
-        began = Clock.monotonic()
-        import_rows("sale,S2,Bo,10,\n")
-        expect Clock.monotonic() - began < 1s
-        ok("status")
-      },
-    )
-
-    expect first.exit_code == 0
-    status_text = shown else return
-    expect not status_text.contains("missing")
-    close("2027-01")
-    expect sale_ids("2027-01").sorted() == ["S1", "S2"]
   })
 }
 
