@@ -1,13 +1,11 @@
 // These tests run the real main on a simulated machine.
-import file_details
 import server/scenarios {
-  CommandResult, HostProcess, main_host, power_loss, read_file, read_file_bytes, remove_file,
-  run_command, start_command, wait, write_file,
+  CommandResult, HostProcess, power_loss, read_file, remove_file, run_command, start_command, wait,
+  write_file,
 }
 import ./book_before_payouts
 import ./older_book
-import ./records
-import ./scenes/backups { Backup, PutBack, back_up, book_paths, lose, on_disk, put_back }
+import ./scenes/backups { Backup, PutBack, back_up, lose, on_disk, put_back }
 import ./scenes/pauses { pause_at_each_operation }
 
 pub const header = "kind,id,rep,amount,sale\n"
@@ -23,7 +21,7 @@ pub const send_again =
   "the book was put back during this import, which may not count, so send it again"
 
 // In order of name.
-const report_names: List<Text> = [
+pub const report_names: List<Text> = [
   "adjustments.csv", "conflicts.csv", "excluded.csv", "held.csv", "payouts.csv", "sales.csv",
   "statements.csv", "summary.txt",
 ]
@@ -153,156 +151,6 @@ pub fn expect_counted_as_told(imported: CommandResult) {
   expect report("2027-01", "excluded").is_empty()
 }
 
-test "damage stops a close, and doesn't change what anyone is paid" with scenarios {
-  (path, was, now) = each(
-    ("b/2027-02-imports/000001.jsonl", "20.00", "90.00"),
-    ("b/2027-02-imports/000001.receipt", "completed", "complete"),
-    ("b/2027-01-closed/postings.jsonl", "S1", "S7"),
-    ("b/2027-01-closed/seal.json", "held", "hold"),
-    ("b/2027-01-closed/held.jsonl", "30.00", "10.00"),
-    ("b/2027-01-closed/payouts.jsonl", `"owed_after":"0"`, `"owed_after":"9"`),
-  )
-
-  with_book(() => {
-    import_rows("sale,S1,Ann,80,\nrefund,R1,,30,S2\n")
-    close("2027-01")
-    import_rows("sale,S1,Ann,80,\nsale,S2,Ann,20,\n")
-    intact = contents_of(path)
-
-    write_file(path, intact.replace(was, now))
-    expect try_close("2027-02") == refusal("{path} is damaged")
-
-    write_file(path, intact)
-    close("2027-02")
-    expect report("2027-02", "statements") == ["Ann,1,20.00,1.00,20.00,1.00,0.00"]
-  })
-}
-
-test "a lost batch stops the close until it's restored" with scenarios {
-  number = each(1, 2, 3)
-  files = each("", ".jsonl")
-  with_book(() => {
-    for id in 1..=3 { import_rows("sale,S{id},Ann,10,\n") }
-    batch = "b/2027-01-imports/00000{number}"
-    power_loss()
-    backup = lose(batch + files)
-    expect ok("status") == "2027-01 open, 2 complete imports\n  batch {number}: missing\n"
-    expect try_close("2027-01") == refusal("{batch}.jsonl is missing: restore it")
-
-    put_back(backup)
-    close("2027-01")
-    expect sale_ids("2027-01") == ["S1", "S2", "S3"]
-  })
-}
-
-test "a completed batch that loses its receipt stops the close until it's restored" with scenarios {
-  with_book(() => {
-    import_rows("sale,S1,Ann,10,\n")
-    power_loss()
-    receipt = "b/2027-01-imports/000001.receipt"
-    backup = lose(receipt)
-    expect try_close("2027-01") == refusal("{receipt} is missing: restore it")
-    expect ok("status").starts_with("2027-01 cut off, 0 complete imports\n  batch 1: missing\n")
-
-    put_back(backup)
-    close("2027-01")
-    expect sale_ids("2027-01") == ["S1"]
-  })
-}
-
-test "a lost batch's number isn't given to the next import" with scenarios {
-  with_book(() => {
-    import_rows("sale,S1,Ann,10,\n")
-    _ = lose("b/2027-01-imports/000001")
-    expect ok("import -", header).starts_with("batch 2 ")
-    expect try_close("2027-01") == refusal("b/2027-01-imports/000001.jsonl is missing: restore it")
-  })
-}
-
-test "a hole in the numbers is noticed in a month that has no register" with scenarios {
-  with_book(() => {
-    for id in 1..=3 { import_rows("sale,S{id},Ann,10,\n") }
-    _ = lose("b/2027-01-register")
-    _ = lose("b/2027-01-imports/000002")
-    expect try_close("2027-01") == refusal("b/2027-01-imports/000002.jsonl is missing: restore it")
-  })
-}
-
-test "losing all of the open month's imports doesn't reopen the month before" with scenarios {
-  with_book(() => {
-    stuck = start_import("stuck", "sale,S1,Ann,10,\n")
-    expect run_command("b close 2027-01 --plan plan.csv --wait 1s").exit_code == 3
-    import_rows("sale,S2,Ann,10,\n")
-    backup = lose("b/2027-02-imports")
-    gone = refusal("b/2027-02-imports/: no such file or folder")
-    expect run_command("b import -", one_sale) == gone
-
-    stuck.close_input()
-    close("2027-01")
-    expect try_close("2027-02") == gone
-    put_back(backup)
-    close("2027-02")
-    expect sale_ids("2027-02") == ["S2"]
-  })
-}
-
-test "a lost batch that's given up is listed as excluded" with scenarios {
-  with_book(() => {
-    for id in 1..=3 { import_rows("sale,S{id},Ann,10,\n") }
-    _ = lose("b/2027-01-imports/000002")
-    write_file("b/2027-01-imports/000002.jsonl", "")
-    expect try_close("2027-01")
-      == refusal("b/2027-01-imports/000002.receipt is missing: restore it")
-
-    remove_file("b/2027-01-register/000002.completed")
-    close("2027-01")
-    expect sale_ids("2027-01") == ["S1", "S3"]
-    expect report("2027-01", "excluded") == ["2,,0,the importer died,"]
-  })
-}
-
-test "a lost month with no seal isn't calculated again once a later one is closed" with scenarios {
-  with_readme_book(() => {
-    close("2027-02")
-    _ = lose("b/2027-01-seal.json")  // Earlier versions saved none.
-    backup = lose("b/2027-01-closed")
-    expect ok("status").starts_with("2027-01 closed, but its reports are missing\n2027-02 closed\n")
-
-    gone = refusal("b/2027-01-closed is missing: restore it")
-    expect run_command("b close 2027-01 --plan other.csv") == gone
-    expect try_close("2027-03") == gone
-
-    put_back(backup)
-    close("2027-03")
-    expect report("2027-01", "statements") == ["Ann,2,12000.00,650.00,0.00,0.00,650.00"]
-  })
-}
-
-test "a lost month can only be made again as it was" with scenarios {
-  is_latest = each(true, false)
-  with_readme_book(() => {
-    if not is_latest { close("2027-02") }
-    next = if is_latest { "2027-02" } else { "2027-03" }
-    original = lose("b/2027-01-closed")
-    expect ok("status").starts_with("2027-01 closed, but its reports are missing\n")
-    expect run_command("b close 2027-01 --plan other.csv")
-      == refusal("2027-01 was closed under another plan, and can't be changed")
-    expect try_close(next)
-      == if is_latest {
-        advice = "close 2027-01 again, or restore b/2027-01-closed"
-        stderr = "commissions: 2027-02 is cut off, but 2027-01 has no reports: {advice}\n"
-        CommandResult { exit_code: 3, stderr }
-      } else {
-        refusal("b/2027-01-closed is missing: restore it")
-      }
-
-    close("2027-01")
-    expect original.files.size == 12
-    for (path, contents) in original.files { expect read_file_bytes(path) == contents }
-    close(next)
-  })
-}
-
 // What the version that never replaced a refund sealed for the import in the test below.
 const seal_under_the_old_refund_rule =
   `{"plan":{"tiers":[{"from":0.00,"percent":5.0000},{"from":100.00,"percent":10.0000}]},`
@@ -323,202 +171,6 @@ test "a lost month that the old refund rule settled differently isn't made again
     expect try_close("2027-01") == refusal("b/2027-01-closed is missing: restore it")
     expect read_file("b/2027-01-closed/statements.csv") is none
     expect read_file("b/2027-01-seal.json") == seal_under_the_old_refund_rule
-  })
-}
-
-test "a lost month isn't made again from other batches" with scenarios {
-  with_readme_book(() => {
-    _ = lose("b/2027-01-closed")
-    remove_file("b/2027-01-imports/000001.receipt")
-    remove_file("b/2027-01-register/000001.completed")
-    expect try_close("2027-01") == refusal("b/2027-01-closed is missing: restore it")
-    expect read_file("b/2027-01-closed/statements.csv") is none
-  })
-}
-
-test "a closed folder from another run isn't taken for the month's own" with scenarios {
-  with_readme_book(() => {
-    other_run = lose("b/2027-01-closed")
-    remove_file("b/2027-01-seal.json")
-    _ = ok("close 2027-01 --plan other.csv")
-    _ = lose("b/2027-01-closed")
-    put_back(other_run)
-    expect try_close("2027-02") == refusal("b/2027-01-closed doesn't match b/2027-01-seal.json")
-  })
-}
-
-test "closing a month again notices an edit to any of its reports" with scenarios {
-  name = each(
-    "summary.txt",
-    "statements.csv",
-    "sales.csv",
-    "adjustments.csv",
-    "held.csv",
-    "conflicts.csv",
-    "excluded.csv",
-    "payouts.csv",
-  )
-  with_readme_book(() => {
-    path = "b/2027-01-closed/{name}"
-    write_file(path, contents_of(path) + "edited\n")
-    expect try_close("2027-01") == refusal("{path} is damaged")
-    close("2027-02")  // Later months don't depend on the reports.
-  })
-}
-
-test "status and a later close name a report that was edited or removed" with scenarios {
-  with_readme_book(() => {
-    statements = "b/2027-01-closed/statements.csv"
-    write_file(statements, contents_of(statements).replace("0.00,650.00\n", "0.00,6500.00\n"))
-    remove_file("b/2027-01-closed/adjustments.csv")
-    expect ok("status").lines() == [
-      "2027-01 closed",
-      "  adjustments.csv is missing",
-      "  statements.csv has been changed",
-      "2027-02 open, 1 complete import",
-    ]
-
-    february = try_close("2027-02")
-    expect february.exit_code == 0
-    expect february.stderr.lines() == [
-      "commissions: 2027-01: adjustments.csv is missing",
-      "commissions: 2027-01: statements.csv has been changed",
-    ]
-  })
-}
-
-type Edit = flip(at: u8, bit: Bit) | cut(size: u8) | add(byte: u8) | remove | put_back | other_month
-type Bit = Int where 0 <= it <= 7
-type ReportAt = Int where 0 <= it < 16
-type Edits = List<(ReportAt, Edit)> where it.size <= 6
-
-test "whatever is done to the reports, just those that differ are named" (edits: Edits)
-    with scenarios {
-  set_time_limit(300s)
-  with_readme_book(() => {
-    close("2027-02")
-    import_rows("sale,S1,Ann,8000,\nsale,S3,Bo,100,\nrefund,R2,,1000,S2\n")
-    months = ["2027-01", "2027-02"]
-    paths = months.flat_map(month => report_names.map(name => "b/{month}-closed/{name}"))
-    saved = paths.map(path => contents_of(path).into_bytes())
-    for (at, change) in edits {
-      var contents = copy saved[at]
-      match change {
-        :flip(position, bit) => contents[Int(position) % saved[at].size] ^= u8(1 << bit)
-        :cut(size) => contents.truncate(size)
-        :add(byte) => contents.push(byte)
-        :other_month => contents = copy saved[(at + 8) % 16]
-        :remove | :put_back => {}
-      }
-
-      if change is :remove { remove_file(paths[at]) } else { write_file(paths[at], contents) }
-    }
-
-    var shown = "", warned = ""
-    for at, path in paths {
-      (month, name) = (months[at / 8], report_names[at % 8])
-      if at % 8 == 0 { shown.add("{month} closed\n") }
-      now = read_file_bytes(path)
-      if now == saved[at] { continue }
-      line = if now is none { "{name} is missing" } else { "{name} has been changed" }
-      shown.add("  {line}\n")
-      warned.add("commissions: {month}: {line}\n")
-    }
-
-    expect ok("status") == "{shown}2027-03 open, 1 complete import\n"
-    march = try_close("2027-03")
-    expect march.exit_code == 0 and march.stderr == warned
-    expect report("2027-03", "statements")
-      == ["Ann,0,0.00,0.00,1000.00,62.50,-62.50", "Bo,1,100.00,5.00,0.00,0.00,5.00"]
-  })
-}
-
-test "a report that can't be read is named, and stops nothing" with scenarios {
-  with_readme_book(() => {
-    remove_file("b/2027-01-closed/held.csv")
-    write_file("b/2027-01-closed/held.csv/inner", "")
-    main_host().edit_disk((edit disk) => disk.denied.push("b/2027-01-closed/sales.csv"))
-    expect ok("status").lines()[..3]
-      == ["2027-01 closed", "  held.csv has been changed", "  sales.csv can't be read"]
-    february = try_close("2027-02")
-    expect february.exit_code == 0 and february.stderr.lines().size == 2
-  })
-}
-
-test "an edit can't be hidden by what's done to a seal" with scenarios {
-  (inside, outside) = ("b/2027-01-closed/seal.json", "b/2027-01-seal.json")
-  harm = each("removed", "emptied", "outside emptied", "rewritten", "checksums dropped")
-  with_readme_book(() => {
-    close("2027-02")
-    statements = "b/2027-01-closed/statements.csv"
-    (seal, was) = (contents_of(inside), records.checksum_of(contents_of(statements)))
-    write_file(statements, "edited")
-    match harm {
-      "removed" => remove_file(inside)
-      "emptied" => write_file(inside, "")
-      "outside emptied" => write_file(outside, "")
-      "rewritten" => write_file(inside, seal.replace(was, records.checksum_of("edited")))
-      else => {
-        write_file(inside, seal.cut_text(`,"report_checksums"`).0 + "}")
-        remove_file(outside)
-      }
-    }
-
-    remove_file("b/2027-02-closed/held.csv")
-    expect ok("status").lines() == [
-      "2027-01 closed",
-      "  the reports can't be checked",
-      "2027-02 closed",
-      "  held.csv is missing",
-      "2027-03 open, 0 complete imports",
-    ]
-  })
-}
-
-fn mode_of(path: Path) -> Int? {
-  on_disk(() => file_details.metadata(path, follow: false)?.mode)
-}
-
-test "whatever fails during a close, no report that can be seen can be written to" with scenarios {
-  set_time_limit(300s)
-  with_book(() => {
-    _ = simulate(() => try_close("2027-01"))
-    if each(false, true) { power_loss() }
-    for name in report_names {
-      expect mode_of("b/2027-01-closed/{name}") is none | some(0o444)
-    }
-
-    close("2027-01")
-    for name in report_names { expect mode_of("b/2027-01-closed/{name}") == 0o444 }
-  })
-}
-
-test "a month closes on a disk that has no permissions" with scenarios {
-  with_book(() => {
-    main_host().edit_disk((edit disk) => disk.fixed_mode = 0o777)
-    close("2027-01")
-    expect ok("status") == "2027-01 closed\n2027-02 open, 0 complete imports\n"
-  })
-}
-
-test "whichever file or folder is lost, a close stops or pays the same" with scenarios {
-  set_time_limit(120s)
-  at = each(0..40)
-  with_readme_book(() => {
-    import_rows("sale,S1,Ann,8000,\nsale,S3,Bo,100,\n")
-    paths = book_paths()
-    expect paths.size <= 40
-    path = paths[at % paths.size]
-    _ = lose(path.trim_suffix("/"))
-
-    ran = try_close("2027-02")
-    if ran.exit_code == 0 {
-      expect report("2027-02", "statements")
-        == ["Ann,0,0.00,0.00,1000.00,62.50,-62.50", "Bo,1,100.00,5.00,0.00,0.00,5.00"]
-    } else {
-      expect ran.exit_code == if path == "b/2027-01-closed/" { 3 } else { 1 }
-      expect read_file("b/2027-02-closed/statements.csv") is none
-    }
   })
 }
 
