@@ -1,12 +1,8 @@
-// These tests run the real main on a simulated machine.
+// Helpers for the tests in scenes/, which run the real main on a simulated machine. Each file there
+// has one subject. They also share scenes/backups.tests and scenes/pauses.tests.
 import server/scenarios {
-  CommandResult, HostProcess, power_loss, read_file, remove_file, run_command, start_command, wait,
-  write_file,
+  CommandResult, HostProcess, read_file, run_command, start_command, wait, write_file,
 }
-import ./book_before_payouts
-import ./older_book
-import ./scenes/backups { back_up, lose, on_disk }
-import ./scenes/pauses { pause_at_each_operation }
 
 pub const header = "kind,id,rep,amount,sale\n"
 
@@ -49,25 +45,17 @@ pub fn with_readme_book(scene: fn()) {
   })
 }
 
-fn with_older_book(scene: fn()) {
-  with_machine(() => {
-    for (path, contents) in older_book.files() { write_file(path, contents) }
-    write_file("plan.csv", "from,percent\n0,5\n10000,7.5\n")
-    scene()
-  })
-}
-
-const drawing_plan = "rep,from,percent,draw\n,0,5,\nCy,,,400\n"
+pub const drawing_plan = "rep,from,percent,draw\n,0,5,\nCy,,,400\n"
 
 // Cy's payouts in January, February and March, if the last has no sales.
-const cy_rows: List<Text> = [
+pub const cy_rows: List<Text> = [
   "2027-01,Cy,150.00,0.00,0.00,400.00,400.00,250.00",
   "2027-02,Cy,500.00,0.00,250.00,400.00,400.00,150.00",
   "2027-03,Cy,0.00,0.00,150.00,400.00,400.00,550.00",
 ]
 
 // Closes January with Cy in debt, and imports a sale into February that will repay some of it.
-fn with_debt(scene: fn()) {
+pub fn with_debt(scene: fn()) {
   with_book(() => {
     write_file("plan.csv", drawing_plan)
     import_rows("sale,S1,Cy,3000,\n")
@@ -149,361 +137,4 @@ pub fn expect_counted_as_told(imported: CommandResult) {
 
   expect sale_ids(told) == ["S1"] and sale_ids(other).is_empty()
   expect report("2027-01", "excluded").is_empty()
-}
-
-// What the version that never replaced a refund sealed for the import in the test below.
-const seal_under_the_old_refund_rule =
-  `{"plan":{"tiers":[{"from":0.00,"percent":5.0000},{"from":100.00,"percent":10.0000}]},`
-    + `"postings_checksum":"8e9d157a7f9143f8b2a9bf5ff1440a6e81e4ec965f75fcc7201399df802596d3",`
-    + `"held_checksum":"9c74718444c6bafa404ea61901591bdae0303b9f4a577ba35a4addbe09688f28",`
-    + `"report_checksums":{`
-    + `"summary.txt":"560de5bb7774aec2b64394ab5fa8e108f7bcb88507c7b701757a2928b29e2c18",`
-    + `"statements.csv":"a69f9e8ff94656835d501746846d74a97dc39b5378d5b4d75c739ccd18bdc9a7",`
-    + `"sales.csv":"19b30275609aacd87f952a227b0ac11e85cd1aa7b05d552e5bd30a7269fbeaa9",`
-    + `"adjustments.csv":"c4b40cc31db848425154dac8ef4a9ee27db48c9a2913d5b9edb54ad786963120",`
-    + `"held.csv":"31f1860e1a29e2efbd7ada945cd26b13f22328c27950ba2b6cf41a850dd8155f",`
-    + `"conflicts.csv":"1b95315f4c89fd8fdefa79731d0fe580376e0c3977b7f74fd9efbeaab48ec9db"}}`
-
-test "a lost month that the old refund rule settled differently isn't made again" with scenarios {
-  with_book(() => {
-    import_rows("sale,S1,Ann,80,\nrefund,R1,,80,SI\nrefund,R1,,80,S1\n")
-    write_file("b/2027-01-seal.json", seal_under_the_old_refund_rule)
-    expect try_close("2027-01") == refusal("b/2027-01-closed is missing: restore it")
-    expect read_file("b/2027-01-closed/statements.csv") is none
-    expect read_file("b/2027-01-seal.json") == seal_under_the_old_refund_rule
-  })
-}
-
-test "a book from before registers and outside seals carries on" with scenarios {
-  with_readme_book(() => {
-    for added in ["b/2027-01-register", "b/2027-02-register", "b/2027-01-seal.json"] {
-      _ = lose(added)
-    }
-
-    seal = contents_of("b/2027-01-closed/seal.json")
-    (older, some(_)) =
-      seal.cut_text(`,"report_checksums"`) else panic("the newer fields begin there")
-    write_file("b/2027-01-closed/seal.json", "{older}}")
-
-    close("2027-01")
-    close("2027-02")
-    expect report("2027-02", "adjustments") == ["R1,S2,Ann,2027-01,250.00,1000.00,1000.00,62.50"]
-  })
-}
-
-test "an older book with an edited statement and a mistyped refund carries on" with scenarios {
-  with_older_book(() => {
-    january = "2027-01 closed\n  adjustments.csv is missing\n  statements.csv has been changed\n"
-    warnings = "commissions: 2027-01: adjustments.csv is missing\n"
-      + "commissions: 2027-01: statements.csv has been changed\n"
-    expect ok("status") == "{january}2027-02 open, 1 complete import\n"
-
-    expect run_command("b import -", "{header}sale,S3,Ann,20,\nsale,S4,Ann,10.000,\n")
-      == refusal("batch 2 of 2027-02 is excluded: line 3: amount {three_places}")
-    refunds = "refund,R2,,250,S9\nrefund,R2,,250,S2\nrefund,R3,,10,S7\nrefund,R3,,10.0,S8\n"
-    expect ok("import -", "{header}{refunds}sale,S2,Bo,1250.0000,\n")
-      == "batch 3 of 2027-02 is complete, with 5 rows\n"
-
-    write_file("dotted.csv", "from,percent\n0,5\n10.000,7.5\n")
-    expect run_command("b close 2027-02 --plan dotted.csv")
-      == refusal("dotted.csv: line 3: from {three_places}")
-    write_file("fine.csv", "from,percent\n0,5\n10000.0000,7.125\n")
-    february = run_command("b close 2027-02 --plan fine.csv")
-    expect february.exit_code == 0 and february.stderr == warnings
-    expect february.stdout.lines() == [
-      "2027-02 is closed",
-      "  sales counted: 1",
-      "  refunds applied: 2",
-      "  refunds held for a missing sale: 1",
-      "  duplicates skipped: 0",
-      "  conflicting rows skipped: 3",
-      "  partial imports excluded: 1",
-      "The reports are in b/2027-02-closed",
-    ]
-
-    expect ok("import -", "{header}sale,S1,Ann,1000,\nrefund,R1,,1000,SI\nsale,SI,Cy,1000,\n")
-      == "batch 1 of 2027-03 is complete, with 3 rows\n"
-    march = try_close("2027-03")
-    expect march.exit_code == 0 and march.stderr == warnings
-    expect march.stdout.lines() == [
-      "2027-03 is closed",
-      "  sales counted: 1",
-      "  refunds applied: 0",
-      "  refunds held for a missing sale: 1",
-      "  duplicates skipped: 1",
-      "  conflicting rows skipped: 1",
-      "  partial imports excluded: 0",
-      "The reports are in b/2027-03-closed",
-    ]
-
-    expect ok("status")
-      == "{january}2027-02 closed\n2027-03 closed\n2027-04 open, 0 complete imports\n"
-  })
-}
-
-test "an older book's edited reports can be made again as they were" with scenarios {
-  with_older_book(() => {
-    close("2027-02")
-    _ = lose("b/2027-01-closed")
-    close("2027-01")
-    expect report("2027-01", "statements") == ["Ann,1,1000.00,50.00,0.00,0.00,50.00"]
-    expect back_up("b/2027-01-closed/payouts").files.is_empty()
-    for (path, contents) in older_book.files() {
-      if not path.ends_with("statements.csv") { expect read_file(path) == contents }
-    }
-
-    expect ok("status") == "2027-01 closed\n2027-02 closed\n2027-03 open, 0 complete imports\n"
-  })
-}
-
-test "editing payouts.csv doesn't change a later month" with scenarios {
-  with_debt(() => {
-    path = "b/2027-01-closed/payouts.csv"
-    write_file(path, contents_of(path).replace("250.00", "0.00"))
-    close("2027-02")
-    expect report("2027-02", "payouts") == [cy_rows[1]]
-  })
-}
-
-test "a seal that loses its payouts' checksum doesn't cancel a debt" with scenarios {
-  with_debt(() => {
-    seal = "b/2027-01-closed/seal.json"
-    write_file(seal, contents_of(seal).replace("payouts_checksum", "payouts_checksun"))
-    remove_file("b/2027-01-seal.json")
-    expect try_close("2027-02") == refusal("{seal} is damaged")
-  })
-}
-
-test "whatever interrupts a close, and whichever month is made again, a debt is recovered once"
-    with scenarios {
-  set_time_limit(300s)
-  with_debt(() => {
-    _ = simulate(() => try_close("2027-02"))
-    power_loss()
-    close("2027-02")
-    close("2027-03")
-    for at, month in ["2027-01", "2027-02", "2027-03"] {
-      expect report(month, "payouts") == [cy_rows[at]]
-      _ = lose("b/{month}-closed")
-      close(month)
-      expect report(month, "payouts") == [cy_rows[at]]
-    }
-  })
-}
-
-test "a debt outlasts a month that an earlier version closed" with scenarios {
-  with_debt(() => {
-    close("2027-02")
-    for seal in ["b/2027-02-seal.json", "b/2027-02-closed/seal.json"] {
-      write_file(seal, contents_of(seal).cut_text(`,"payouts.csv"`).0 + "}}")
-    }
-
-    _ = lose("b/2027-02-closed/payouts")
-    close("2027-03")
-    expect report("2027-03", "payouts") == ["2027-03,Cy,0.00,0.00,250.00,400.00,400.00,650.00"]
-  })
-}
-
-test "payouts prints only closed months, and each option narrows the rows" with scenarios {
-  with_book(() => {
-    expect printed_payouts().is_empty()
-    close("2027-01")
-    for month in ["2027-02", "2027-03"] {
-      import_rows("sale,A{month},Ann,20,\nsale,B{month},=Bo,40,\n")
-      close(month)
-    }
-
-    ann = ["2027-02", "2027-03"].map(month => "{month},Ann,1.00,0.00,0.00,0.00,1.00,0.00")
-    expect printed_payouts().size == 4
-    expect printed_payouts("--rep ' Ann '") == ann
-    expect printed_payouts("--rep Ann --month 2027-03") == ann[1..]
-    expect printed_payouts("--rep =Bo").size == 2
-    expect printed_payouts("--rep ann").is_empty() and printed_payouts("--month 2027-01").is_empty()
-    expect ok("payouts --month 2027-02") == contents_of("b/2027-02-closed/payouts.csv")
-
-    _ = start_import("stuck", "")
-    expect run_command("b close 2027-04 --plan plan.csv --wait 1s").exit_code == 3
-    expect printed_payouts().size == 4
-    for month in ["2026-12", "2027-04", "2027-05", "2027-06"] {
-      expect run_command("b payouts --month {month}") == refusal("{month} isn't closed")
-    }
-  })
-}
-
-test "whichever file is lost or edited, payouts and debts are as sealed, or the month is named"
-    with scenarios {
-  set_time_limit(120s)
-  name = each(report_names + ["payouts.jsonl", "postings.jsonl", "held.jsonl", "seal.json"])
-  is_removed = each(true, false)
-  with_debt(() => {
-    path = "b/2027-01-closed/{name}"
-    if is_removed { remove_file(path) } else { write_file(path, contents_of(path) + "edited\n") }
-    if report_names.has(name) {
-      close("2027-02")
-      expect printed_payouts() == cy_rows[..2]
-    } else {
-      stopped = refusal(path + if is_removed { ": no such file or folder" } else { " is damaged" })
-      expect run_command("b payouts") == stopped and try_close("2027-02") == stopped
-    }
-  })
-}
-
-test "the largest draws and sales don't overflow a debt" with scenarios {
-  largest = "92233720368547758.07"
-  twice = "184467440737095516.14"
-  with_book(() => {
-    write_file("plan.csv", "rep,from,percent,draw\n,0,100,\nCy,,,{largest}\n")
-    close("2027-01")
-    close("2027-02")
-    for id in 1..=3 { import_rows("sale,S{id},Cy,{largest},\n") }
-    close("2027-03")
-    expect printed_payouts("--month 2027-03")
-      == ["2027-03,Cy,276701161105643274.21,0.00,{twice},{largest},{largest},0.00"]
-  })
-}
-
-test "payouts prints nothing if a month that it needs is lost" with scenarios {
-  (gone, other) = each(("2027-01", "2027-02"), ("2027-02", "2027-01"))
-  with_debt(() => {
-    close("2027-02")
-    _ = lose("b/{gone}-closed")
-    lost = refusal("b/{gone}-closed is missing: restore it")
-    for flags in ["", "--rep Di", "--month {gone}"] {
-      expect run_command("b payouts {flags}") == if gone > other { unfinished(gone) } else { lost }
-    }
-
-    expect printed_payouts("--month {other}") == report(other, "payouts")
-  })
-}
-
-fn unfinished(month: Str) -> CommandResult {
-  advice = "so wait for it or run it again, and otherwise restore the folder"
-  refusal("b/{month}-closed is missing: its close may be unfinished, {advice}")
-}
-
-test "payouts says that the last sealed month's close may be unfinished" with scenarios {
-  with_debt(() => {
-    _ = lose("b/2027-01-closed")
-    expect run_command("b payouts") == unfinished("2027-01")
-    close("2027-01")
-    expect printed_payouts() == cy_rows[..1]
-  })
-}
-
-test "wherever a closer is paused, payouts prints whole months or says to wait" with scenarios {
-  set_time_limit(120s)
-  with_book(() => {
-    write_file("plan.csv", drawing_plan)
-    import_rows("sale,S1,Cy,3000,\n")
-    (closed, printed) =
-      pause_at_each_operation(:closing, () => try_close("2027-01"), () => run_command("b payouts"))
-
-    expect closed.exit_code == 0
-    ran = printed else return
-    if ran.exit_code != 0 { expect ran == unfinished("2027-01") }
-    if ran.stdout.lines().size > 1 { expect ran.stdout == ok("payouts") }
-  })
-}
-
-test "wherever payouts is paused while a close finishes, it prints whole months or says to wait"
-    with scenarios {
-  set_time_limit(120s)
-  with_debt(() => {
-    _ = lose("b/2027-01-closed")
-    (ran, finished) = pause_at_each_operation(
-      :printing,
-      () => run_command("b payouts"),
-      () => for month in ["2027-01", "2027-02"] { close(month) },
-    )
-
-    if ran.exit_code == 0 {
-      rows = ran.stdout.lines().map(line => Text(line))[1..]
-      expect rows == cy_rows[..1] or rows == cy_rows[..2]
-    } else {
-      expect ran == unfinished("2027-01")
-    }
-  })
-}
-
-test "payouts skips a month that an earlier version sealed, even if it's lost" with scenarios {
-  gone = each("", "/seal.json", "/postings.jsonl", "/no such file")
-  with_older_book(() => {
-    close("2027-02")
-    _ = lose("b/2027-01-closed{gone}")
-    expect printed_payouts() == ["2027-02,Ann,0.00,50.00,0.00,0.00,0.00,50.00"]
-    expect run_command("b payouts --month 2027-01")
-      == refusal("2027-01 has no payouts, since an earlier version closed it")
-  })
-}
-
-test "an earlier version's seal can't hide a folder's payouts" with scenarios {
-  with_debt(() => {
-    write_file("b/2027-01-seal.json", seal_under_the_old_refund_rule)
-    expect run_command("b payouts") == refusal("b/2027-01-closed doesn't match b/2027-01-seal.json")
-  })
-}
-
-test "wherever payouts is paused, a close and an import get by, and whole months are printed"
-    with scenarios {
-  set_time_limit(120s)
-  with_debt(() => {
-    (rows, waited) = pause_at_each_operation(
-      :printing,
-      () => printed_payouts(),
-      () => {
-        began = Clock.monotonic()
-        close("2027-02")
-        import_rows("sale,S3,Cy,10,\n")
-        Clock.monotonic() - began
-      },
-    )
-
-    if waited is some(taken) { expect taken < 1s }
-    expect rows == cy_rows[..1] or rows == cy_rows[..2]
-  })
-}
-
-test "a book from before payouts carries on with each rep's own terms" with scenarios {
-  with_machine(() => {
-    for (path, contents) in book_before_payouts.files() { write_file(path, contents) }
-    on_disk(() => io.make_folders("b/2027-02-imports"))
-    write_file("plan.csv", "from,percent\n0,5\n10000,7.5\n")
-    expect ok("close 2027-01 --plan plan.csv") == plain_summary("2027-01", 1)
-    expect ok("status") == "2026-12 closed\n2027-01 closed\n2027-02 open, 0 complete imports\n"
-
-    terms =
-      "rep,from,percent,draw\n,0,5,\nBo,0,6,\n,10000,7.5,\nBo,5000,10,0\nCy,,,400\nDi,0,8,250\n"
-    write_file("terms.csv", terms)
-    write_file("two-draws.csv", "{terms}Di,20000,9,300\n")
-    write_file("raised.csv", terms.replace("400", "450"))
-    import_rows("sale,S2,Ann,12000,\nsale,S3,Bo,8000,\nrefund,R1,,6000,S1\nsale,S4,Cy,3000,\n")
-    expect run_command("b close 2027-02 --plan two-draws.csv")
-      == refusal("two-draws.csv: line 8: this rep already has a different draw")
-    expect ok("status").ends_with("2027-02 open, 1 complete import\n")
-    expect ok("close 2027-02 --plan terms.csv") == plain_summary("2027-02", 3)
-    expect run_command("b close 2027-02 --plan raised.csv")
-      == refusal("2027-02 was closed under another plan, and can't be changed")
-
-    import_rows("refund,R2,,12000,S2\nsale,S5,Ann,1000,\nsale,S6,Cy,10000,\nsale,S7,Di,10000,\n")
-    expect ok("close 2027-03 --plan terms.csv") == plain_summary("2027-03", 3)
-
-    write_file("april.csv", "rep,from,percent\nBo,0,4\nBo,5000,10\n,0,5\n,10000,7.5\n")
-    import_rows("sale,S8,Ann,4000,\nrefund,R3,,2000,S3\nsale,S9,Bo,5000.10,\n")
-    expect ok("close 2027-04 --plan april.csv") == plain_summary("2027-04", 2)
-    expect printed_payouts() == [
-      "2027-02,Ann,650.00,0.00,0.00,0.00,650.00,0.00",
-      "2027-02,Bo,600.00,325.00,0.00,0.00,275.00,0.00",
-      "2027-02,Cy,150.00,0.00,0.00,400.00,400.00,250.00",
-      "2027-02,Di,0.00,0.00,0.00,250.00,250.00,250.00",
-      "2027-03,Ann,50.00,650.00,0.00,0.00,0.00,600.00",
-      "2027-03,Cy,500.00,0.00,250.00,400.00,400.00,150.00",
-      "2027-03,Di,800.00,0.00,250.00,250.00,550.00,0.00",
-      "2027-04,Ann,200.00,0.00,600.00,0.00,0.00,400.00",
-      "2027-04,Bo,200.01,150.00,0.00,0.00,50.01,0.00",
-      "2027-04,Cy,0.00,0.00,150.00,0.00,0.00,150.00",
-    ]
-
-    expect printed_payouts("--month 2027-03 --rep Cy")
-      == ["2027-03,Cy,500.00,0.00,250.00,400.00,400.00,150.00"]
-  })
 }
