@@ -1,4 +1,4 @@
-import ./spellings { Figure }
+import ./spellings { WrittenAmount }
 
 const header = "kind,id,rep,amount,sale\n"
 
@@ -45,8 +45,8 @@ test "a bad row is refused with its line" {
   expect read_all("{header}{row}") fails InvalidFeed { reason: "line 2: {reason}" }
 }
 
-test "however an amount is written, it's read as it was meant or refused" (figure: Figure) {
-  for spelling in figure.spellings() {
+test "however an amount is written, it's read as it was meant or refused" (written: WrittenAmount) {
+  for spelling in written.spellings() {
     found = read_all("{header}sale,S1,Ann,\"{spelling.text}\",") catch InvalidFeed(_) {
       expect not spelling.is_plain
       continue

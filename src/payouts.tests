@@ -34,10 +34,10 @@ test "over any months, a rep's pay is their net plus what they now owe" (
   months: List<(u8, (u16, u16)?)>,
 ) {
   var latest = List<Payout>(), paid: Total = 0, net: Total = 0
-  for (draw, figures) in months {
-    statement = figures.map(((commission, taken_back)) => Statement { commission, taken_back })
+  for (draw, totals) in months {
+    statement = totals.map(((commission, taken_back)) => Statement { commission, taken_back })
     latest = pay_cy(draw, statement, latest)
-    if figures is some((earned, lost)) { net += Int(earned) - Int(lost) }
+    if totals is some((earned, lost)) { net += Int(earned) - Int(lost) }
     paid += latest.sum(each => each.pay)
     expect paid == net + latest.sum(each => each.owed_after)
   }

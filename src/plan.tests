@@ -1,4 +1,4 @@
-import ./spellings { Figure }
+import ./spellings { WrittenAmount }
 
 const tiered = "from,percent\n0,5\n10000,7.5\n50000,10\n"
 
@@ -44,8 +44,10 @@ test "a plan that makes no sense is refused" {
   expect parse("from,rate\n0,5\n") fails InvalidPlan { .. }
 }
 
-test "however a threshold is written, it's read as it was meant or refused" (figure: Figure) {
-  for spelling in figure.spellings() {
+test "however a threshold is written, it's read as it was meant or refused" (
+  written: WrittenAmount,
+) {
+  for spelling in written.spellings() {
     plan = parse("from,percent\n\"{spelling.text}\",5\n") catch InvalidPlan(_) {
       expect not spelling.is_plain
       continue

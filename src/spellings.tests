@@ -7,13 +7,13 @@ pub type Cents = Int where 0 <= it <= 99
 pub type Places = Int where 0 <= it <= 6
 
 // An amount, by its groups of three digits, and how many decimal places are written.
-pub data Figure { lead: Lead, groups: Groups, cents: Cents, places: Places }
+pub data WrittenAmount { lead: Lead, groups: Groups, cents: Cents, places: Places }
 
 // `meant` is in cents. A plain one has no separators, and can't be taken for one that has.
 pub data Spelling { text: Text, meant: Int, is_plain: Bool }
 
 // Writes it in each country's way.
-pub fn Figure.spellings(self) -> List<Spelling> {
+pub fn WrittenAmount.spellings(self) -> List<Spelling> {
   var whole = Int(@lead)
   for group in @groups { whole = whole * 1000 + group }
   cents = if @places == 0 { 0 } else if @places == 1 { @cents / 10 * 10 } else { Int(@cents) }

@@ -140,7 +140,7 @@ test "a lost batch that's given up is listed as excluded" with scenarios {
 test "a lost month with no seal isn't calculated again once a later one is closed" with scenarios {
   with_readme_book(() => {
     close("2027-02")
-    _ = lose("b/2027-01-seal.json")  // Earlier versions saved none.
+    _ = lose("b/2027-01-seal.json")  // The first version kept no seal outside the folder.
     backup = lose("b/2027-01-closed")
     expect ok("status").starts_with("2027-01 closed, but its reports are missing\n2027-02 closed\n")
 

@@ -6,7 +6,7 @@ import /src/main { close, first_column, ok, printed_payouts, report, start_impor
 type Id = Int where 0 <= it <= 3
 type Cents = Int where 1 <= it <= 150_00
 type Rep = ann | bo
-type Figure = Int where 0 <= it <= 10_00
+type Figure = Int where 0 <= it <= 10_00  // a refund's take_back
 
 type Row =
   | sale(id: Id, rep: Rep, cents: Cents)

@@ -1,17 +1,17 @@
 // Books that were written before the program had registers, corrected refunds or payouts.
 import io
 import server/scenarios { read_file, run_command, write_file }
-import /src/book_before_payouts
 import /src/main {
   close, contents_of, header, import_rows, ok, plain_summary, printed_payouts, refusal, report,
   three_places, try_close, with_book, with_debt, with_machine, with_readme_book,
 }
-import /src/older_book
 import ./backups { back_up, lose, on_disk }
+import ./book_with_edited_reports
+import ./book_with_lost_folder
 
-fn with_older_book(scene: fn()) {
+fn with_edited_book(scene: fn()) {
   with_machine(() => {
-    for (path, contents) in older_book.files() { write_file(path, contents) }
+    for (path, contents) in book_with_edited_reports.files() { write_file(path, contents) }
     write_file("plan.csv", "from,percent\n0,5\n10000,7.5\n")
     scene()
   })
@@ -47,8 +47,9 @@ test "a book from before registers and outside seals carries on" with scenarios 
   })
 }
 
-test "an older book with an edited statement and a mistyped refund carries on" with scenarios {
-  with_older_book(() => {
+test "a book from before corrected refunds carries on, though a statement was edited"
+    with scenarios {
+  with_edited_book(() => {
     january = "2027-01 closed\n  adjustments.csv is missing\n  statements.csv has been changed\n"
     warnings = "commissions: 2027-01: adjustments.csv is missing\n"
       + "commissions: 2027-01: statements.csv has been changed\n"
@@ -97,14 +98,14 @@ test "an older book with an edited statement and a mistyped refund carries on" w
   })
 }
 
-test "an older book's edited reports can be made again as they were" with scenarios {
-  with_older_book(() => {
+test "edited reports from before payouts can be made again as they were" with scenarios {
+  with_edited_book(() => {
     close("2027-02")
     _ = lose("b/2027-01-closed")
     close("2027-01")
     expect report("2027-01", "statements") == ["Ann,1,1000.00,50.00,0.00,0.00,50.00"]
     expect back_up("b/2027-01-closed/payouts").files.is_empty()
-    for (path, contents) in older_book.files() {
+    for (path, contents) in book_with_edited_reports.files() {
       if not path.ends_with("statements.csv") { expect read_file(path) == contents }
     }
 
@@ -124,7 +125,7 @@ test "a lost month that the old refund rule settled differently isn't made again
 
 test "a book from before payouts carries on with each rep's own terms" with scenarios {
   with_machine(() => {
-    for (path, contents) in book_before_payouts.files() { write_file(path, contents) }
+    for (path, contents) in book_with_lost_folder.files() { write_file(path, contents) }
     on_disk(() => io.make_folders("b/2027-02-imports"))
     write_file("plan.csv", "from,percent\n0,5\n10000,7.5\n")
     expect ok("close 2027-01 --plan plan.csv") == plain_summary("2027-01", 1)
@@ -167,7 +168,7 @@ test "a book from before payouts carries on with each rep's own terms" with scen
   })
 }
 
-test "a debt outlasts a month that an earlier version closed" with scenarios {
+test "a debt outlasts a month that was closed without payouts" with scenarios {
   with_debt(() => {
     close("2027-02")
     for seal in ["b/2027-02-seal.json", "b/2027-02-closed/seal.json"] {
@@ -180,9 +181,9 @@ test "a debt outlasts a month that an earlier version closed" with scenarios {
   })
 }
 
-test "payouts skips a month that an earlier version sealed, even if it's lost" with scenarios {
+test "payouts skips a month that was sealed without them, even if it's lost" with scenarios {
   gone = each("", "/seal.json", "/postings.jsonl", "/no such file")
-  with_older_book(() => {
+  with_edited_book(() => {
     close("2027-02")
     _ = lose("b/2027-01-closed{gone}")
     expect printed_payouts() == ["2027-02,Ann,0.00,50.00,0.00,0.00,0.00,50.00"]
@@ -191,7 +192,7 @@ test "payouts skips a month that an earlier version sealed, even if it's lost" w
   })
 }
 
-test "an earlier version's seal can't hide a folder's payouts" with scenarios {
+test "a seal from before payouts can't hide a folder's payouts" with scenarios {
   with_debt(() => {
     write_file("b/2027-01-seal.json", seal_under_the_old_refund_rule)
     expect run_command("b payouts") == refusal("b/2027-01-closed doesn't match b/2027-01-seal.json")

@@ -1,5 +1,6 @@
-// A book that an earlier version wrote. January holds R1 for the mistyped sale SI, and February has
-// the correction. Someone has since edited a statement, and removed adjustments.csv.
+// A book from a version that had no payouts, and never replaced a held refund. January holds R1 for
+// the mistyped sale SI, and February has the correction. Someone has since edited a statement, and
+// removed adjustments.csv.
 
 // What both of January's seals begin with.
 const sealed =
