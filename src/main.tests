@@ -110,16 +110,24 @@ pub fn printed_payouts(flags: Str = "") -> List<Text> {
   lines[1..]
 }
 
-// What a close prints if it applies one refund, and leaves nothing out.
-pub fn plain_summary(month: Str, sales: Int) -> Text {
+// What a close prints.
+pub fn summary(
+  month: Str,
+  sales: Int = 0,
+  applied: Int = 0,
+  held: Int = 0,
+  duplicates: Int = 0,
+  conflicts: Int = 0,
+  excluded: Int = 0,
+) -> Text {
   """
     {month} is closed
       sales counted: {sales}
-      refunds applied: 1
-      refunds held for a missing sale: 0
-      duplicates skipped: 0
-      conflicting rows skipped: 0
-      partial imports excluded: 0
+      refunds applied: {applied}
+      refunds held for a missing sale: {held}
+      duplicates skipped: {duplicates}
+      conflicting rows skipped: {conflicts}
+      partial imports excluded: {excluded}
     The reports are in b/{month}-closed
 
     """

@@ -1,7 +1,7 @@
 // Refunds that are held, corrected, or given a take_back figure.
 import server/scenarios { read_file_bytes, run_command, write_file }
 import /src/main {
-  close, import_rows, ok, printed_payouts, refusal, report, three_places, with_book,
+  close, import_rows, ok, printed_payouts, refusal, report, summary, three_places, with_book,
 }
 import ./backups { lose }
 
@@ -47,16 +47,8 @@ test "refunds take back their figures, which are among their details" with scena
     negative = "take_back must be zero or more and in whole cents, such as 12.50"
     expect run_command("b import -", "{figure_header}refund,R8,,S1,100,5\nrefund,R9,,S1,100,-5\n")
       == refusal("batch 2 of 2027-01 is excluded: line 3: {negative}")
-    expect ok("close 2027-01 --plan plan.csv").lines() == [
-      "2027-01 is closed",
-      "  sales counted: 3",
-      "  refunds applied: 2",
-      "  refunds held for a missing sale: 1",
-      "  duplicates skipped: 0",
-      "  conflicting rows skipped: 0",
-      "  partial imports excluded: 1",
-      "The reports are in b/2027-01-closed",
-    ]
+    expect ok("close 2027-01 --plan plan.csv")
+      == summary("2027-01", sales: 3, applied: 2, held: 1, excluded: 1)
 
     expect report("2027-01", "held") == ["R3,S4,600.00"]
     expect report("2027-01", "statements")
@@ -68,16 +60,8 @@ test "refunds take back their figures, which are among their details" with scena
       == "batch 1 of 2027-02 is complete, with 5 rows\n"
     expect run_command("b import -", "kind,id,sale,amount,Take_Back\nrefund,R9,S4,100,1.000\n")
       == refusal("batch 2 of 2027-02 is excluded: line 2: take_back {three_places}")
-    expect ok("close 2027-02 --plan plan.csv").lines() == [
-      "2027-02 is closed",
-      "  sales counted: 1",
-      "  refunds applied: 3",
-      "  refunds held for a missing sale: 0",
-      "  duplicates skipped: 1",
-      "  conflicting rows skipped: 1",
-      "  partial imports excluded: 1",
-      "The reports are in b/2027-02-closed",
-    ]
+    expect ok("close 2027-02 --plan plan.csv")
+      == summary("2027-02", sales: 1, applied: 3, duplicates: 1, conflicts: 1, excluded: 1)
 
     expect report("2027-02", "adjustments") == [
       "R3,S4,Cy,2027-02,150.00,600.00,600.00,12.50",

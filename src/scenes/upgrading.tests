@@ -2,7 +2,7 @@
 import io
 import server/scenarios { read_file, run_command, write_file }
 import /src/main {
-  close, contents_of, header, import_rows, ok, plain_summary, printed_payouts, refusal, report,
+  close, contents_of, header, import_rows, ok, printed_payouts, refusal, report, summary,
   three_places, try_close, with_book, with_debt, with_machine, with_readme_book,
 }
 import ./backups { back_up, lose, on_disk }
@@ -67,31 +67,14 @@ test "a book from before corrected refunds carries on, though a statement was ed
     write_file("fine.csv", "from,percent\n0,5\n10000.0000,7.125\n")
     february = run_command("b close 2027-02 --plan fine.csv")
     expect february.exit_code == 0 and february.stderr == warnings
-    expect february.stdout.lines() == [
-      "2027-02 is closed",
-      "  sales counted: 1",
-      "  refunds applied: 2",
-      "  refunds held for a missing sale: 1",
-      "  duplicates skipped: 0",
-      "  conflicting rows skipped: 3",
-      "  partial imports excluded: 1",
-      "The reports are in b/2027-02-closed",
-    ]
+    expect february.stdout
+      == summary("2027-02", sales: 1, applied: 2, held: 1, conflicts: 3, excluded: 1)
 
     expect ok("import -", "{header}sale,S1,Ann,1000,\nrefund,R1,,1000,SI\nsale,SI,Cy,1000,\n")
       == "batch 1 of 2027-03 is complete, with 3 rows\n"
     march = try_close("2027-03")
     expect march.exit_code == 0 and march.stderr == warnings
-    expect march.stdout.lines() == [
-      "2027-03 is closed",
-      "  sales counted: 1",
-      "  refunds applied: 0",
-      "  refunds held for a missing sale: 1",
-      "  duplicates skipped: 1",
-      "  conflicting rows skipped: 1",
-      "  partial imports excluded: 0",
-      "The reports are in b/2027-03-closed",
-    ]
+    expect march.stdout == summary("2027-03", sales: 1, held: 1, duplicates: 1, conflicts: 1)
 
     expect ok("status")
       == "{january}2027-02 closed\n2027-03 closed\n2027-04 open, 0 complete imports\n"
@@ -128,7 +111,7 @@ test "a book from before payouts carries on with each rep's own terms" with scen
     for (path, contents) in book_with_lost_folder.files() { write_file(path, contents) }
     on_disk(() => io.make_folders("b/2027-02-imports"))
     write_file("plan.csv", "from,percent\n0,5\n10000,7.5\n")
-    expect ok("close 2027-01 --plan plan.csv") == plain_summary("2027-01", 1)
+    expect ok("close 2027-01 --plan plan.csv") == summary("2027-01", sales: 1, applied: 1)
     expect ok("status") == "2026-12 closed\n2027-01 closed\n2027-02 open, 0 complete imports\n"
 
     terms =
@@ -140,16 +123,16 @@ test "a book from before payouts carries on with each rep's own terms" with scen
     expect run_command("b close 2027-02 --plan two-draws.csv")
       == refusal("two-draws.csv: line 8: this rep already has a different draw")
     expect ok("status").ends_with("2027-02 open, 1 complete import\n")
-    expect ok("close 2027-02 --plan terms.csv") == plain_summary("2027-02", 3)
+    expect ok("close 2027-02 --plan terms.csv") == summary("2027-02", sales: 3, applied: 1)
     expect run_command("b close 2027-02 --plan raised.csv")
       == refusal("2027-02 was closed under another plan, and can't be changed")
 
     import_rows("refund,R2,,12000,S2\nsale,S5,Ann,1000,\nsale,S6,Cy,10000,\nsale,S7,Di,10000,\n")
-    expect ok("close 2027-03 --plan terms.csv") == plain_summary("2027-03", 3)
+    expect ok("close 2027-03 --plan terms.csv") == summary("2027-03", sales: 3, applied: 1)
 
     write_file("april.csv", "rep,from,percent\nBo,0,4\nBo,5000,10\n,0,5\n,10000,7.5\n")
     import_rows("sale,S8,Ann,4000,\nrefund,R3,,2000,S3\nsale,S9,Bo,5000.10,\n")
-    expect ok("close 2027-04 --plan april.csv") == plain_summary("2027-04", 2)
+    expect ok("close 2027-04 --plan april.csv") == summary("2027-04", sales: 2, applied: 1)
     expect printed_payouts() == [
       "2027-02,Ann,650.00,0.00,0.00,0.00,650.00,0.00",
       "2027-02,Bo,600.00,325.00,0.00,0.00,275.00,0.00",
