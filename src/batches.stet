@@ -19,8 +19,8 @@ import ./book { Book, register_name }
 import ./cutoff { Pin }
 import ./drafts { Draft }
 import ./entries { Entry, Refund, Sale }
-import ./failures { Restored }
 import ./records
+import ./restores { Restored, check_still_at }
 
 pub data Start { source: Text, at: Moment, pid: Int }
 
@@ -218,8 +218,8 @@ fn Writer.check_contents(self) {
 fn Writer.check(self) {
   @pin.check(@book)
   @check_contents()
-  is_in_book = io.stat(@batch.rows_path()) is some(found) and found.is_same_file(@file.stat())
-  if not is_in_book or @batch.receipt() != @receipt { fail Restored {} }
+  check_still_at(@file, @batch.rows_path())
+  if @batch.receipt() != @receipt { fail Restored {} }
 }
 
 fn Writer.add_file(self, folder: Path, name: Str, contents: [u8]) {

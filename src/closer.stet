@@ -7,12 +7,13 @@ import ./book { Book }
 import ./closed { Closed, Postings }
 import ./cutoff { Cut, Drained }
 import ./entries { Refund }
-import ./failures { NotYet, lost }
+import ./failures { NotYet, Refused, lost }
 import ./intake { Intake }
 import ./ledger { Ledger, Posting, Settlement }
 import ./payouts { Payout }
 import ./plan { Plan }
 import ./reports
+import ./restores { Restored }
 import ./statements
 
 // Returns what to tell the user.
@@ -28,10 +29,9 @@ pub fn run(book: Book, month: YearMonth, plan: Plan, wait: Duration) -> Text {
 
   cut = cutoff.cut(book, month)
   if not book.is_closed(month) {
-    drained = wait_for_importers(cut, wait)
-
-    // Another closer may have been ahead of this one.
-    if not book.is_closed(month) { calculate(book, drained, plan) }
+    finish(book, cut, plan, wait) catch Restored(_) {
+      fail Refused { reason: "the book was put back during this close, so run it again" }
+    }
   }
 
   book.sync()
@@ -39,6 +39,13 @@ pub fn run(book: Book, month: YearMonth, plan: Plan, wait: Duration) -> Text {
   saved.check_plan(plan)
   saved.check_reports()
   "{saved.summary()}The reports are in {book.closed_folder(month).display()}\n"
+}
+
+fn finish(book: Book, cut: Cut, plan: Plan, wait: Duration) {
+  drained = wait_for_importers(cut, wait)
+
+  // Another closer may have been ahead of this one.
+  if not book.is_closed(cut.month) { calculate(book, drained, plan) }
 }
 
 fn wait_for_importers(cut: Cut, wait: Duration) -> Drained {

@@ -4,27 +4,22 @@
 // still open. The closer opens the next month, and then takes the same flock exclusively. Whichever
 // way they interleave, either the importer sees the cut and moves on, or the closer sees the lock
 // and waits. The kernel drops the lock of an importer that dies.
-import file_details { Opened }
 import io
 import time { YearMonth }
 import ./book { Book }
-import ./failures { Refused, Restored }
+import ./failures { Refused }
+import ./restores { Restored, check_still_at, id_at }
 
 // The slash makes it the folder's own lock, so that a missing folder isn't replaced by a file.
 pub fn lock_on(folder: Path) -> Path { "{folder}/" }
-
-// A lock stays with its folder, so it's no use once a restore has put another in its place.
-fn is_still_at(opened: any Opened, folder: Path) -> Bool {
-  held = file_details.metadata_of(opened)
-  io.stat(folder) is some(found) and found.device == held.device and found.inode == held.inode
-}
 
 // While this is held, its month can't be calculated, unless the book is put back from a backup.
 pub unique type Pin { pub readonly month: YearMonth, pub readonly folder: Path, lock: io.Lock }
 
 // Fails unless the month's close is still to come, and will wait for this pin.
 pub fn Pin.check(self, book: Book) {
-  if not is_still_at(@lock.file, @folder) or book.is_sealed(@month) { fail Restored {} }
+  check_still_at(@lock.file, @folder)
+  if book.is_sealed(@month) { fail Restored {} }
 }
 
 pub fn pin_open_month(book: Book) -> Pin {
@@ -50,12 +45,12 @@ fn try_pin(book: Book, month: YearMonth) -> Pin? {
   }
 
   folder = book.imports_folder(month)
-  before = io.stat(folder)
+  before = id_at(folder)
   lock = io.lock(lock_on(folder), wait: 0s, shared: true) catch e {
     // A closer locks a month only after the cut, so on an open month this is some other program,
     // unless a restore has just replaced the folder.
     if e.reason is :busy | :missing and book.open_month() != month { return none }
-    if io.stat(folder)?.inode != before?.inode { return none }
+    if id_at(folder) != before { return none }
     fail e
   }
 
@@ -91,11 +86,8 @@ pub unique type Drained { pub readonly month: YearMonth, pub readonly folder: Pa
 
 // Fails if a restore has undone the cut or replaced the folder, since importers could then get in.
 pub fn Drained.check(self, book: Book) {
-  if not is_still_at(@lock.file, @folder) or book.open_month() <= @month { fail put_back() }
-}
-
-fn put_back() -> Refused {
-  Refused { reason: "the book was put back during this close, so run it again" }
+  check_still_at(@lock.file, @folder)
+  if book.open_month() <= @month { fail Restored {} }
 }
 
 // Returns none if the month is still in use after `wait`.
@@ -109,14 +101,14 @@ pub fn Cut.drain(self, wait: Duration) -> Drained? {
   var left = wait
   loop {
     lock = io.lock(lock_on(@folder), min(left, 1h)) catch e {
-      if not is_still_at(awaited, @folder) { fail put_back() }
+      check_still_at(awaited, @folder)
       if e.reason is not :busy { fail e }
       if left <= 1h { return none }
       left -= 1h
       continue
     }
 
-    if not is_still_at(awaited, @folder) { fail put_back() }
+    check_still_at(awaited, @folder)
     return Drained { month: @month, folder: @folder, lock }
   }
 }

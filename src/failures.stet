@@ -12,8 +12,5 @@ pub fn lost(path: Path) -> Refused {
   Refused { reason: "{path.display()} is missing: restore it" }
 }
 
-// The book's files aren't those that this run began with, as after a restore from a backup.
-pub data Restored {}
-
 // The month has been cut off, but can't be calculated yet.
 pub data NotYet { reason: Text }

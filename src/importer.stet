@@ -4,8 +4,9 @@ import printf
 import ./batches
 import ./book { Book }
 import ./cutoff
-import ./failures { Damaged, Refused, Restored }
+import ./failures { Refused }
 import ./feed { Feed, InvalidFeed }
+import ./restores { Restored }
 
 // It names no batch, since that number may now be another import's.
 const restored = "the book was put back during this import, which may not count, so send it again"
