@@ -9,8 +9,13 @@ import io
 // It holds its folder open, since a rename by path could lead from the old book into the new.
 pub type Draft { folder: io.Folder, name: Text }
 
-// `finish` has to check the book, and then publish the draft. Returns the file, still open.
-pub fn write<E>(folder: Path, contents: [u8], finish: fn(Draft) fails E) -> io.File {
+// `finish` has to check the book, and then publish the draft. Returns the file, still open, and
+// the result of `finish`.
+pub fn write<T: Owned, E>(
+  folder: Path,
+  contents: [u8],
+  finish: fn(Draft) -> T fails E,
+) -> (io.File, T) {
   claim before io.Folder.open_to_edit(path) { path == folder }
   claim before io.File.add(_, written) { written == contents }
   claim if succeeds and not contents.is_empty() {
@@ -21,7 +26,7 @@ pub fn write<E>(folder: Path, contents: [u8], finish: fn(Draft) fails E) -> io.F
   name = "{codec.hex(Random.bytes(8))}.draft"
   draft = Draft { folder: io.Folder.open_to_edit(folder), name }
   file = draft.folder.create_new(name, replacing: none)
-  {
+  finished = {
     if not contents.is_empty() {
       file.add(contents)
       file.sync()
@@ -33,7 +38,7 @@ pub fn write<E>(folder: Path, contents: [u8], finish: fn(Draft) fails E) -> io.F
     fail e
   }
 
-  file
+  (file, finished)
 }
 
 // Fails with :exists if the name is taken, and with :missing if the draft is gone.

@@ -1,7 +1,7 @@
 // Copies a feed into a batch of the open month, all or nothing.
 import io
 import printf
-import ./batches
+import ./batch_writer { Writer }
 import ./book { Book }
 import ./cutoff
 import ./failures { Refused }
@@ -13,52 +13,49 @@ const restored = "the book was put back during this import, which may not count,
 
 // Returns what to tell the user. With no `input`, it reads standard input as a stream.
 pub fn run(book: Book, source: Str, input: io.File?, expected_rows: Size?) -> Text {
-  claim before batches.Writer.complete(_) { copy_input returned _ }
-  claim if succeeds { batches.Writer.complete returned _ }
+  claim before Writer.complete(_) { copy_input returned _ }
+  claim if succeeds { Writer.complete returned _ }
 
+  fill_batch(book, source, input, expected_rows) catch Restored(_) {
+    fail Refused { reason: restored }
+  }
+}
+
+fn fill_batch(book: Book, source: Str, input: io.File?, expected_rows: Size?) -> Text {
   pin = cutoff.pin_open_month(book)
   month = pin.month
-  var writer = batches.begin(book, pin, printf.replace_control_chars(source)) catch e {
-    match e {
-      io.Error(failure) if failure.reason is not :missing => fail failure
-      else => fail Refused { reason: restored }
-    }
-  }
-
-  name = "batch {writer.batch.number} of {month}"
+  var writer = batch_writer.begin(book, pin, printf.replace_control_chars(source))
+  name = "batch {writer.batch_number()} of {month}"
   copy_input(input, expected_rows, edit writer) catch e {
     reason = match e {
       InvalidFeed(invalid) => invalid.reason
       io.Error(failure) => failure.unquoted()
-      Restored(_) => fail Refused { reason: restored }
+      Restored(_) => fail Restored {}
     }
 
-    // With no receipt the batch is excluded just the same, and only its reason is lost.
-    writer.reject(reason) catch unsaved {
-      match unsaved {
-        io.Error(failure) if failure.reason is not :missing => Log.line("commissions: {failure}")
-        else => fail Refused { reason: "{reason}, and {restored}" }
-      }
-    }
-
+    reject(writer, reason)
     fail Refused { reason: "{name} is excluded: {reason}" }
   }
 
   rows = writer.rows
-  writer.complete() catch e {
-    reason = match e {
-      io.Error(failure) if failure.reason is not :missing =>
-        "{name} may not count, so import it again: {failure.unquoted()}"
-      else => restored
-    }
-
-    fail Refused { reason }
+  writer.complete() catch io.Error(failure) {
+    fail Refused { reason: "{name} may not count, so import it again: {failure.unquoted()}" }
   }
 
   "{name} is complete, with {rows.with_noun("row", "rows")}\n"
 }
 
-fn copy_input(input: io.File?, expected_rows: Size?, edit writer: batches.Writer) {
+fn reject(take writer: Writer, reason: Str) {
+  writer.reject(reason) catch e {
+    match e {
+      // With no receipt the batch is excluded just the same, and only its reason is lost.
+      io.Error(failure) => Log.line("commissions: {failure}")
+      Restored(_) => fail Refused { reason: "{reason}, and {restored}" }
+    }
+  }
+}
+
+fn copy_input(input: io.File?, expected_rows: Size?, edit writer: Writer) {
   claim if succeeds { copy_rows returned _ }
 
   match input {
@@ -81,7 +78,7 @@ fn stdin_version() -> io.Stat? {
   if stat.kind is :file { stat } else { none }
 }
 
-fn copy_rows(take input: io.Reader, expected_rows: Size?, edit writer: batches.Writer) {
+fn copy_rows(take input: io.Reader, expected_rows: Size?, edit writer: Writer) {
   var rows = Feed.new()
   loop {
     // What has arrived is written before waiting for more, so a stalled batch shows its progress.

@@ -7,13 +7,13 @@ import io
 import system
 import time { YearMonth }
 import unicode
-import ./batches
 import ./book
 import ./closed
 import ./closer
 import ./drafts
 import ./failures { Damaged, NotYet, Refused }
 import ./importer
+import ./open_batch
 import ./payroll
 import ./plan { InvalidPlan, Plan }
 import ./status
@@ -41,7 +41,7 @@ claim never uses files except [
 
 claim never uses io.Folder.rename_new except [drafts.Draft.publish]
 claim never uses io.Folder.remove except [drafts.Draft.discard]
-claim never uses io.File.add except [batches.Writer.flush, drafts.write]
+claim never uses io.File.add except [open_batch.OpenBatch.append, drafts.write]
 claim never uses file_trees.save_tree_with except [closed.save]
 claim never uses file_details.chmod except [closed.save]
 claim never uses closed.save except [closer.calculate]

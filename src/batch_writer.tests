@@ -1,6 +1,8 @@
 import system { FakeDisk }
 import time { YearMonth }
+import ./batches
 import ./book
+import ./cutoff
 
 with Fs, Disk, FileInfo, FileControl = FakeDisk.new()
 
@@ -17,5 +19,5 @@ test "a power cut leaves no gap in the numbers" {
   Process.pid.answer_next(7)
   _ = begin(opened, pin, "second") catch _ { expect changes < 20 }  // So no change was left out.
   Disk.restart(each(0..16))
-  expect not list(opened, january).any(batch => batch.lost_file() is not none)
+  expect not batches.list(opened, january).any(batch => batch.lost_file() is not none)
 }
