@@ -1,17 +1,13 @@
 // A closed month's folder. It appears whole or not at all, and nothing replaces it. Beside the
 // reports it has what later closes read, so they never depend on an old month's batches.
-//
-// Its seal is also kept outside it, and is saved there before the folder appears. So if the folder
-// is lost, it can only be made again with the same results.
 import file_details
 import file_trees
 import io
-import json { Json }
+import json
 import system
 import time { YearMonth }
-import ./book { Book, seal_name }
+import ./book { Book }
 import ./cutoff { Drained }
-import ./drafts { Draft }
 import ./entries { Refund }
 import ./failures { Refused, damaged, lost }
 import ./ledger { Inconsistent, Ledger, Posting, Settlement, adjustments_in, credits_in }
@@ -19,29 +15,7 @@ import ./payouts { Payout }
 import ./plan { Plan }
 import ./records
 import ./reports
-
-pub data Seal {
-  plan: Plan,
-  postings_checksum: Text,
-  held_checksum: Text,
-  report_checksums: Map<Text, Text> = Map(),  // Earlier versions saved none.
-  payouts_checksum: Text? = none,             // Nor this.
-}
-
-Seal is Json { is_saved = true }
-
-// The part that's kept outside the folder. The list of excluded imports tells of rows that were
-// never synced, so a power cut may change it before an interrupted close is run again.
-fn Seal.lasting_part(self) -> Seal {
-  var lasting = copy self
-  lasting.report_checksums.retain((name, _) => name != reports.excluded_name)
-  lasting
-}
-
-// It takes both signs, so that damage to one can't cancel the month's debts.
-fn Seal.predates_payouts(self) -> Bool {
-  @payouts_checksum is none and not @report_checksums.has(reports.payouts_name)
-}
+import ./seals { Seal }
 
 pub fn save(
   book: Book,
@@ -54,7 +28,7 @@ pub fn save(
   claim before file_trees.save_tree_with(_, options, _) { not options.replace_target }
 
   // What's sealed for later months is all that was settled.
-  claim before commit_to(into, sealed, seal) {
+  claim before seals.commit_to(into, sealed, seal) {
     into == book
       and sealed.month == drained.month
       and seal.plan == plan
@@ -68,7 +42,7 @@ pub fn save(
       }
   }
 
-  claim before commit_to(_, _, seal) {
+  claim before seals.commit_to(_, _, seal) {
     if paid is some(rows) {
       any records.Encoder<Payout>.checksum(written) returned checksum {
         seal.payouts_checksum == checksum and written.so_far == rows
@@ -78,7 +52,7 @@ pub fn save(
     }
   }
 
-  claim if succeeds { commit_to returned _ }
+  claim if succeeds { seals.commit_to returned _ }
 
   month = drained.month
   options = system.TreeOptions { max_total_bytes: system.no_limit, mode: 0o666 }
@@ -88,12 +62,12 @@ pub fn save(
 
     var postings = records.Encoder<Posting>.new(), held = records.Encoder<Refund>.new()
     tree.add_file("postings.jsonl", fill: add => { postings = write_postings(settled, add) })
-    tree.add_file("held.jsonl", fill: add => { held = write_all(settled.held, add) })
+    tree.add_file("held.jsonl", fill: add => { held = records.write_all(settled.held, add) })
 
     var payouts_checksum: Text? = none
     if paid is some(rows) {
       tree.add_file("payouts.jsonl", fill: add => {
-        payouts_checksum = write_all(rows, add).checksum()
+        payouts_checksum = records.write_all(rows, add).checksum()
       })
     }
 
@@ -106,7 +80,7 @@ pub fn save(
     }
 
     tree.add_file("seal.json", fill: add => add(json.encode(seal)))
-    commit_to(book, drained, seal.lasting_part())
+    seals.commit_to(book, drained, seal.lasting_part())
   })
 }
 
@@ -146,62 +120,6 @@ fn write_postings<E>(settled: Settlement, add: fn([u8]) fails E) -> records.Enco
   encoder
 }
 
-fn write_all<T: Json + Owned, E>(all: [T], add: fn([u8]) fails E) -> records.Encoder<T> {
-  claim if succeeds { result.so_far == all }
-
-  var encoder = records.Encoder<T>.new()
-  for record in all { encoder.add(record) }
-  add(encoder.take_lines())
-  encoder
-}
-
-// Fails if the month has ever had another seal.
-fn commit_to(book: Book, drained: Drained, seal: Seal) {
-  claim before drafts.write(folder, _, _) { folder == book.root }
-  claim before Draft.publish(_, _) { Drained.check returned _ }
-  claim if succeeds {
-    any kept_seal(from, asked) returned kept {
-      from == book
-        and asked == drained.month
-        and (kept == seal or (kept is none and Draft.publish(name: seal_name(asked)) returned _))
-    }
-  }
-
-  month = drained.month
-  match kept_seal(book, month) {
-    none => _ = drafts.write(book.root, json.encode(seal), draft => {
-      drained.check(book)
-      draft.publish(seal_name(month))
-    })
-    some(kept) => {
-      if kept.plan != seal.plan { fail under_another_plan(month) }
-      if kept != seal { fail lost(book.closed_folder(month)) }
-    }
-  }
-}
-
-// There's none for a month that an earlier version closed.
-fn kept_seal(book: Book, month: YearMonth) -> Seal? {
-  records.read_one<Seal>(book.seal_path(month)) catch io.Error { reason: :missing, .. } {
-    return none
-  }
-}
-
-// Whether the seal outside the month's folder shows that it was sealed without payouts.
-pub fn predates_payouts(book: Book, month: YearMonth) -> Bool {
-  claim if succeeds and result {
-    any kept_seal(from, asked) returned found {
-      from == book and asked == month and found is some(seal) and seal.payouts_checksum is none
-    }
-  }
-
-  kept_seal(book, month) is some(kept) and kept.predates_payouts()
-}
-
-fn under_another_plan(month: YearMonth) -> Refused {
-  Refused { reason: "{month} was closed under another plan, and can't be changed" }
-}
-
 // A folder whose seal is the one that its month was closed with.
 pub type Closed { month: YearMonth, pub readonly folder: Path, seal: Seal }
 
@@ -210,23 +128,17 @@ pub fn open(book: Book, month: YearMonth) -> Closed {
 
   folder = book.closed_folder(month)
   seal = records.read_one<Seal>("{folder}/seal.json")
-  if kept_seal(book, month) is some(kept) and kept != seal.lasting_part() {
+  if seals.read_outside(book, month) is some(kept) and kept != seal.lasting_part() {
     fail Refused { reason: "{folder.display()} doesn't match {book.seal_path(month).display()}" }
   }
 
   Closed { month, folder, seal }
 }
 
-pub fn Closed.check_plan(self, plan: Plan) {
-  if @seal.plan != plan { fail under_another_plan(@month) }
-}
+pub fn Closed.check_plan(self, plan: Plan) { @seal.check_plan(@month, plan) }
 
 pub fn Closed.check_reports(self) {
-  for name, checksum in @seal.report_checksums { check_file("{@folder}/{name}", checksum) }
-}
-
-fn check_file(path: Path, checksum: Str) {
-  if records.checksum_of_file(path) != checksum { fail damaged(path) }
+  for name, checksum in @seal.report_checksums { records.check_file("{@folder}/{name}", checksum) }
 }
 
 // Returns a line about each report that isn't as it was saved, in order of name, or none if the
@@ -294,7 +206,7 @@ pub fn Closed.held_refunds(self) -> List<Refund> {
     }
   }
 
-  read_all<Refund>(@held_path(), @seal.held_checksum)
+  records.read_all<Refund>(@held_path(), @seal.held_checksum)
 }
 
 // Returns none for a month that an earlier version sealed.
@@ -311,9 +223,9 @@ pub fn Closed.payouts(self) -> List<Payout>? {
     }
   }
 
-  if @seal.predates_payouts() { return none }
+  if @seal.lacks_payouts() { return none }
   checksum = @seal.payouts_checksum else fail damaged("{@folder}/seal.json")
-  read_all<Payout>(@payouts_path(), checksum)
+  records.read_all<Payout>(@payouts_path(), checksum)
 }
 
 // Returns none for a month that an earlier version sealed. Fails if any other is lost, or if what
@@ -323,15 +235,15 @@ pub fn sealed_payouts(book: Book, month: YearMonth, is_last: Bool) -> List<Payou
   was_closed = book.is_closed(month)
   saved = open(book, month) catch e {
     // The outside seal is believed by itself, unless the one inside contradicts it.
-    if e is not Refused(_) and predates_payouts(book, month) { return none }
+    if e is not Refused(_) and seals.predates_payouts(book, month) { return none }
     if was_closed { fail e }
     folder = book.closed_folder(month)
     fail if is_last { unfinished(folder) } else { lost(folder) }
   }
 
   paid = try saved.payouts()
-  check_file(saved.postings_path(), saved.seal.postings_checksum)
-  check_file(saved.held_path(), saved.seal.held_checksum)
+  records.check_file(saved.postings_path(), saved.seal.postings_checksum)
+  records.check_file(saved.held_path(), saved.seal.held_checksum)
   paid
 }
 
@@ -339,17 +251,6 @@ pub fn sealed_payouts(book: Book, month: YearMonth, is_last: Bool) -> List<Payou
 fn unfinished(folder: Path) -> Refused {
   advice = "so wait for it or run it again, and otherwise restore the folder"
   Refused { reason: "{folder.display()} is missing: its close may be unfinished, {advice}" }
-}
-
-fn read_all<T: Json + Owned>(path: Path, checksum: Str) -> List<T> {
-  var reader = records.open<T>(path, checksum), all = List<T>()
-  while reader.next() is some(record) {
-    invariant all == reader.so_far
-
-    all.push(record)
-  }
-
-  all
 }
 
 fn Closed.postings_path(self) -> Path { "{@folder}/postings.jsonl" }

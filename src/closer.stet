@@ -14,6 +14,7 @@ import ./payouts { Payout }
 import ./plan { Plan }
 import ./reports
 import ./restores { Restored }
+import ./seals
 import ./statements
 
 // Returns what to tell the user.
@@ -131,11 +132,11 @@ fn payouts_for(book: Book, month: YearMonth, plan: Plan, settled: Settlement) ->
     if result is some(paid) {
       payouts.work_out returned paid
     } else {
-      closed.predates_payouts(book, month) returned true
+      seals.predates_payouts(book, month) returned true
     }
   }
 
-  if closed.predates_payouts(book, month) { return none }
+  if seals.predates_payouts(book, month) { return none }
   by_rep = statements.by_rep(settled.credits, settled.adjustments)
   payouts.work_out(plan, by_rep, payouts_before(book, month))
 }

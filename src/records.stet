@@ -30,6 +30,16 @@ pub fn Encoder.take_lines(edit self) -> List<u8> { replace(edit @pending, []) }
 
 pub fn Encoder.checksum(self) -> Text { codec.hex(@hash.digest()) }
 
+// Passes the records to `add`, and returns the encoder that has their checksum.
+pub fn write_all<T: Json + Owned, E>(all: [T], add: fn([u8]) fails E) -> Encoder<T> {
+  claim if succeeds { result.so_far == all }
+
+  var encoder = Encoder<T>.new()
+  for record in all { encoder.add(record) }
+  add(encoder.take_lines())
+  encoder
+}
+
 pub fn checksum_of(contents: [u8]) -> Text { codec.hex(sha256.sha256(contents)) }
 
 // It fails on a named pipe, and doesn't wait for a writer.
@@ -37,6 +47,10 @@ pub fn checksum_of_file(path: Path) -> Text {
   var hash = Sha256.new()
   file_details.open_regular_file(path).read_with(chunk => hash.add(chunk))
   codec.hex(hash.digest())
+}
+
+pub fn check_file(path: Path, checksum: Str) {
+  if checksum_of_file(path) != checksum { fail damaged(path) }
 }
 
 // Reads a file that has to match its checksum. Damage may come to light only at the end, so act on
@@ -71,6 +85,17 @@ pub fn Reader.next(edit self) -> T? {
   record = decode<T>(@path, @lines.line())
   @so_far = proof_only(@so_far + [record])
   record
+}
+
+pub fn read_all<T: Json + Owned>(path: Path, checksum: Str) -> List<T> {
+  var reader = open<T>(path, checksum), all = List<T>()
+  while reader.next() is some(record) {
+    invariant all == reader.so_far
+
+    all.push(record)
+  }
+
+  all
 }
 
 // Reads what can be read of a file whose writer hasn't finished, and perhaps never will.
