@@ -82,7 +82,7 @@ pub fn Book.register_folder(self, month: YearMonth) -> Path { "{@root}/{register
 pub fn Book.closed_folder(self, month: YearMonth) -> Path { "{@root}/{month}-closed" }
 
 // Where `file_trees.save_tree_with` builds the closed folder, before it appears.
-pub fn Book.draft_folder(self, month: YearMonth) -> Path {
+pub fn Book.partial_closed_folder(self, month: YearMonth) -> Path {
   "{@root}/.partial-tree-of-{month}-closed"
 }
 

@@ -1,133 +1,31 @@
-// A closed month's folder. It appears whole or not at all, and nothing replaces it. Beside the
-// reports it has what later closes read, so they never depend on an old month's batches.
-import file_details
-import file_trees
+// Reads a closed month's folder. Beside the reports it has what later closes read, so they never
+// depend on an old month's batches.
 import io
-import json
-import system
 import time { YearMonth }
 import ./book { Book }
-import ./cutoff { Drained }
 import ./entries { Refund }
 import ./failures { Refused, damaged, lost }
-import ./ledger { Inconsistent, Ledger, Posting, Settlement, adjustments_in, credits_in }
+import ./ledger { Inconsistent, Ledger, Posting }
 import ./payouts { Payout }
 import ./plan { Plan }
 import ./records
 import ./reports
 import ./seals { Seal }
 
-pub fn save(
-  book: Book,
-  drained: Drained,
-  plan: Plan,
-  settled: Settlement,
-  paid: List<Payout>?,
-  sheets: [(Text, Text)],
-) {
-  claim before file_trees.save_tree_with(_, options, _) { not options.replace_target }
-
-  // What's sealed for later months is all that was settled.
-  claim before seals.commit_to(into, sealed, seal) {
-    into == book
-      and sealed.month == drained.month
-      and seal.plan == plan
-      and any records.Encoder<Posting>.checksum(postings) returned checksum {
-        checksum == seal.postings_checksum
-          and credits_in(postings.so_far) == settled.credits
-          and adjustments_in(postings.so_far) == settled.adjustments
-      }
-      and any records.Encoder<Refund>.checksum(held) returned checksum {
-        checksum == seal.held_checksum and held.so_far == settled.held
-      }
-  }
-
-  claim before seals.commit_to(_, _, seal) {
-    if paid is some(rows) {
-      any records.Encoder<Payout>.checksum(written) returned checksum {
-        seal.payouts_checksum == checksum and written.so_far == rows
-      }
-    } else {
-      seal.payouts_checksum is none
-    }
-  }
-
-  claim if succeeds { seals.commit_to returned _ }
-
-  month = drained.month
-  options = system.TreeOptions { max_total_bytes: system.no_limit, mode: 0o666 }
-  file_trees.save_tree_with(book.closed_folder(month), options, (edit tree) => {
-    for (name, text) in sheets { tree.add_file(name, fill: add => add(text)) }
-    write_protect(book.draft_folder(month))
-
-    var postings = records.Encoder<Posting>.new(), held = records.Encoder<Refund>.new()
-    tree.add_file("postings.jsonl", fill: add => { postings = write_postings(settled, add) })
-    tree.add_file("held.jsonl", fill: add => { held = records.write_all(settled.held, add) })
-
-    var payouts_checksum: Text? = none
-    if paid is some(rows) {
-      tree.add_file("payouts.jsonl", fill: add => {
-        payouts_checksum = records.write_all(rows, add).checksum()
-      })
-    }
-
-    seal = Seal {
-      plan,
-      postings_checksum: postings.checksum(),
-      held_checksum: held.checksum(),
-      report_checksums: Map.of(sheets, ((name, text)) => (name, records.checksum_of(text))),
-      payouts_checksum,
-    }
-
-    tree.add_file("seal.json", fill: add => add(json.encode(seal)))
-    seals.commit_to(book, drained, seal.lasting_part())
-  })
-}
-
-// The library only makes files that their owner can write to. That's undone while they're still in
-// its draft, so that a close which is killed leaves no writable report.
-fn write_protect(draft: Path) {
-  for entry in io.walk(draft, enter: _ => true) {
-    if entry.stat.kind is not :file { continue }
-    file = io.open(entry.path)
-    file_details.chmod(entry.path, file_details.metadata_of(file).mode & 0o444)
-    file.sync()
-  }
-}
-
-fn write_postings<E>(settled: Settlement, add: fn([u8]) fails E) -> records.Encoder<Posting> {
-  claim if succeeds {
-    credits_in(result.so_far) == settled.credits
-      and adjustments_in(result.so_far) == settled.adjustments
-  }
-
-  var encoder = records.Encoder<Posting>.new()
-  for at, credit in settled.credits {
-    invariant credits_in(encoder.so_far) == settled.credits[..at]
-    invariant adjustments_in(encoder.so_far).is_empty()
-
-    encoder.add(:credit(credit))
-    add(encoder.take_lines())
-  }
-
-  for at, adjustment in settled.adjustments {
-    invariant adjustments_in(encoder.so_far) == settled.adjustments[..at]
-
-    encoder.add(:adjustment(adjustment))
-    add(encoder.take_lines())
-  }
-
-  encoder
-}
+// The files that aren't reports.
+pub const seal_name: Literal = "seal.json"
+pub const postings_name: Literal = "postings.jsonl"
+pub const held_name: Literal = "held.jsonl"
+pub const payouts_name: Literal = "payouts.jsonl"
 
 // A folder whose seal is the one that its month was closed with.
-pub type Closed { month: YearMonth, pub readonly folder: Path, seal: Seal }
+pub type Closed { month: YearMonth, pub readonly folder: Path, pub readonly seal: Seal }
 
 pub fn open(book: Book, month: YearMonth) -> Closed {
   claim if succeeds { result.folder == book.closed_folder(month) }
 
   folder = book.closed_folder(month)
-  seal = records.read_one<Seal>("{folder}/seal.json")
+  seal = records.read_one<Seal>("{folder}/{seal_name}")
   if seals.read_outside(book, month) is some(kept) and kept != seal.lasting_part() {
     fail Refused { reason: "{folder.display()} doesn't match {book.seal_path(month).display()}" }
   }
@@ -136,40 +34,6 @@ pub fn open(book: Book, month: YearMonth) -> Closed {
 }
 
 pub fn Closed.check_plan(self, plan: Plan) { @seal.check_plan(@month, plan) }
-
-pub fn Closed.check_reports(self) {
-  for name, checksum in @seal.report_checksums { records.check_file("{@folder}/{name}", checksum) }
-}
-
-// Returns a line about each report that isn't as it was saved, in order of name, or none if the
-// month's seal can't tell.
-pub fn altered_reports(book: Book, month: YearMonth) -> List<Text>? {
-  claim succeeds
-
-  saved = open(book, month) catch _ { return none }
-  checksums = saved.seal.report_checksums
-  if checksums.is_empty() { return none }
-  checksums.keys().sorted().filter_map(name => {
-    "{name} {try alteration("{saved.folder}/{name}", checksums[name])}"
-  })
-}
-
-fn alteration(path: Path, checksum: Str) -> Text? {
-  // A report passes only if it was read, and gave this checksum.
-  claim (result is none) == any records.checksum_of_file(read_from) returned found {
-    read_from == path and found == checksum
-  }
-
-  found = records.checksum_of_file(path) catch e {
-    return match e.reason {
-      :missing => "is missing"
-      :is_folder | :not_file => "has been changed"
-      else => "can't be read"
-    }
-  }
-
-  if found == checksum { none } else { "has been changed" }
-}
 
 pub fn Closed.summary(self) -> Text { io.read_text("{@folder}/{reports.summary_name}") }
 
@@ -224,7 +88,7 @@ pub fn Closed.payouts(self) -> List<Payout>? {
   }
 
   if @seal.lacks_payouts() { return none }
-  checksum = @seal.payouts_checksum else fail damaged("{@folder}/seal.json")
+  checksum = @seal.payouts_checksum else fail damaged("{@folder}/{seal_name}")
   records.read_all<Payout>(@payouts_path(), checksum)
 }
 
@@ -253,6 +117,6 @@ fn unfinished(folder: Path) -> Refused {
   Refused { reason: "{folder.display()} is missing: its close may be unfinished, {advice}" }
 }
 
-fn Closed.postings_path(self) -> Path { "{@folder}/postings.jsonl" }
-fn Closed.held_path(self) -> Path { "{@folder}/held.jsonl" }
-fn Closed.payouts_path(self) -> Path { "{@folder}/payouts.jsonl" }
+fn Closed.postings_path(self) -> Path { "{@folder}/{postings_name}" }
+fn Closed.held_path(self) -> Path { "{@folder}/{held_name}" }
+fn Closed.payouts_path(self) -> Path { "{@folder}/{payouts_name}" }

@@ -5,6 +5,7 @@ import system
 import time { YearMonth }
 import ./book { Book }
 import ./closed { Closed, Postings }
+import ./closed_writer
 import ./cutoff { Cut, Drained }
 import ./entries { Refund }
 import ./failures { NotYet, Refused, lost }
@@ -12,6 +13,7 @@ import ./intake { Intake }
 import ./ledger { Ledger, Posting, Settlement }
 import ./payouts { Payout }
 import ./plan { Plan }
+import ./report_checks
 import ./reports
 import ./restores { Restored }
 import ./seals
@@ -38,7 +40,7 @@ pub fn run(book: Book, month: YearMonth, plan: Plan, wait: Duration) -> Text {
   book.sync()
   saved = closed.open(book, month)
   saved.check_plan(plan)
-  saved.check_reports()
+  report_checks.check_all(saved)
   "{saved.summary()}The reports are in {book.closed_folder(month).display()}\n"
 }
 
@@ -77,7 +79,7 @@ fn calculate(book: Book, drained: Drained, plan: Plan) {
   }
 
   // What it settles is what's saved.
-  claim before closed.save(into, saved, under, settled, paid, sheets) {
+  claim before closed_writer.save(into, saved, under, settled, paid, sheets) {
     month = drained.month
     into == book
       and saved.month == month
@@ -93,10 +95,10 @@ fn calculate(book: Book, drained: Drained, plan: Plan) {
       }
   }
 
-  claim if succeeds { closed.save returned _ }
+  claim if succeeds { closed_writer.save returned _ }
 
   // The book is synced after the earlier months were found closed.
-  claim before closed.save(_, _, _, _, _, _) {
+  claim before closed_writer.save(_, _, _, _, _, _) {
     check_turn(book, drained.month) returned _
       and after check_turn(_, _) returned _ { Book.sync(book) returned _ }
   }
@@ -117,7 +119,14 @@ fn calculate(book: Book, drained: Drained, plan: Plan) {
 
   settled = ledger.settle(plan, month)
   paid = payouts_for(book, month, plan, settled)
-  closed.save(book, drained, plan, settled, paid, reports.render(month, settled, paid, excluded))
+  closed_writer.save(
+    book,
+    drained,
+    plan,
+    settled,
+    paid,
+    reports.render(month, settled, paid, excluded),
+  )
 }
 
 // Returns none for a month that an earlier version sealed, which has to be made again as it was.
@@ -199,7 +208,7 @@ fn warn_of_altered_reports(book: Book, month: YearMonth) {
   claim succeeds
 
   for earlier in book.months_before(month) {
-    altered = closed.altered_reports(book, earlier) else continue
+    altered = report_checks.describe_altered(book, earlier) else continue
     for line in altered {
       Log.line("commissions: {earlier}: {system.unquoted_line(line)}")
     }

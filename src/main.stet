@@ -8,7 +8,7 @@ import system
 import time { YearMonth }
 import unicode
 import ./book
-import ./closed
+import ./closed_writer
 import ./closer
 import ./drafts
 import ./failures { Damaged, NotYet, Refused }
@@ -42,9 +42,9 @@ claim never uses files except [
 claim never uses io.Folder.rename_new except [drafts.Draft.publish]
 claim never uses io.Folder.remove except [drafts.Draft.discard]
 claim never uses io.File.add except [open_batch.OpenBatch.append, drafts.write]
-claim never uses file_trees.save_tree_with except [closed.save]
-claim never uses file_details.chmod except [closed.save]
-claim never uses closed.save except [closer.calculate]
+claim never uses file_trees.save_tree_with except [closed_writer.save]
+claim never uses file_details.chmod except [closed_writer.save]
+claim never uses closed_writer.save except [closer.calculate]
 
 // No single wait for a lock is endless, or the library would advise ending the run that has it.
 claim before io.lock(_, wait, _) { wait <= 1h }

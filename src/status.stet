@@ -2,7 +2,7 @@
 import io
 import ./batches { Batch, Progress }
 import ./book { Book }
-import ./closed
+import ./report_checks
 
 pub fn report(book: Book) -> Text {
   claim never uses files except [files.read, io.File.lock]
@@ -12,7 +12,7 @@ pub fn report(book: Book) -> Text {
   for month in book.first.through(open) {
     if book.is_closed(month) {
       report.add("{month} closed\n")
-      altered = closed.altered_reports(book, month) else ["the reports can't be checked"]
+      altered = report_checks.describe_altered(book, month) else ["the reports can't be checked"]
       for line in altered { report.add("  {line}\n") }
       continue
     }
