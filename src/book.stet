@@ -94,10 +94,22 @@ pub fn Book.is_sealed(self, month: YearMonth) -> Bool { io.exists(@seal_path(mon
 
 pub fn Book.is_closed(self, month: YearMonth) -> Bool { io.exists(@closed_folder(month)) }
 
-// Whether a month has no closed folder, though it or a later one has been sealed or closed.
-pub fn Book.is_lost(self, month: YearMonth) -> Bool {
-  // The listing comes first, so that a month which is closed meanwhile isn't called lost.
-  @latest_sealed() is some(sealed) and sealed >= month and not @is_closed(month)
+// How far a month's close has got, as far as the book shows.
+pub type Stage =
+  | unsealed
+  | unfinished  // it's the last that was sealed, and its folder may be still to appear
+  | closed
+  | lost  // it has no folder, though a later month was sealed, which needed it
+
+// Find `latest_sealed` first, so that a month which is closed meanwhile isn't called lost.
+pub fn Book.stage_of(self, month: YearMonth, latest_sealed: YearMonth?) -> Stage {
+  if @is_closed(month) { return :closed }
+  latest = latest_sealed else return :unsealed
+  if month < latest { :lost } else if month == latest { :unfinished } else { :unsealed }
+}
+
+pub fn Book.lacks_its_reports(self, month: YearMonth) -> Bool {
+  @stage_of(month, @latest_sealed()) is :unfinished | :lost
 }
 
 // The latest month that has a seal or a closed folder.

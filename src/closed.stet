@@ -4,7 +4,7 @@ import io
 import time { YearMonth }
 import ./book { Book }
 import ./entries { Refund }
-import ./failures { Refused, damaged, lost }
+import ./failures { Refused, damaged }
 import ./ledger { Inconsistent, Ledger, Posting }
 import ./payouts { Payout }
 import ./plan { Plan }
@@ -13,14 +13,15 @@ import ./reports
 import ./seals { Seal }
 
 // The files that aren't reports.
-pub const seal_name: Literal = "seal.json"
-pub const postings_name: Literal = "postings.jsonl"
-pub const held_name: Literal = "held.jsonl"
-pub const payouts_name: Literal = "payouts.jsonl"
+pub const seal_name = "seal.json"
+pub const postings_name = "postings.jsonl"
+pub const held_name = "held.jsonl"
+pub const payouts_name = "payouts.jsonl"
 
 // A folder whose seal is the one that its month was closed with.
 pub type Closed { month: YearMonth, pub readonly folder: Path, pub readonly seal: Seal }
 
+// Fails with `Refused` only if the seals inside and outside the folder differ.
 pub fn open(book: Book, month: YearMonth) -> Closed {
   claim if succeeds { result.folder == book.closed_folder(month) }
 
@@ -73,7 +74,7 @@ pub fn Closed.held_refunds(self) -> List<Refund> {
   records.read_all<Refund>(@held_path(), @seal.held_checksum)
 }
 
-// Returns none for a month that an earlier version sealed.
+// Returns none for a month that a version without payouts sealed.
 pub fn Closed.payouts(self) -> List<Payout>? {
   claim if succeeds {
     if result is some(paid) {
@@ -92,29 +93,10 @@ pub fn Closed.payouts(self) -> List<Payout>? {
   records.read_all<Payout>(@payouts_path(), checksum)
 }
 
-// Returns none for a month that an earlier version sealed. Fails if any other is lost, or if what
-// it passes on to later months is damaged.
-pub fn sealed_payouts(book: Book, month: YearMonth, is_last: Bool) -> List<Payout>? {
-  // This comes first, so that a folder which appears meanwhile isn't taken for a damaged one.
-  was_closed = book.is_closed(month)
-  saved = open(book, month) catch e {
-    // The outside seal is believed by itself, unless the one inside contradicts it.
-    if e is not Refused(_) and seals.predates_payouts(book, month) { return none }
-    if was_closed { fail e }
-    folder = book.closed_folder(month)
-    fail if is_last { unfinished(folder) } else { lost(folder) }
-  }
-
-  paid = try saved.payouts()
-  records.check_file(saved.postings_path(), saved.seal.postings_checksum)
-  records.check_file(saved.held_path(), saved.seal.held_checksum)
-  paid
-}
-
-// A month is sealed before its folder appears.
-fn unfinished(folder: Path) -> Refused {
-  advice = "so wait for it or run it again, and otherwise restore the folder"
-  Refused { reason: "{folder.display()} is missing: its close may be unfinished, {advice}" }
+// Fails if the postings or the held refunds are missing or damaged.
+pub fn Closed.check_postings_and_held(self) {
+  records.check_file(@postings_path(), @seal.postings_checksum)
+  records.check_file(@held_path(), @seal.held_checksum)
 }
 
 fn Closed.postings_path(self) -> Path { "{@folder}/{postings_name}" }

@@ -129,7 +129,7 @@ fn calculate(book: Book, drained: Drained, plan: Plan) {
   )
 }
 
-// Returns none for a month that an earlier version sealed, which has to be made again as it was.
+// Returns none for a month that was sealed without payouts, which has to be made again as it was.
 fn payouts_for(book: Book, month: YearMonth, plan: Plan, settled: Settlement) -> List<Payout>? {
   claim before payouts.work_out(terms, by_rep, previous) {
     terms == plan
@@ -150,8 +150,8 @@ fn payouts_for(book: Book, month: YearMonth, plan: Plan, settled: Settlement) ->
   payouts.work_out(plan, by_rep, payouts_before(book, month))
 }
 
-// Returns those of the latest earlier month that has payouts. That's the month before, unless an
-// earlier version closed it.
+// Returns those of the latest earlier month that has payouts. That's the month before, unless a
+// version without payouts closed it.
 fn payouts_before(book: Book, month: YearMonth) -> List<Payout> {
   claim if succeeds {
     all = book.months_before(month)
@@ -185,21 +185,24 @@ spec fn have_no_payouts(book: Book, months: [YearMonth]) -> Bool {
 // Fails unless this month is the next to be calculated.
 fn check_turn(book: Book, month: YearMonth) {
   // With no seal, nothing could show that a lost month comes out as it did before.
-  if book.is_lost(month) and not book.is_sealed(month) { fail lost(book.closed_folder(month)) }
+  if book.lacks_its_reports(month) and not book.is_sealed(month) {
+    fail lost(book.closed_folder(month))
+  }
 
   latest_sealed = book.latest_sealed()
   for earlier in book.months_before(month) {
-    if book.is_closed(earlier) { continue }
     folder = book.closed_folder(earlier)
-    if latest_sealed is some(sealed) and sealed > earlier { fail lost(folder) }
-
-    // A month is sealed before its folder appears, so its close may only be unfinished.
-    if latest_sealed == earlier {
-      advice = "close {earlier} again, or restore {folder.display()}"
-      fail NotYet { reason: "{month} is cut off, but {earlier} has no reports: {advice}" }
+    match book.stage_of(earlier, latest_sealed) {
+      :closed => {}
+      :lost => fail lost(folder)
+      :unfinished => {
+        advice = "close {earlier} again, or restore {folder.display()}"
+        fail NotYet { reason: "{month} is cut off, but {earlier} has no reports: {advice}" }
+      }
+      :unsealed => fail NotYet {
+        reason: "{month} is cut off, but {earlier} has to be closed first",
+      }
     }
-
-    fail NotYet { reason: "{month} is cut off, but {earlier} has to be closed first" }
   }
 }
 

@@ -38,7 +38,7 @@ spec fn balances(all: [Payout], latest: [Payout]) -> Bool {
 pub proof fn a_new_book_balances() { claim balances([], []) }
 
 // Returns a payout for each rep with a statement, a draw or a debt, in order of name. `previous`
-// has the payouts of the month before.
+// is from the latest earlier month that has payouts, which needn't be the month before.
 pub fn work_out(plan: Plan, by_rep: Map<Text, Statement>, previous: [Payout]) -> List<Payout> {
   // No debt is lost, and none is recovered twice.
   claim every earlier: List<Payout> {

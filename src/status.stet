@@ -17,7 +17,7 @@ pub fn report(book: Book) -> Text {
       continue
     }
 
-    if book.is_lost(month) {
+    if book.lacks_its_reports(month) {
       report.add("{month} closed, but its reports are missing\n")
       continue
     }
