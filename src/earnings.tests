@@ -1,8 +1,10 @@
+import ./plan_file
+
 const january = YearMonth { year: 2027, month: 1 }
 
 fn earned(plan_rows: Str, amounts: [(Text, Money)]) -> List<Money> {
   sales = amounts.map(((rep, amount)) => Sale { id: "S", rep, amount })
-  credit(plans.parse("from,percent\n{plan_rows}"), january, sales).map(each => each.earned)
+  credit(plan_file.parse("from,percent\n{plan_rows}"), january, sales).map(each => each.earned)
 }
 
 test "a sale that crosses a threshold earns both rates, and each rep climbs alone" {
@@ -20,7 +22,7 @@ test "the largest amounts don't overflow" {
 }
 
 test "each sale earns at its own rep's rates" {
-  plan = plans.parse("rep,from,percent\n,0,5\nBo,0,6\nBo,100,10")
+  plan = plan_file.parse("rep,from,percent\n,0,5\nBo,0,6\nBo,100,10")
   sales = ["Ann", "Bo", "Ann", "Bo"].map(rep => Sale { id: "S", rep, amount: 100 })
   expect credit(plan, january, sales).map(each => each.earned) == [5, 6, 5, 10]
 }

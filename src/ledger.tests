@@ -1,5 +1,6 @@
 import ./entries { Entry }
 import ./money { Amount, Money }
+import ./plan_file
 
 const january = YearMonth { year: 2027, month: 1 }
 
@@ -27,7 +28,7 @@ fn settle_months(plan: Plan, months: [List<Entry>]) -> List<Settlement> {
   settled
 }
 
-fn two_tiers() -> Plan { plans.parse("from,percent\n0,5\n100,10") }
+fn two_tiers() -> Plan { plan_file.parse("from,percent\n0,5\n100,10") }
 fn sale(id: Str, amount: Amount) -> Entry { :sale(Sale { id, rep: "Ann", amount }) }
 fn refund(id: Str, of: Str, amount: Amount) -> Entry { :refund(Refund { id, sale: of, amount }) }
 

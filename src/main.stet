@@ -15,7 +15,8 @@ import ./failures { Damaged, NotYet, Refused }
 import ./importer
 import ./open_batch
 import ./payroll
-import ./plan { InvalidPlan, Plan }
+import ./plan as plans { Plan }
+import ./plan_file { InvalidPlan }
 import ./status
 
 // Only drafts are removed or renamed, and no file is saved without asking whether its name is free.
@@ -86,7 +87,7 @@ Payouts is cli.Cli { month as "--month MONTH", rep as "--rep REP" }
 
 fn read_plan(path: Path) -> Plan {
   text = io.read_text(path)
-  plan.parse(text) catch e {
+  plan_file.parse(text) catch e {
     reason = match e {
       InvalidPlan(invalid) => invalid.reason
       csv.ParseError(invalid) => "{invalid}"
@@ -110,8 +111,8 @@ fn run(options: Options) -> Text {
     }
     :close(month, flags) => {
       // The plan is read first, since the cut can't be undone.
-      tiers = read_plan(flags.plan.path())
-      closer.run(book.open(root), month, tiers, flags.wait else forever)
+      plan = read_plan(flags.plan.path())
+      closer.run(book.open(root), month, plan, flags.wait else forever)
     }
     :status => status.report(book.open(root))
     :payouts(flags) =>

@@ -1,4 +1,6 @@
-fn with_draws(rows: Str) -> Plan { plans.parse("rep,draw,from,percent\n,,0,5\n{rows}") }
+import ./plan_file
+
+fn with_draws(rows: Str) -> Plan { plan_file.parse("rep,draw,from,percent\n,,0,5\n{rows}") }
 
 // Pays Cy alone. The draw is in whole dollars.
 fn pay_cy(draw: Int, statement: Statement?, previous: [Payout]) -> List<Payout> {

@@ -2,13 +2,15 @@ import time { YearMonth }
 import ./earnings
 import ./entries { Sale, TakeBack }
 import ./money { Amount }
-import ./plan
+import ./plan_file
 
 // The account of the sale S1, at a rate of 10%.
 fn account(amount: Amount) -> Account {
-  credits = earnings.credit(plan.parse("from,percent\n0,10"), YearMonth { year: 2027, month: 1 }, [
-    Sale { id: "S1", rep: "Ann", amount },
-  ])
+  credits = earnings.credit(
+    plan_file.parse("from,percent\n0,10"),
+    YearMonth { year: 2027, month: 1 },
+    [Sale { id: "S1", rep: "Ann", amount }],
+  )
 
   Account.new(credits[0])
 }

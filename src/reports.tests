@@ -1,12 +1,12 @@
 import ./batches { Progress, Start }
 import ./entries { Refund, Sale }
 import ./ledger { Ledger }
-import ./plan
+import ./plan_file
 
 const january = YearMonth { year: 2027, month: 1 }
 
 fn files(sales: List<Sale>, refunds: List<Refund>, excluded: [Excluded]) -> Map<Text, Text> {
-  terms = plan.parse("from,percent\n0,10")
+  terms = plan_file.parse("from,percent\n0,10")
   settled = Ledger.new(sales, refunds).settle(terms, january)
   paid = payouts.work_out(terms, statements.by_rep(settled.credits, settled.adjustments), [])
   Map.of_pairs(render(january, settled, paid, excluded))

@@ -1,9 +1,9 @@
 import time { YearMonth }
 import ./entries { Refund, Sale }
-import ./plan
+import ./plan_file
 
 fn credits(sales: [Sale]) -> List<Credit> {
-  earnings.credit(plan.parse("from,percent\n0,10"), YearMonth { year: 2027, month: 1 }, sales)
+  earnings.credit(plan_file.parse("from,percent\n0,10"), YearMonth { year: 2027, month: 1 }, sales)
 }
 
 test "a rep with only a refund gets a statement, whose net is negative" {
