@@ -11,8 +11,3 @@ Refund is Json { is_saved = true }
 pub type TakeBack = Money where it >= 0
 
 pub type Entry = sale(Sale) | refund(Refund)
-
-// No id or rep may have one.
-pub fn has_control_character(name: Str) -> Bool {
-  name.bytes.any(byte => byte < ' ' or byte == 0x7f)
-}

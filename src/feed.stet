@@ -2,60 +2,59 @@
 import csv
 import system
 import unicode
-import ./entries { Entry, Refund, Sale, TakeBack, has_control_character }
+import ./columns { Header, InvalidCsv, Row, invalid }
+import ./entries { Entry, Refund, Sale, TakeBack }
 import ./money { Amount, Money }
 
-pub data InvalidFeed { reason: Text }
-
-pub unique type Feed { rows: csv.LineReader, columns: List<Text>? = none }
+pub unique type Feed { reader: csv.LineReader, header: Header? = none }
 
 pub fn Feed.new() -> Feed {
-  Feed { rows: csv.line_reader_with(csv.Options { max_row_bytes: system.no_limit }) }
+  Feed { reader: csv.line_reader_with(csv.Options { max_row_bytes: system.no_limit }) }
 }
 
 // Returns the entry that this line ends, if it ends one.
 pub fn Feed.add_line(edit self, line: [u8]) -> Entry? {
-  match @rows.add_line(line) {
+  match @reader.add_line(line) {
     :row => {}
     :need_input => return none
-    :invalid(kind) => fail invalid(@rows.error_line(), "{kind.message()}")
+    :invalid(kind) => fail invalid(@reader.error_line(), "{kind.message()}")
   }
 
-  cells = @rows.row.map(cell => Text(unicode.trim(cell)))
-  if @columns is some(columns) { return Row { line: @rows.line, columns, cells }.entry() }
-  @columns = read_header(@rows.line, cells)
-  none
+  header = @header else {
+    first = Header.new(@reader.line, @reader.row)
+    check_header(first)
+    @header = first
+    return none
+  }
+
+  cells = @reader.row.map(cell => Text(unicode.trim(cell)))
+  row = header.row(@reader.line, cells)
+    else fail invalid(@reader.line, "expected {header.names.size} cells, but found {cells.size}")
+  entry_of(row)
 }
 
 // Fails if the input can't end here.
 pub fn Feed.end(edit self) {
-  if @rows.end() is :invalid(kind) { fail invalid(@rows.error_line(), "{kind.message()}") }
-  if @columns is none { fail InvalidFeed { reason: "the input is empty" } }
+  if @reader.end() is :invalid(kind) { fail invalid(@reader.error_line(), "{kind.message()}") }
+  if @header is none { fail InvalidCsv { reason: "the input is empty" } }
 }
 
-fn invalid(line: Int, reason: Str) -> InvalidFeed {
-  InvalidFeed { reason: "line {line}: {reason}" }
-}
-
-fn read_header(line: Int, cells: [Text]) -> List<Text> {
-  columns = cells.map(cell => cell.lower_ascii())
+fn check_header(header: Header) {
   for name in ["kind", "id", "amount"] {
-    if not columns.has(name) { fail invalid(line, "the column {name} is missing") }
+    if not header.names.has(name) { fail invalid(header.line, "the column {name} is missing") }
   }
 
   for name in ["kind", "id", "amount", "rep", "sale", "take_back"] {
-    if columns.count(column => column == name) > 1 {
-      fail invalid(line, "the column {name} appears twice")
+    if header.names.count(each => each == name) > 1 {
+      fail invalid(header.line, "the column {name} appears twice")
     }
   }
 
-  for heading in cells {
-    if is_misspelled_take_back(heading.lower_ascii()) {
-      fail invalid(line, "write take_back for the column \"{heading}\"")
+  for at, name in header.names {
+    if is_misspelled_take_back(name) {
+      fail invalid(header.line, "write take_back for the column \"{header.headings[at]}\"")
     }
   }
-
-  columns
 }
 
 fn is_misspelled_take_back(column: Str) -> Bool {
@@ -68,47 +67,37 @@ fn is_misspelled_take_back(column: Str) -> Bool {
   letters == "takeback" and column != "take_back"
 }
 
-type Row { line: Int, columns: [Text], cells: [Text] }
-
-fn Row.entry(self) -> Entry {
-  if @cells.size != @columns.size {
-    fail invalid(@line, "expected {@columns.size} cells, but found {@cells.size}")
-  }
-
-  match @cell("kind").lower_ascii() {
-    "sale" => :sale(Sale { id: @cell("id"), rep: @cell("rep"), amount: @amount() })
+fn entry_of(row: Row) -> Entry {
+  match text_in(row, "kind").lower_ascii() {
+    "sale" =>
+      :sale(Sale { id: text_in(row, "id"), rep: text_in(row, "rep"), amount: amount_in(row) })
     "refund" => :refund(Refund {
-      id: @cell("id"),
-      sale: @cell("sale"),
-      amount: @amount(),
-      take_back: @take_back(),
+      id: text_in(row, "id"),
+      sale: text_in(row, "sale"),
+      amount: amount_in(row),
+      take_back: take_back_in(row),
     })
-    else => fail invalid(@line, "kind must be sale or refund")
+    else => fail invalid(row.line, "kind must be sale or refund")
   }
 }
 
-fn Row.cell(self, column: Str) -> Text {
-  at = @columns.find(column) else fail invalid(@line, "the column {column} is missing")
-  cell = @cells[at]
-  if cell.is_empty() { fail invalid(@line, "{column} is empty") }
-  if has_control_character(cell) { fail invalid(@line, "{column} has a control character") }
-
+// Only a row that needs the column `rep` or `sale` minds if it's missing.
+fn text_in(row: Row, column: Str) -> Str {
+  cell = row.cell(column) else fail invalid(row.line, "the column {column} is missing")
+  if cell.is_empty() { fail invalid(row.line, "{column} is empty") }
+  row.check_no_control_character(column, cell)
   cell
 }
 
-fn Row.money_in(self, column: Str) -> Money? {
-  cell = @cell(column)
-  money.read_money(cell) catch e { fail invalid(@line, "{column} {e}") }
+fn money_in(row: Row, column: Str) -> Money? { row.read_money(column, text_in(row, column)) }
+
+fn amount_in(row: Row) -> Amount {
+  if money_in(row, "amount") is some(number) and number > 0 { return number }
+  fail invalid(row.line, "amount must be above zero and in whole cents, such as 1250.00")
 }
 
-fn Row.amount(self) -> Amount {
-  if @money_in("amount") is some(number) and number > 0 { return number }
-  fail invalid(@line, "amount must be above zero and in whole cents, such as 1250.00")
-}
-
-fn Row.take_back(self) -> TakeBack? {
-  at = try @columns.find("take_back")
-  if @cells[at].is_empty() { return none }
-  if @money_in("take_back") is some(number) and number >= 0 { return number }
-  fail invalid(@line, "take_back must be zero or more and in whole cents, such as 12.50")
+fn take_back_in(row: Row) -> TakeBack? {
+  if (try row.cell("take_back")).is_empty() { return none }
+  if money_in(row, "take_back") is some(number) and number >= 0 { return number }
+  fail invalid(row.line, "take_back must be zero or more and in whole cents, such as 12.50")
 }

@@ -42,12 +42,12 @@ test "a bad row is refused with its line" {
     ("sale,\"S1,Ann,1,", "a quote isn't closed"),
   )
 
-  expect read_all("{header}{row}") fails InvalidFeed { reason: "line 2: {reason}" }
+  expect read_all("{header}{row}") fails InvalidCsv { reason: "line 2: {reason}" }
 }
 
 test "however an amount is written, it's read as it was meant or refused" (written: WrittenAmount) {
   for spelling in written.spellings() {
-    found = read_all("{header}sale,S1,Ann,\"{spelling.text}\",") catch InvalidFeed(_) {
+    found = read_all("{header}sale,S1,Ann,\"{spelling.text}\",") catch InvalidCsv(_) {
       expect not spelling.is_plain
       continue
     }
@@ -77,7 +77,7 @@ test "a bad figure is refused on a refund's row, and ignored on a sale's" {
     ("1\t0", "has a control character"),
   )
 
-  expect read_all("{figure_header}refund,R1,,S1,1,{cell}") fails InvalidFeed {
+  expect read_all("{figure_header}refund,R1,,S1,1,{cell}") fails InvalidCsv {
     reason: "line 2: take_back {reason}",
   }
 
@@ -86,22 +86,20 @@ test "a bad figure is refused on a refund's row, and ignored on a sale's" {
 }
 
 test "a bad header is refused" {
-  expect read_all("") fails InvalidFeed { reason: "the input is empty" }
-  expect read_all("id,rep,amount") fails InvalidFeed {
-    reason: "line 1: the column kind is missing",
-  }
+  expect read_all("") fails InvalidCsv { reason: "the input is empty" }
+  expect read_all("id,rep,amount") fails InvalidCsv { reason: "line 1: the column kind is missing" }
 
-  expect read_all("kind,id,amount,Amount") fails InvalidFeed {
+  expect read_all("kind,id,amount,Amount") fails InvalidCsv {
     reason: "line 1: the column amount appears twice",
   }
 
-  expect read_all("kind,id,amount,take_back,Take_Back") fails InvalidFeed {
+  expect read_all("kind,id,amount,take_back,Take_Back") fails InvalidCsv {
     reason: "line 1: the column take_back appears twice",
   }
 }
 
 test "a misspelled take_back is refused even beside the right one" {
-  expect read_all("kind,id,amount,take_back,Take-Back") fails InvalidFeed {
+  expect read_all("kind,id,amount,take_back,Take-Back") fails InvalidCsv {
     reason: `line 1: write take_back for the column "Take-Back"`,
   }
 }
@@ -110,7 +108,7 @@ test "damaged input is read or refused, and never panics" (position: u8, byte: u
   var input = concat([header, "sale,S1,\"Ann\",100,\nrefund,R1,,2.5,S1\n"])
   at = Int(position) % input.size
   input[at] = byte
-  _ = read_all(input) catch InvalidFeed(_) { return }
+  _ = read_all(input) catch InvalidCsv(_) { return }
 }
 
 table Gap         | text: Str {
@@ -140,7 +138,7 @@ test "however take_back is spaced, its figure is read or the import says how to 
     heading.add(gaps[at + 1].text)
   }
 
-  found = read_all("kind,id,sale,amount,{heading}\nrefund,R1,S1,1,0") catch InvalidFeed(invalid) {
+  found = read_all("kind,id,sale,amount,{heading}\nrefund,R1,S1,1,0") catch InvalidCsv(invalid) {
     expect gaps != right and invalid.reason.contains("write take_back")
     return
   }

@@ -3,9 +3,10 @@ import io
 import printf
 import ./batch_writer { Writer }
 import ./book { Book }
+import ./columns { InvalidCsv }
 import ./cutoff
 import ./failures { Refused }
-import ./feed { Feed, InvalidFeed }
+import ./feed { Feed }
 import ./restores { Restored }
 
 // It names no batch, since that number may now be another import's.
@@ -28,7 +29,7 @@ fn fill_batch(book: Book, source: Str, input: io.File?, expected_rows: Size?) ->
   name = "batch {writer.batch_number()} of {month}"
   copy_input(input, expected_rows, edit writer) catch e {
     reason = match e {
-      InvalidFeed(invalid) => invalid.reason
+      InvalidCsv(invalid) => invalid.reason
       io.Error(failure) => failure.unquoted()
       Restored(_) => fail Restored {}
     }
@@ -88,7 +89,7 @@ fn copy_rows(take input: io.Reader, expected_rows: Size?, edit writer: Writer) {
 
     // An export that died looks like one that ended, and 1250.00 cut short is still an amount.
     if input.position() - line_start == line.size {
-      fail InvalidFeed { reason: "the last line has no line ending, so it may be cut short" }
+      fail InvalidCsv { reason: "the last line has no line ending, so it may be cut short" }
     }
 
     if rows.add_line(line + ['\n']) is some(entry) { writer.add(entry) }
@@ -96,6 +97,6 @@ fn copy_rows(take input: io.Reader, expected_rows: Size?, edit writer: Writer) {
 
   rows.end()
   if expected_rows is some(expected) and writer.rows != expected {
-    fail InvalidFeed { reason: "--rows is {expected}, but the input has {writer.rows}" }
+    fail InvalidCsv { reason: "--rows is {expected}, but the input has {writer.rows}" }
   }
 }

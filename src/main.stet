@@ -1,5 +1,4 @@
 import cli
-import csv
 import error
 import file_details
 import file_trees
@@ -16,7 +15,7 @@ import ./importer
 import ./open_batch
 import ./payroll
 import ./plan as plans { Plan }
-import ./plan_file { InvalidPlan }
+import ./plan_file
 import ./status
 
 // Only drafts are removed or renamed, and no file is saved without asking whether its name is free.
@@ -87,14 +86,7 @@ Payouts is cli.Cli { month as "--month MONTH", rep as "--rep REP" }
 
 fn read_plan(path: Path) -> Plan {
   text = io.read_text(path)
-  plan_file.parse(text) catch e {
-    reason = match e {
-      InvalidPlan(invalid) => invalid.reason
-      csv.ParseError(invalid) => "{invalid}"
-    }
-
-    fail Refused { reason: "{path.display()}: {reason}" }
-  }
+  plan_file.parse(text) catch e { fail Refused { reason: "{path.display()}: {e.reason}" } }
 }
 
 // Returns what to print. By then every lock is released, so a slow reader holds nobody up.

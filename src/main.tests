@@ -1,5 +1,6 @@
 // Helpers for the tests in scenes/, which run the real main on a simulated machine. Each file there
 // has one subject. They also share scenes/backups.tests and scenes/pauses.tests.
+import csv
 import server/scenarios {
   CommandResult, HostProcess, read_file, run_command, start_command, wait, write_file,
 }

@@ -2,15 +2,15 @@ import ./spellings { WrittenAmount }
 
 test "a plan that makes no sense is refused" {
   rows = each("", "0,101", "0,-1", "-1,5", "0,5%", "0,5.00001", "5,1\n5,2", "5,1\n4,2")
-  expect parse("from,percent\n{rows}") fails InvalidPlan { .. }
-  expect parse("from,rate\n0,5\n") fails InvalidPlan { .. }
+  expect parse("from,percent\n{rows}") fails InvalidCsv { .. }
+  expect parse("from,rate\n0,5\n") fails InvalidCsv { .. }
 }
 
 test "however a threshold is written, it's read as it was meant or refused" (
   written: WrittenAmount,
 ) {
   for spelling in written.spellings() {
-    plan = parse("from,percent\n\"{spelling.text}\",5\n") catch InvalidPlan(_) {
+    plan = parse("from,percent\n\"{spelling.text}\",5\n") catch InvalidCsv(_) {
       expect not spelling.is_plain
       continue
     }
@@ -37,11 +37,11 @@ test "a bad row of a rep's is refused by its line" {
     ("B\to,60,7", "rep has a control character"),
   )
 
-  expect with_reps("Bo,50,6\n,0,5\n{row}") fails InvalidPlan { reason: "line 4: {reason}" }
+  expect with_reps("Bo,50,6\n,0,5\n{row}") fails InvalidCsv { reason: "line 4: {reason}" }
 }
 
 test "a plan needs general tiers" {
-  expect with_reps(each("Bo,0,6", "Bo,,")) fails InvalidPlan {
+  expect with_reps(each("Bo,0,6", "Bo,,")) fails InvalidCsv {
     reason: "there are no general tiers, in rows with no rep",
   }
 }
@@ -68,7 +68,7 @@ test "a bad draw is refused by its line" {
     ("Bo,,,1.000", "draw has three digits after its point: for 10.000, write 10000 or 10.00"),
   )
 
-  expect with_draws("Cy,,,400\n{row}") fails InvalidPlan { reason: "line 4: {reason}" }
+  expect with_draws("Cy,,,400\n{row}") fails InvalidCsv { reason: "line 4: {reason}" }
 }
 
 test "plans differ by each rep's draw, and not by the order of reps" {
@@ -103,18 +103,16 @@ test "any other column is refused, even if it's empty" {
     ("from,percent,,\n0,5,,\n9,6,,Ann", "line 3: column 4 has no heading, so it must be empty"),
   )
 
-  expect parse(text) fails InvalidPlan { reason }
+  expect parse(text) fails InvalidCsv { reason }
 }
 
 test "a repeated column, or a cell with no column, is refused" {
-  expect parse("from,percent,rep,Rep\u{a0}\n0,5,,") fails csv.ParseError {
-    line: 1,
-    kind: :duplicate_column,
+  expect parse("from,percent,rep,Rep\u{a0}\n0,5,,") fails InvalidCsv {
+    reason: "two columns have the same name, on line 1",
   }
 
-  expect parse(each("from,percent\n0,5,Ann", "from,percent,rep\n0,5")) fails csv.ParseError {
-    line: 2,
-    kind: :wrong_cell_count,
+  expect parse(each("from,percent\n0,5,Ann", "from,percent,rep\n0,5")) fails InvalidCsv {
+    reason: "a row has a different number of cells than the header, on line 2",
   }
 }
 
