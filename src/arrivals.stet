@@ -6,6 +6,13 @@ pub data Conflict<T> { kept: T, ignored: T }
 
 pub data Arrivals<T> { fresh: List<T>, duplicates: Int, conflicts: List<Conflict<T>> }
 
+// Whether `some_of` are in the order that they first arrived.
+pub spec fn are_in_order<T: Exact + Equal>(arrived: [T], some_of: [T]) -> Bool {
+  every i in 1..some_of.size {
+    (arrived.find(some_of[i - 1]) else 0) < (arrived.find(some_of[i]) else 0)
+  }
+}
+
 // `known` has what earlier months counted, by id. None of that is ever replaced.
 pub fn sort_out<T: Equal + Copy>(
   known: Map<Text, T>,
@@ -37,9 +44,7 @@ pub fn sort_out<T: Equal + Copy>(
     }
   }
 
-  claim every i in 1..result.fresh.size {
-    (arrived.find(result.fresh[i - 1]) else 0) < (arrived.find(result.fresh[i]) else 0)
-  }
+  claim are_in_order(arrived, result.fresh)
 
   preferred = first_preferred(arrived, id_of, is_preferred)
   var standing = Map<Text, T>(), fresh = List<T>(), duplicates = 0, conflicts = List<Conflict<T>>()

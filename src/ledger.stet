@@ -1,7 +1,7 @@
 // Settles one month against what earlier months counted.
 import json { Json }
 import time { YearMonth }
-import ./arrivals { Conflict }
+import ./arrivals { Conflict, are_in_order }
 import ./earnings { Credit, added_by, earned_by, sold_by }
 import ./entries { Refund, Sale }
 import ./history
@@ -101,14 +101,12 @@ pub fn Ledger.recall(edit self, posting: Posting) {
 }
 
 // Sales come before refunds, so it doesn't matter which of the two was imported first.
+//
+// The claims say which sales count, what they earn, which refunds are applied or held, and what
+// those take back.
 pub fn Ledger.settle(self, plan: Plan, month: YearMonth) -> Settlement {
   spec counted = credits_in(@past)
   spec applied = adjustments_in(@past)
-
-  // The rules that span months still hold with this one added.
-  claim if history.is_sound(counted, applied) {
-    history.is_sound(counted + result.credits, applied + result.adjustments)
-  }
 
   // A sale counts once, unless an earlier month has counted it.
   claim every id: Text {
@@ -125,32 +123,15 @@ pub fn Ledger.settle(self, plan: Plan, month: YearMonth) -> Settlement {
     @sales.first_where(sale => sale.id == each.sale.id) == each.sale and each.month == month
   }
 
-  claim every i in 1..result.credits.size {
-    (@sales.find(result.credits[i - 1].sale) else 0) < (@sales.find(result.credits[i].sale) else 0)
-  }
+  claim are_in_order(@sales, result.credits.map(each => each.sale))
 
-  // Of the refunds with an id, the first whose sale has counted is applied, in its own place.
-  claim every each in result.adjustments {
-    @refunds.first_where(refund => {
-      refund.id == each.refund.id
-        and (counted + result.credits).any(credit => credit.sale.id == refund.sale)
-    }) == each.refund
-  }
-
-  claim every i in 1..result.adjustments.size {
-    (@refunds.find(result.adjustments[i - 1].refund) else 0)
-      < (@refunds.find(result.adjustments[i].refund) else 0)
-  }
-
-  // If there's none, the first is held.
-  claim every each in result.held { @refunds.first_where(refund => refund.id == each.id) == each }
-
+  // A rep's commission is what the plan gives for their total.
   claim every rep: Text {
     earned_by(result.credits, rep)
       == plan.owed_on(rep, sold_by(result.credits.map(each => each.sale), rep))
   }
 
-  // Each sale earns what it adds to its rep's commission, and that's what its refunds share.
+  // Each sale earns what it adds to that commission, and that's what its refunds share.
   claim every i in 0..result.credits.size {
     earlier = result.credits.map(each => each.sale)[..i]
     result.credits[i].earned.units == added_by(plan, earlier, result.credits[i].sale)
@@ -168,9 +149,18 @@ pub fn Ledger.settle(self, plan: Plan, month: YearMonth) -> Settlement {
           }
   }
 
-  // A refund is charged to the sale that it names, and is held only if there's no such sale.
-  claim history.charges_the_named_sales(counted + result.credits, result.adjustments)
-  claim every each in result.adjustments { each.taken_back >= 0 }
+  // Of the refunds with an id, the first whose sale has counted is applied, in its own place.
+  claim every each in result.adjustments {
+    @refunds.first_where(refund => {
+      refund.id == each.refund.id
+        and (counted + result.credits).any(credit => credit.sale.id == refund.sale)
+    }) == each.refund
+  }
+
+  claim are_in_order(@refunds, result.adjustments.map(each => each.refund))
+
+  // If there's none, the first is held. None is held whose sale has counted.
+  claim every each in result.held { @refunds.first_where(refund => refund.id == each.id) == each }
   claim every each in result.held {
     not (counted + result.credits).any(credit => credit.sale.id == each.sale)
   }
@@ -182,7 +172,18 @@ pub fn Ledger.settle(self, plan: Plan, month: YearMonth) -> Settlement {
     }
   }
 
-  // No sale loses more than it earned, whether it's from an earlier month or from this one.
+  // A refund is charged to the sale that it names, and never adds to a commission.
+  claim history.charges_the_named_sales(counted + result.credits, result.adjustments)
+  claim every each in result.adjustments { each.taken_back >= 0 }
+
+  // The rules that span months still hold with this one added.
+  claim if history.is_sound(counted, applied) {
+    history.is_sound(counted + result.credits, applied + result.adjustments)
+  }
+
+  // That says nothing if the past is unsound, and a close doesn't check all of it. These two need
+  // no such assumption: no sale that this month names loses more than it earned, whether it's from
+  // an earlier month or from this one.
   claim every id, account in @accounts {
     taken_from(applied + result.adjustments, id) <= account.credit.earned.units
   }
@@ -191,7 +192,8 @@ pub fn Ledger.settle(self, plan: Plan, month: YearMonth) -> Settlement {
     taken_from(applied + result.adjustments, each.sale.id) <= each.earned.units
   }
 
-  new_sales = arrivals.sort_out(@earlier_sales, @sales, sale => sale.id, _ => false)
+  // No row of a sale is preferred to another, since only a refund can be corrected.
+  new_sales = arrivals.sort_out(@earlier_sales, @sales, sale => sale.id, is_preferred: _ => false)
   credits = earnings.credit(plan, month, new_sales.fresh)
 
   accounts = with_new_accounts(@accounts, credits)
@@ -214,7 +216,7 @@ pub fn Ledger.settle(self, plan: Plan, month: YearMonth) -> Settlement {
     @earlier_refunds,
     @refunds,
     refund => refund.id,
-    refund => accounts.has(refund.sale),
+    is_preferred: refund => accounts.has(refund.sale),
   )
 
   spec opening = accounts

@@ -1,11 +1,5 @@
 part of ledger
 
-spec fn are_in_order(arrived: [Refund], some_of: [Refund]) -> Bool {
-  every i in 1..some_of.size {
-    (arrived.find(some_of[i - 1]) else 0) < (arrived.find(some_of[i]) else 0)
-  }
-}
-
 // Leaving out the refunds that are held keeps the others in their order of arrival.
 proof fn adjustments_keep_order(
   arrived: [Refund],
@@ -15,9 +9,7 @@ proof fn adjustments_keep_order(
 ) {
   require are_in_order(arrived, fresh)
   require adjustments.map(each => each.refund) == fresh.filter(refund => accounts.has(refund.sale))
-  claim every i in 1..adjustments.size {
-    (arrived.find(adjustments[i - 1].refund) else 0) < (arrived.find(adjustments[i].refund) else 0)
-  }
+  claim are_in_order(arrived, adjustments.map(each => each.refund))
 }
 
 // Among a month's refunds, having an account is the same as having a sale that has counted.
