@@ -6,7 +6,7 @@ import ./earnings { Credit, added_by, earned_by, sold_by }
 import ./entries { Refund, Sale }
 import ./history
 import ./plan as plans { Plan }
-import ./refunds { Account, Adjustment, asked_of, taken_from }
+import ./refunds { Account, Adjustment, Outcome, asked_of, taken_from }
 
 part proofs/ledger
 
@@ -195,21 +195,7 @@ pub fn Ledger.settle(self, plan: Plan, month: YearMonth) -> Settlement {
   // No row of a sale is preferred to another, since only a refund can be corrected.
   new_sales = arrivals.sort_out(@earlier_sales, @sales, sale => sale.id, is_preferred: _ => false)
   credits = earnings.credit(plan, month, new_sales.fresh)
-
   accounts = with_new_accounts(@accounts, credits)
-  prove every each in credits {
-    @sale_ids.has(each.sale.id) and not @accounts.has(each.sale.id)
-  }
-
-  prove every each in credits {
-    taken_from(applied, each.sale.id) == 0 and asked_of(applied, each.sale.id) == 0
-  }
-
-  prove every each in counted + credits {
-    if @sale_ids.has(each.sale.id) { accounts.has(each.sale.id) }
-  }
-
-  prove history.are_up_to_date(accounts, counted + credits, applied)
 
   // A row whose sale has counted may be the correction of one that was mistyped.
   new_refunds = arrivals.sort_out(
@@ -221,50 +207,10 @@ pub fn Ledger.settle(self, plan: Plan, month: YearMonth) -> Settlement {
 
   spec opening = accounts
   outcome = refunds.apply_all(accounts, new_refunds.fresh)
-  prove every each in outcome.adjustments {
-    new_refunds.fresh.has(each.refund) and opening.has(each.refund.sale)
-  }
 
-  prove every id: Text {
-    outcome.adjustments.count(each => each.refund.id == id)
-      <= if applied.any(each => each.refund.id == id) { 0 } else { 1 }
-  }
-
-  proof history.shares_add_up(opening, counted + credits, applied, outcome.adjustments)
-  prove every each in credits { history.loses_its_share(each, applied + outcome.adjustments) }
-
-  prove if history.is_sound(counted, applied) {
-    history.takes_back_fair_shares(counted + credits, applied + outcome.adjustments)
-  } by {
-    history.shares_stay_fair(opening, counted + credits, applied, outcome.adjustments)
-  }
-
-  proof history.dues_carry_on(opening, counted + credits, applied, outcome.adjustments)
-
-  // These steps show which row stands for each refund id, and in what order.
-  prove every id, _ in opening { (counted + credits).any(credit => credit.sale.id == id) }
-  proof adjustments_keep_order(@refunds, new_refunds.fresh, opening, outcome.adjustments)
-  proof first_counted_stands(
-    @refunds,
-    new_refunds.fresh,
-    counted + credits,
-    opening,
-    outcome.adjustments,
-  )
-  prove every each in outcome.held { new_refunds.fresh.has(each) }
-  prove every each in new_refunds.fresh {
-    if opening.has(each.sale) { outcome.adjustments.any(made => made.refund == each) }
-  }
-
-  prove every refund in @refunds {
-    if (counted + credits).any(credit => credit.sale.id == refund.sale) { opening.has(refund.sale) }
-  }
-
-  prove every refund in @refunds {
-    if opening.has(refund.sale) and not @earlier_refunds.has(refund.id) {
-      outcome.adjustments.any(each => each.refund.id == refund.id)
-    }
-  }
+  proof accounts_are_ready(self, credits, opening)
+  proof history_carries_on(counted, applied, credits, opening, new_refunds.fresh, outcome)
+  proof right_refunds_stand(self, credits, opening, new_refunds.fresh, outcome)
 
   Settlement {
     credits,
