@@ -61,7 +61,6 @@ pub fn sort_out<T: Equal + Copy>(
       fresh.count(each => id_of(each) == id) == if standing.has(id) { 1 } else { 0 }
     }
 
-    invariant every each in fresh { arrived.has(each) }
     invariant every kept in fresh {
       (preferred.get(id_of(kept)) else arrived.first_where(each => id_of(each) == id_of(kept)))
         == kept

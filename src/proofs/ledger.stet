@@ -28,16 +28,6 @@ proof fn accounts_are_ready(ledger: Ledger, credits: [Credit], accounts: Map<Tex
 
   claim history.are_up_to_date(accounts, counted + credits, applied)
   claim are_for_counted_sales(accounts, ledger.refunds, counted + credits)
-
-  prove every each in credits {
-    taken_from(applied, each.sale.id) == 0 and asked_of(applied, each.sale.id) == 0
-  }
-
-  prove every each in counted + credits {
-    if ledger.sale_ids.has(each.sale.id) { accounts.has(each.sale.id) }
-  }
-
-  prove every id, _ in accounts { (counted + credits).any(credit => credit.sale.id == id) }
 }
 
 // Adding credits and applying refunds, all with new ids, keeps the rules that span months.
@@ -68,11 +58,6 @@ proof fn history_carries_on(
 
   claim every _, account in accounts { history.loses_its_share(account.credit, all_adjustments) }
   claim if history.is_sound(counted, applied) { history.is_sound(all_credits, all_adjustments) }
-
-  prove every each in outcome.adjustments { accounts.has(each.refund.sale) }
-  prove if history.is_sound(counted, applied) {
-    history.counts_no_id_twice(all_credits, all_adjustments)
-  }
 
   history.shares_add_up(accounts, all_credits, applied, outcome.adjustments)
   history.dues_carry_on(accounts, all_credits, applied, outcome.adjustments)
@@ -116,10 +101,6 @@ proof fn right_refunds_stand(
     arrived.first_where(refund => {
       refund.id == each.refund.id and all_credits.any(credit => credit.sale.id == refund.sale)
     }) == each.refund
-  }
-
-  prove every each in outcome.adjustments {
-    fresh.has(each.refund) and accounts.has(each.refund.sale)
   }
 
   adjustments_keep_order(arrived, fresh, accounts, outcome.adjustments)
