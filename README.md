@@ -1,267 +1,227 @@
 # commissions
 
-Closes a commission month while sales imports keep arriving. It's a Linux command that keeps its
-data in a folder, the *book*, on a local disk.
+This Linux command works out what to pay sales reps each month. You import sales and refunds as they
+arrive, close the month, and get each rep's commission and pay.
 
-Each importer pins the open month with a shared `flock` and writes its own batch. The closer opens
-the next month at once, waits for the old month's importers to finish or die, and then calculates
-tiered commissions from the batches that were completed, and what to pay each rep.
+You needn't stop imports to close a month. The close waits for those that have already begun, and
+later ones go into the next month. A sale counts once, however often it's imported, and a closed
+month never changes. Everything is kept in one folder, the *book*, which has to be on a local disk.
 
-## Running it
-Build it with `stet build`, which writes tmp/main, and put that on your PATH as `commissions`.
+## Closing your first month
+Build the program with `stet build`, and put tmp/main on your PATH as `commissions`. The examples
+follow on from each other, starting in an empty folder.
+
+Start a book, and import some sales:
+
+```sh
+commissions book init 2027-01
+printf 'kind,id,rep,amount\nsale,S1,Ann,8000\nsale,S2,Ann,4000\n' > sales.csv
+commissions book import sales.csv
+```
+
+Write a *plan*, and close the month with it. This one pays 5% of a rep's first 10,000 in a month, and
+7.5% of the rest:
 
 ```sh
 printf 'from,percent\n0,5\n10000,7.5\n' > plan.csv
-printf 'kind,id,rep,amount\nsale,S1,Ann,8000\nsale,S2,Ann,4000\n' > sales.csv
-
-commissions book init 2027-01
-commissions book import sales.csv
 commissions book close 2027-01 --plan plan.csv
-cat book/2027-01-closed/statements.csv    # Ann earned 650.00
-
-printf 'kind,id,sale,amount\nrefund,R1,S2,1000\n' | commissions book import - --name returns
-commissions book close 2027-02 --plan plan.csv
-cat book/2027-02-closed/adjustments.csv   # R1 takes back 62.50 of the 250.00 that S2 earned
-commissions book status
 ```
 
-- **An import** is CSV with the columns `kind` (`sale` or `refund`), `id` and `amount`. A sale also
-  needs `rep`, and a refund needs `sale`. It counts whole or not at all, and is safe to send again.
-  If its sender could die between two lines, pass `--rows N` so that a short one is excluded.
-  Unknown columns are ignored, except for some misspellings of `take_back`, as below.
-- **A refund** is held until its sale has counted. If that sale's id was mistyped, send the refund
-  again under its own id, naming the right sale. That replaces the held one, which is then listed in
-  conflicts.csv, provided that the right sale counts by that month's close and the mistyped one doesn't.
-  A refund that has been applied is never replaced. It takes back its share of what its sale earned,
-  unless it has a `take_back`, as below.
-- **A plan** gives the percent for the part of a rep's monthly sales above each `from`. It may also
-  give reps their own terms, as below. Its only columns are `from`, `percent`, `rep`, `draw` and
-  `note`. A `note` is ignored, and so is a column with no heading and nothing in it. Any other
-  refuses the plan before the cut.
-- **An amount** or `take_back`, or a plan's `from` or `draw`, can't have exactly three digits after its
-  point, since `10.000` could be ten thousand or ten. Write `10000` or `10.00`. Such an import is
-  excluded, and such a plan is refused before the cut. `1250.0000` and a percent of `7.125` are fine.
-- **A close** waits as long as it takes, or for `--wait 10m`. `status` names the processes that it's
-  waiting for. If a close is interrupted, the cut stands, and running it again finishes it.
-- **Exit codes** are 1 for a failure, 2 for a wrong command line, and 3 if the month was cut off but
-  can't be calculated yet.
+Then see what to pay:
 
-| In `book/MONTH-closed/` | |
+```sh
+commissions book payouts
+```
+```
+month,rep,commission,taken_back,owed_before,draw,pay,owed_after
+2027-01,Ann,650.00,0.00,0.00,0.00,650.00,0.00
+```
+
+`payouts` prints every closed month, unless you narrow it with `--month` or `--rep`. The close also
+saves these reports in book/2027-01-closed. They're read-only, though their folder can be moved.
+
+| Report | What it lists |
 |-|-|
-| statements.csv | each rep's sales, commission, refunds and net |
-| payouts.csv | what to pay each rep who has a statement, a draw or a debt, and what they owe |
-| sales.csv | each sale that counted, and what it earned |
-| adjustments.csv | each refund, and the commission that it took back |
-| excluded.csv | the partial imports, and why |
-| held.csv | refunds whose sale hasn't arrived, which wait for a later month |
-| conflicts.csv | rows that were skipped because they reuse an id with other details |
+| payouts.csv | What to pay each rep, and what they owe |
+| statements.csv | Each rep's sales, commission, refunds and net |
+| sales.csv | Each sale that counted, and what it earned |
+| adjustments.csv | Each refund, and the commission that it took back |
+| excluded.csv | The imports that didn't count, and why |
+| held.csv | Refunds whose sale hasn't arrived |
+| conflicts.csv | Rows that were skipped because they reuse an id with other details |
 
-The reports are saved without write permission, though their folder can still be moved. Those that an
-earlier version saved keep the permissions that they have.
+A close first *cuts off* the month, by opening the next. It then waits for earlier imports as long as
+they take, unless you pass a limit such as `--wait 10m`. `commissions book status` names the processes
+that it's waiting for. If a close is interrupted, the cut stands, and running it again finishes it.
 
-Keep every closed folder and its `MONTH-seal.json`, since later closes read them. A closed month's
-`-imports` and `-register` folders are only needed to make a lost or edited closed folder again. On
-four cores, five million sales took 3 s to import, and 10 s and 2.6 GB to close.
+The exit code is 1 for a failure, 2 for a wrong command line, and 3 if the month was cut off but can't
+be calculated yet. On four cores, five million sales took 3 s to import, and 10 s and 2.6 GB to close.
 
-## Terms and payouts
-A plan may also have the columns `rep` and `draw`. A draw is a minimum pay that later commission
-repays. Here Bo has a rate of his own, and Cy has the general tiers and a draw of 400:
+## Imports
+An import is CSV with the columns `kind` (`sale` or `refund`), `id` and `amount`. A sale also needs
+`rep`, and a refund needs `sale`. Unknown columns are ignored. To read standard input, give `-` as
+the file, and use `--name` to say what reports should call it.
+
+An import counts whole or not at all, and is safe to send again. It's excluded if a row is bad, or if
+its file's size or time changes while it's read. Input that ends early between two lines looks
+complete, so if that could happen, pass `--rows N` to say how many rows to expect.
+
+An amount with exactly three digits after its point excludes its import, or refuses its plan, since
+`10.000` could be ten thousand or ten. Write `10000` or `10.00`. `1250.0000` and a percent of `7.125`
+are fine.
+
+## Refunds
+A refund takes back its share of what its sale earned, unless you give another *figure* in the column
+`take_back`. Here the warehouse was at fault for R2, so it costs Ann nothing:
+
+```sh
+printf 'kind,id,sale,amount,take_back\nrefund,R1,S2,1000,\nrefund,R2,S1,2000,0\n' > returns.csv
+commissions book import returns.csv
+commissions book close 2027-02 --plan plan.csv
+```
+```sh
+cat book/2027-02-closed/adjustments.csv
+```
+```
+refund,sale,rep,sale_month,sale_earned,amount,applied,taken_back
+R1,S2,Ann,2027-01,250.00,1000.00,1000.00,62.50
+R2,S1,Ann,2027-01,400.00,2000.00,2000.00,0.00
+```
+
+With a figure or without, a refund takes back at most what's left of its sale's commission. A heading
+such as `Take Back` excludes the import, but `taken back` or `take_bak` is an unknown column, whose
+figures are ignored with no warning.
+
+A refund is held until its sale has counted. If it named the wrong sale, send it again with the same
+id, the right sale and any figure. That replaces the held one, provided that the right sale counts by
+that month's close and the wrong one doesn't. A refund that has been applied is never replaced.
+
+## Plans, draws and debts
+Each row of a plan is a *tier*, whose `percent` is paid on the sales above its `from`. A row with a
+`rep` gives that rep tiers of their own, which wholly replace the general ones, or a `draw`. A draw is
+a minimum pay that later commission repays. Here Bo has his own rate, and Cy has a draw of 400:
 
 ```sh
 printf 'rep,from,percent,draw\n,0,5,\n,10000,7.5,\nBo,0,6,\nCy,,,400\n' > terms.csv
-
 printf 'kind,id,rep,amount\nsale,S3,Cy,3000\n' | commissions book import -
 commissions book close 2027-03 --plan terms.csv
-printf 'kind,id,rep,amount\nsale,S4,Cy,10000\n' | commissions book import -
+printf 'kind,id,rep,amount\nsale,S4,Cy,14000\n' | commissions book import -
 commissions book close 2027-04 --plan terms.csv
-printf 'kind,id,rep,amount\nsale,S5,Cy,12000\n' | commissions book import -
-commissions book close 2027-05 --plan terms.csv
+```
+```sh
 commissions book payouts --rep Cy
 ```
 ```
 month,rep,commission,taken_back,owed_before,draw,pay,owed_after
 2027-03,Cy,150.00,0.00,0.00,400.00,400.00,250.00
-2027-04,Cy,500.00,0.00,250.00,400.00,400.00,150.00
-2027-05,Cy,650.00,0.00,150.00,400.00,500.00,0.00
+2027-04,Cy,800.00,0.00,250.00,400.00,550.00,0.00
 ```
 
-- **Tiers** in rows with no rep are the general ones, and there must be some. A rep's own wholly
-  replace them. Rows may be interleaved, but thresholds must rise within each set. A row that names a
-  rep may leave both `from` and `percent` empty.
-- **A draw** needs a rep, and empty or zero means none. It may be repeated on that rep's rows, but two
-  different draws are an error.
-- **Terms** apply only to the month that's closed with them.
-- **Pay** is the rep's net (`commission` less `taken_back`) less `owed_before`, or their draw if that's
-  more. It's never negative. `owed_after` is `owed_before` plus `pay`, less the net. A debt stays until
-  it's repaid, even if the rep stops selling or leaves the plan.
-- **`payouts`** prints every closed month's rows, oldest first, or just those of a `--month`, a `--rep`
-  or both. They're as they were sealed, whatever has become of payouts.csv. It prints nothing and exits
-  with 1 if a month that it needs is lost or damaged, or if `--month` isn't closed or has no payouts.
-  If the last sealed month has no folder, its close may be unfinished: wait for it, or run it again.
-- **A month that an earlier version sealed** has no payouts, and passes on no debt of its own. `payouts`
-  skips it, and if it's lost, it's made again without payouts.csv. Its sales can still be refunded.
+A rep's *net* is their commission less what refunds took back. They're paid their net less what they
+owed, or their draw if that's more, and never less than zero. They owe whatever they've been paid
+beyond their net until it's repaid, even if they stop selling or leave the plan.
 
-## Agreeing what a refund takes back
-An import may also have the column `take_back`. On a refund's row, that figure is the commission to
-take back, in place of the refund's share. Here the warehouse was at fault, so R2 costs Ann nothing:
+A plan applies only to the month that's closed with it. It needs general tiers, and each set's
+thresholds must rise. A column other than these four and `note` refuses the plan before the cut.
 
-```sh
-printf 'kind,id,sale,amount,take_back\nrefund,R2,S1,2000,0\nrefund,R3,S1,6000,\n' > returns.csv
-commissions book import returns.csv
-commissions book close 2027-06 --plan terms.csv
-cat book/2027-06-closed/adjustments.csv
-```
-```
-refund,sale,rep,sale_month,sale_earned,amount,applied,taken_back
-R2,S1,Ann,2027-01,400.00,2000.00,2000.00,0.00
-R3,S1,Ann,2027-01,400.00,6000.00,6000.00,300.00
-```
+## Three things that change pay with no warning
+- **A rep's own tiers pay nothing below their first threshold.** The single row `Ann,10000,9,` in
+  terms.csv would look like a bonus, but would pay Ann nothing on her first 10,000.
+- **A mistyped rep is paid their draw.** A name that matches no sale isn't an error, so a draw for
+  `cy` is paid to `cy`, and Cy is paid as well.
+- **A refunded sale still lifts a tier,** even if it's refunded in the same month. Under plan.csv, a
+  mistyped sale of 10,000 that's refunded and sent again as 1,000 pays 75.00, and not 50.00.
 
-- **A figure** is read like `amount`, but may be zero. An empty cell means none, and on a sale's row
-  it's ignored. The refund still counts as refunded, and uses up its amount of the sale.
-- **A misspelled heading** excludes the import if it reads `takeback` without its spaces, hyphens and
-  underscores, as `Take Back` does. Any other, such as `taken back` or `take_bak`, is an unknown
-  column, so its figures are ignored with no warning.
-- **A refund with no figure** takes back what it would if none of that sale's refunds had one.
-- **A sale never loses more than it earned.** Any refund, with a figure or without, takes back at most
-  what earlier ones have left of that. Had R2's figure been 350, R3 would take back only 50.00.
-- **The figure is one of a refund's details,** and a held refund keeps it. The same id with another
-  figure, or with one added or left out, is a conflicting row. conflicts.csv would write R2 as
-  `2000.00 of S1 taking back 0.00`. When you correct a held refund's sale, give its figure again.
-- **Earlier versions** can't read a figure in a book, and say that its file is damaged.
+## What's proved
+These rules are proved of what's worked out from a book's records. The proofs don't say that a command
+succeeds, or that records are read and saved correctly.
 
-## If files are lost
-`status` shows a missing batch or closed folder, and a close that needs it stops.
-- **A batch, or its receipt:** restore it. Or give the batch up, and import it again. To give up
-  batch 7, leave an empty `MONTH-imports/000007.jsonl`, and remove `000007.receipt` beside it and
-  `MONTH-register/000007.completed`. It's then listed as excluded.
-- **A closed folder:** restore it, or close that month again with the same plan. That's refused
-  unless the results match the month's seal. They won't if an earlier version sealed the month, and
-  skipped a corrected refund that would now be applied. Only that version can make such a folder.
-- **book.json:** restore it, or run `init` with the book's first month. Any other month is refused.
+- **Sales.** Each sale's id counts once over all months. The first to arrive stands, and sales keep
+  their order.
+- **Commission.** One formula gives it from a rep's total sales, by their own tiers or else the general
+  ones. Each sale earns what it adds to that, which is between nothing and its amount. A rep's totals
+  are the sums of their sales and refunds.
+- **Which refunds apply.** Each refund's id is applied once at most. Its first row whose sale has
+  counted is applied, in order of arrival, and is charged to that sale. If there's none, the first is
+  held.
+- **What they take back.** A sale never loses more than it earned. Within that limit, a refund takes
+  back its figure, or else what it would if there were no figures, so none makes up for a figure of 0
+  beyond rounding. With no figures, a sale loses the commission on the refunded part, rounded down.
+- **Pay.** Each rep with a statement, a draw or a debt has one payout, by the rule above, and nobody else
+  has any. Pay and debts are never negative. A rep's total pay equals their total net plus what they owe.
+- **Closing.** A close settles last month's held refunds and all the rows of each completed import
+  against every earlier month. It passes any other import to the reports as excluded. It takes debts
+  from the latest month that has payouts. The reports are made from those results, and the month's
+  *seal* has the results' checksums. Saving fails if the month is found already sealed differently.
+- **Locks.** An importer asks for a shared lock on its month without waiting, and then sees that the
+  month is still open. The cut takes no lock. A close calculates only once it has got that lock
+  exclusively, and no single wait for it is longer than an hour.
+- **Files.** An import succeeds only after it has read its input without a failure, synced its rows, and
+  saved its receipt and then a mark that it's complete. The program never asks to save over a file or a
+  closed folder, or to remove or rename anything but its unfinished work. `status` and `payouts` write
+  nothing, and `payouts` takes no lock.
 
-## Putting a backup back
-Importers needn't be stopped first, whether you put back the whole book, a month's folders or just
-their files. An import that began before the restore and can no longer count exits with 1, and says to
-send it again. It leaves later imports alone. An import that had completed is removed with no warning
-if the backup is older, so send that again too.
+## What's only tested
+Generated books of four months are compared with a plain model. Simulations pause commands at each file
+operation, and add kills, power cuts, disk failures and restores. Scripts race real processes. Only
+tests such as these cover the following:
 
-A close that finds the month's folder replaced, or its cut undone, seals nothing. It exits with 1, and
-says to run it again.
+- Imports and plans are read correctly, no plan's column is ignored unless it's a note or empty, and all
+  of an import's rows are saved. An excluded import never gets a receipt that says it's complete.
+- The commission formula pays each cent at its own tier's rate.
+- What's saved reads back the same. The reports and `payouts` show the right rows in the right order,
+  including a statement's net, the duplicates and the conflicts.
+- The first month, the open month and a month's last import are found correctly.
+- Each lock is held until its work is done, so that the cut is clean.
+- A month is sealed before its reports appear. They're read-only from then on, the program never changes
+  them, and `status` and later closes name just those that were edited.
+- Debts come out the same if a close is interrupted or a month is made again. A month from before
+  payouts is made again byte for byte.
+- An import that outlives a restore counts or says to send it again, and harms no other.
 
-Put a month's `-imports` and `-register` folders back together, and remove the files that the backup
-doesn't have. Otherwise a close may stop at a missing or damaged batch, which you can give up as above.
+## If something goes wrong
+Keep every `MONTH-closed` folder and `MONTH-seal.json`, since later closes read them. A closed month's
+`-imports` and `-register` folders are only needed to make its closed folder again.
 
-A book that's half put back can't be told from a smaller one. So let the restore finish before you start
-an import or a close, and stop a close before you put back files into the folders that it's using.
+### Lost or damaged files
+Each import is saved as a numbered *batch*, with a *receipt* that says how it ended. A close stops if
+a batch, a completed batch's receipt or an earlier closed month is missing, or if what it needs doesn't
+match its checksum or seal. `status` shows what's missing. A loss isn't noticed if every record of it
+goes too, as when a whole book is put back from an old copy. Restore the file if you can. Otherwise:
 
-A file that ends in `.draft` plays no part. If no command is running, it was left by one that was killed.
+- **Give up a batch,** and import it again. For batch 7, leave an empty `MONTH-imports/000007.jsonl`,
+  and remove `000007.receipt` beside it and `MONTH-register/000007.completed`.
+- **Make a closed folder again** by closing its month with the same plan. That's refused unless the
+  results match the month's seal.
+- **Replace book.json** by running `init` with the book's first month.
 
-## If a report is edited
-Under a closed month, `status` names each report that `has been changed` or `is missing`. If the
-month's seal can't be read or doesn't match, it says `the reports can't be checked`. A close that
-calculates a month names the changed and missing reports of earlier months on standard error, and
-goes on, since it doesn't use them. Closing the edited month itself again fails.
-
-To get the original reports back, restore the folder from a backup. Or move it out of the book, and
-close its month again with the same plan:
+### Edited reports
+`status` names each report that has been changed or is missing, or says that a month's reports can't be
+checked. Later closes warn of edits, but go on, since they don't use the reports. An edit isn't noticed
+if its checksum is rewritten in each seal that has it, which for excluded.csv is only the one in the
+folder. To get the originals back, move the folder away and close its month again:
 
 ```sh
 mv book/2027-01-closed edited-2027-01
 commissions book close 2027-01 --plan plan.csv
 ```
 
-That needs the month's `-imports` and `-register` folders. It's refused unless the results match
-`book/2027-01-seal.json`, so don't try it if that file is missing. If it's refused, move the folder
-back, since later closes need it.
+Don't try that if `book/2027-01-seal.json` is missing. If it's refused, move the folder back.
 
-## What's proved
-The proofs are about what's worked out from a book's records. That an import's rows all reach its
-batch, and that records and reports are saved whole and read back the same, is only tested.
+### Putting a backup back
+You needn't stop importers first. One that can no longer count exits with 1, and says to send it again.
+A close that finds its month replaced or reopened seals nothing, and says to run it again. An import that
+completed after the backup is removed with no warning, so send that again too.
 
-**Across months.** These rules hold in a new book, and each close keeps them. They are in
-src/history.stet.
-- No sale's id counts twice, and no refund's id is applied twice.
-- A refund is charged to the sale that it names, and so to that sale's rep.
-- A sale's refunds, all together, take back no more than it earned, whatever their `take_back` figures.
-- If none of them has a figure, they take back the commission on the part that's refunded, rounded
-  down. So a sale that's refunded in full loses all that it earned.
-- A refund with a figure takes back that figure. One without takes back what it would if there were no
-  figures. If less than that is left of the sale's commission, it takes back what's left.
-- A refund whose figure is 0 takes back nothing. No later refund makes up for it, since one with no
-  figure takes back no more than its own amount earned, rounded up to the cent.
+Put a month's `-imports` and `-register` folders back together, and remove the files that the backup
+lacks, or a close may stop at a missing or damaged batch. A half-restored book can't be told from a
+smaller one. So don't start an import or a close during a restore, and stop a running close before you
+put files back into its folders.
 
-**In each month.**
-- Each sale's id counts, unless an earlier month counted it. Each refund's id is applied or held,
-  once, unless an earlier month applied it, and is held only if no month so far has its sale.
-- The first sale to arrive with an id is the one that stands, and sales keep their order.
-- If several refunds share an id that isn't applied yet, the first whose sale has counted is applied.
-  If there's none, the first is held. Refunds are applied in the order that they arrived.
-- A rep's commission is worked out from the total of their counted sales, by one formula. It uses their
-  own tiers if the plan has any, and otherwise the general ones.
-- Each sale earns what it adds to that commission: never less than nothing, or more than its amount.
-- The totals that are worked out for a rep are the sums of that rep's sales and adjustments.
-
-**Payouts.** These are in src/payouts.stet.
-- A rep's total pay equals their total net plus what they now owe. That's so in a new book, and stays
-  so when a month's payouts are worked out from the latest ones.
-- Each rep with a statement, a draw or a debt has one payout, and nobody else has any. Its figures are
-  those of their statement, their draw and their debt, and its pay follows the rule above.
-- Pay and debts are never negative, and a rep who still owes is paid just their draw.
-
-**What a close reads and saves.**
-- It takes the refunds that the month before held, and then every batch from 1 to the last, in
-  order. A completed batch brings all of its rows. Any other brings none, and is passed to the
-  reports as excluded.
-- It settles those against all that is read from every earlier month, and nothing else.
-- It works out payouts from that result, the month's plan, and the debts in the latest earlier month
-  that has payouts. It leaves them out only if it finds the month already sealed without any.
-- The reports are made from that result and those payouts.
-- The month's seal has checksums of all its sales, adjustments, held refunds and payouts. Saving a
-  month fails if it's found already sealed differently.
-
-**The order of system calls.**
-- An importer asks for the month's lock as shared and without waiting, and sees that the month is
-  still open after it has the lock.
-- The cut doesn't ask for that lock. The closer asks for the same lock after the cut, and calculates
-  only after it has got it exclusively. No single wait for it is longer than an hour.
-- An import succeeds only after it has read its input without a failure, synced its batch, saved a
-  receipt, and marked the batch complete in the month's `-register` folder. A close goes by the receipt.
-  That a failed import never gets one that says "completed" is only tested.
-- The program never asks to save over a file, or to remove or rename anything but a draft.
-  The save of a closed month never asks to replace a folder, and `status` writes nothing. `payouts`
-  only reads, and takes no lock.
-
-## What's only tested
-The proofs don't say that an import or a close succeeds. To cover that, and the reading and saving of
-files, generated books of four months are compared with a plain model.
-- Reading imports, plans, their amounts, figures and receipts, that what's saved reads back the same,
-  and laying out the reports, including a statement's net and the lists of duplicates and conflicts.
-- That no column of a plan is ignored, other than `note` or an empty one.
-- That a month which an earlier version sealed is made again byte for byte.
-- The order of payouts, which months and rows `payouts` prints, and that debts come out the same when
-  a close is interrupted or a month is made again.
-- That the commission formula pays each cent at its own tier's rate.
-- That each lock is held until its work is done, that the system calls add up to a clean cut, and that
-  a month is sealed before its reports appear. Simulations pause an importer and a closer at each file
-  operation, and add kills, power cuts and disk failures. The scripts in test/ race real processes.
-- That an import which outlives a restore counts or says to send it again, and harms no other.
-  Simulations put the book, its folders or their files back at each file operation of an import.
-  They also put the whole book back at each one of a close.
-- That `status` and a later close name just the reports that differ, and that reports are read-only
-  from the moment that they appear.
-- Finding the first month, the open month and a month's last batch, and that a closed month's reports
-  don't change.
-
-## What's checked at run time
-A close stops if a batch, a completed batch's receipt or an earlier closed month is missing, if a
-completed batch or what a closed month passes on fails its checksum, or if a closed folder doesn't
-match its seal. Tests lose each file and folder of a book in turn. These checks have limits:
-- A loss isn't noticed if every record of it goes too, as when a whole book is put back from an old
-  copy.
-- An edit to a report isn't noticed if its checksum is rewritten too, in each seal that has it.
-  excluded.csv's is only in the seal inside the folder.
-
-An import is excluded if its file's size or time changes while it's being read, even if that's
-standard input and a script has read some of it first. Nothing but `--rows` shows that a pipe or a file
-ended early between two lines.
+## Older books
+- A month that was sealed by a version without payouts has none, and adds no debt. `payouts` skips it,
+  and it's made again without payouts.csv. Its sales can still be refunded.
+- If a version that never replaced held refunds skipped a correction that would now be applied, only
+  that version can make that month's folder again.
+- Reports that were saved before they became read-only keep the permissions that they have.
+- A version without `take_back` can't read a book's figures, and says that their file is damaged.
